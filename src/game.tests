@@ -1,0 +1,11 @@
+fn game_of(picture: Str) -> Game { Game.new(Level { name: "Test", picture }) }
+
+test "the player walks on the floor, and is stopped by all else" {
+  var game = game_of(".#.\n=@.\n.D.")
+  game.walk(each(Direction.up, :left, :down))
+  expect game.player == Spot { x: 1, y: 1 }
+  game.walk(:right)
+  expect game.player == Spot { x: 2, y: 1 }
+  game.walk(:right)
+  expect game.player == Spot { x: 2, y: 1 }
+}
