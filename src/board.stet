@@ -21,6 +21,8 @@ const mortar = rgb(0x2e282f)
 const iron = rgb(0xb4bcc8)
 const oak = rgb(0x8a5220)
 const gold = rgb(0xffd83c)
+const slime_green = rgb(0x4cc03c)
+const slime_shine = rgb(0x7ee060)
 const white = rgb(0xffffff)
 
 data Look { glyph: Text, ink: Rgb, paper: Rgb }
@@ -36,6 +38,10 @@ pub fn draw(edit frame: Frame, column: Int, row: Int, game: Game) {
 
 fn look_at(game: Game, spot: Spot) -> Look {
   if spot == game.player { return Look { glyph: "@ ", ink: white, paper: flagstone } }
+  if game.slime.has(spot) {
+    return Look { glyph: "░░", ink: slime_shine, paper: slime_green }
+  }
+
   match game.cellar.tile(spot) {
     :floor => Look { glyph: "  ", ink: white, paper: flagstone }
     :grate => Look { glyph: "╫╫", ink: iron, paper: flagstone }

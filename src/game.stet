@@ -2,21 +2,27 @@
 import ./cellar { Cellar, find_marks }
 import ./grid { Direction, Spot, touches }
 import ./levels { Level }
+import ./slime { Slime }
 
-pub type Game { pub readonly cellar: Cellar, pub readonly player: Spot }
-  // The player is never in a wall or a grate.
-  claim @cellar.tile(@player) == :floor
+pub type Game { pub readonly cellar: Cellar, pub readonly slime: Slime, pub readonly player: Spot }
+  // The player is never in a wall or a grate, or under the slime.
+  claim @cellar.tile(@player) == :floor and not @slime.has(@player)
+
+  // The slime is never in a wall or the door.
+  claim every cell in @slime.cells { @cellar.tile(cell) is :floor | :grate }
 
 pub fn Game.new(level: Level) -> Game {
   cellar = Cellar.new(level.picture)
   [player] = find_marks(level.picture, '@') else panic("a level has one player")
-  if cellar.tile(player) != :floor { panic("the player starts on the floor") }
-  Game { cellar, player }
+  slime = Slime.new(find_marks(level.picture, 's'))
+  if cellar.tile(player) != :floor or slime.has(player) { panic("the player starts on bare floor") }
+  if slime.cells.any(cell => cellar.tile(cell) != :floor) { panic("the slime starts on the floor") }
+  Game { cellar, slime, player }
 }
 
 pub fn Game.walk(edit self, direction: Direction) {
   claim @player == old @player or touches(old @player, @player)
 
   target = @player.step(direction)
-  if @cellar.tile(target).admits_player { @player = target }
+  if @cellar.tile(target).admits_player and not @slime.has(target) { @player = target }
 }

@@ -9,3 +9,9 @@ test "the player walks on the floor, and is stopped by all else" {
   game.walk(:right)
   expect game.player == Spot { x: 2, y: 1 }
 }
+
+test "the slime is in the player's way" {
+  var game = game_of("@s.")
+  game.walk(:right)
+  expect game.player == Spot { x: 0, y: 0 }
+}

@@ -1,6 +1,6 @@
 // The cellars, in the order that they're played.
 
-// In `picture`, `@` is where the player starts. cellar.stet has the other marks.
+// In `picture`, `@` is where the player starts, and `s` is slime. cellar.stet has the other marks.
 pub data Level { name: Text, picture: Text }
 
 pub const levels: List<Level> = [
@@ -12,11 +12,11 @@ pub const levels: List<Level> = [
       #.........................#
       #............#............#
       #............=............#
-      #............=............#
-      #............=............#
-      #.@..........=............D
-      #............=............#
-      #............=............#
+      #......sss...=............#
+      #.....sssss..=............#
+      #.@...sssss..=............D
+      #.....sssss..=............#
+      #......sss...=............#
       #............=............#
       #............#............#
       #.........................#

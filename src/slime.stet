@@ -1,0 +1,99 @@
+// The slime is a set of cells. Blobs aren't stored, but are worked out from which cells touch, so
+// splitting and merging are only what happens when a cell moves.
+import ./grid { Direction, Spot, touches }
+
+pub type Slime { pub readonly cells: Set<Spot> }
+
+// One cell leaves `from` and wells up at `to`.
+pub data Flow { from: Spot, to: Spot }
+
+pub fn Slime.new(cells: [Spot]) -> Slime { Slime { cells: Set.of(cells) } }
+
+pub fn Slime.has(self, spot: Spot) -> Bool { @cells.has(spot) }
+
+// This is the only way that the slime changes.
+pub fn Slime.flow(edit self, flow: Flow) {
+  require @has(flow.from) and not @has(flow.to)
+
+  claim @cells.size == old @cells.size
+  claim every spot: Spot {
+    @has(spot) == (spot == flow.to or (spot != flow.from and (old self).has(spot)))
+  }
+
+  @cells.swap_remove(flow.from)
+  @cells.add(flow.to)
+}
+
+// Each cell after the first touches an earlier one, so a chain joins it to the first.
+pub spec fn is_joined(blob: [Spot]) -> Bool {
+  every i in 1..blob.size {
+    any j in 0..i { touches(blob[j], blob[i]) }
+  }
+}
+
+pub spec fn has_no_repeats(blob: [Spot]) -> Bool {
+  every i in 0..blob.size {
+    every j in 0..i { blob[j] != blob[i] }
+  }
+}
+
+// Returns the cells of the blob that covers `start`, nearest first, or nothing if none does.
+pub fn Slime.blob_at(self, start: Spot) -> List<Spot> {
+  claim if @has(start) { result.first() == start } else { result.is_empty() }
+  claim every cell in result { @has(cell) }
+  claim is_joined(result) and has_no_repeats(result)
+
+  // No cell that touches the blob is left out of it.
+  claim every cell in result {
+    every other: Spot {
+      if @has(other) and touches(cell, other) { result.has(other) }
+    }
+  }
+
+  if not @has(start) { return [] }
+  var blob: List<Spot> = [start], done = 0
+  while done < blob.size {
+    invariant 0 <= done <= blob.size and blob.first() == start
+    invariant every cell in blob { @has(cell) }
+    invariant is_joined(blob) and has_no_repeats(blob)
+    invariant every i in 0..done {
+      every other: Spot {
+        if @has(other) and touches(blob[i], other) { blob.has(other) }
+      }
+    }
+
+    cell = blob[done]
+    @join(edit blob, done, cell.step(:up))
+    @join(edit blob, done, cell.step(:down))
+    @join(edit blob, done, cell.step(:left))
+    @join(edit blob, done, cell.step(:right))
+    done += 1
+  }
+
+  blob
+}
+
+// Adds a neighbor of `blob[beside]`, if it's slime and isn't there yet.
+fn Slime.join(self, edit blob: List<Spot>, beside: Size, neighbor: Spot) {
+  require beside < blob.size
+  proved require touches(blob[beside], neighbor)
+  proved require is_joined(blob) and has_no_repeats(blob)
+
+  claim is_joined(blob) and has_no_repeats(blob)
+  claim blob == old blob or (@has(neighbor) and blob == old blob + [neighbor])
+  claim if @has(neighbor) { blob.has(neighbor) }
+
+  if @has(neighbor) and not blob.has(neighbor) { blob.push(neighbor) }
+}
+
+pub fn Slime.blobs(self) -> List<List<Spot>> {
+  var blobs = List<List<Spot>>(), seen = Set<Spot>()
+  for cell in @cells {
+    if seen.has(cell) { continue }
+    blob = @blob_at(cell)
+    seen.extend(blob)
+    blobs.push(blob)
+  }
+
+  blobs
+}
