@@ -15,6 +15,20 @@ fn rgb(hex: u32) -> Rgb {
 
 fn Rgb.color(self) -> Color { :rgb(@red, @green, @blue) }
 
+// Goes a share of the way from this color to the other.
+fn Rgb.mix(self, other: Rgb, share: F64) -> Rgb {
+  Rgb {
+    red: between(@red, other.red, share),
+    green: between(@green, other.green, share),
+    blue: between(@blue, other.blue, share),
+  }
+}
+
+fn between(from: u8, to: u8, share: F64) -> u8 {
+  u8((F64(from) + (F64(to) - F64(from)) * share).to_int_clamped(0, 255))
+}
+
+const lamplight = rgb(0xffb450)
 const flagstone = rgb(0x16141a)
 const brick = rgb(0x4a4048)
 const mortar = rgb(0x2e282f)
@@ -29,15 +43,20 @@ data Look { glyph: Text, ink: Rgb, paper: Rgb }
 
 // Draws the board with its top left corner at this column and row.
 pub fn draw(edit frame: Frame, column: Int, row: Int, game: Game) {
+  light = game.light()
   for spot in game.cellar.tiles.spots() {
     look = look_at(game, spot)
-    style = Style { color: look.ink.color(), background: look.paper.color(), bold: true }
+    paper = look.paper.mix(lamplight, 0.55 * light.glare(spot).powi(2) + 0.1 * light.glare(spot))
+    style = Style { color: look.ink.color(), background: paper.color(), bold: true }
     frame.put(column + spot.x * columns_per_spot, row + spot.y, look.glyph, style)
   }
 }
 
 fn look_at(game: Game, spot: Spot) -> Look {
-  if spot == game.player { return Look { glyph: "@ ", ink: white, paper: flagstone } }
+  if spot == game.player {
+    return Look { glyph: if game.is_hooded { "@." } else { "@*" }, ink: white, paper: flagstone }
+  }
+
   if game.slime.has(spot) {
     return Look { glyph: "░░", ink: slime_shine, paper: slime_green }
   }

@@ -1,11 +1,12 @@
 // The parts of a cellar that never move.
 import ./grid { Grid, Spot }
 
-pub table Tile | admits_player: Bool | admits_slime: Bool {
-  floor        | true                | true
-  grate        | false               | true
-  wall         | false               | false
-  door         | false               | false
+// `clearness` is the share of the light that gets past a tile.
+pub table Tile | admits_player: Bool | admits_slime: Bool | clearness: F64 {
+  floor        | true                | true               | 1.0
+  grate        | false               | true               | 0.5
+  wall         | false               | false              | 0.0
+  door         | false               | false              | 0.0
 }
 
 pub type Cellar { pub readonly tiles: Grid<Tile> }

@@ -2,9 +2,15 @@
 import ./cellar { Cellar, find_marks }
 import ./grid { Direction, Spot, touches }
 import ./levels { Level }
+import ./light { Light }
 import ./slime { Slime }
 
-pub type Game { pub readonly cellar: Cellar, pub readonly slime: Slime, pub readonly player: Spot }
+pub type Game {
+  pub readonly cellar: Cellar,
+  pub readonly slime: Slime,
+  pub readonly player: Spot,
+  pub readonly is_hooded: Bool = false,
+}
   // The player is never in a wall or a grate, or under the slime.
   claim @cellar.tile(@player) == :floor and not @slime.has(@player)
 
@@ -25,4 +31,11 @@ pub fn Game.walk(edit self, direction: Direction) {
 
   target = @player.step(direction)
   if @cellar.tile(target).admits_player and not @slime.has(target) { @player = target }
+}
+
+// A hooded lantern gives no light, so the player can go around the slime without pushing it.
+pub fn Game.toggle_hood(edit self) { @is_hooded = not @is_hooded }
+
+pub fn Game.light(self) -> Light {
+  if @is_hooded { Light.darkness() } else { Light.cast(@cellar, @player) }
 }

@@ -15,3 +15,11 @@ test "the slime is in the player's way" {
   game.walk(:right)
   expect game.player == Spot { x: 0, y: 0 }
 }
+
+test "the light goes with the player, unless the lantern is hooded" {
+  var game = game_of("@..")
+  game.walk(:right)
+  expect game.light().glare(game.player) == 1.0
+  game.toggle_hood()
+  expect game.light().glare(game.player) == 0.0
+}

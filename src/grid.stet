@@ -21,6 +21,11 @@ pub fn Spot.step(self, direction: Direction) -> Spot {
   Spot { x: @x + direction.dx, y: @y + direction.dy }
 }
 
+// As the crow flies.
+pub fn Spot.distance_to(self, other: Spot) -> F64 {
+  F64((@x - other.x).pow(2) + (@y - other.y).pow(2)).sqrt()
+}
+
 pub type Grid<T> { pub readonly width: Size, pub readonly height: Size, values: List<T> }
   where values.size == width * height
 

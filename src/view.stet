@@ -12,7 +12,7 @@ pub fn show(edit game: Game) {
     board.draw(edit frame, column, (frame.rows - game.cellar.tiles.height) / 2, game)
   })
 
-  ui.label("arrows move   Q quit", align: :center)
+  ui.label("arrows move   Space hood   Q quit", align: :center)
 
   ui.intercept_keys(event => {
     :key(key, :plain) = event else return false
@@ -28,6 +28,7 @@ fn lower_case(key: Key) -> Key {
 
 fn press(edit game: Game, key: Key) {
   if direction_for(key) is some(direction) { game.walk(direction) }
+  if key is :char(' ') { game.toggle_hood() }
   if key is :char('q') { ui.quit() }
 }
 

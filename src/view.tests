@@ -9,11 +9,15 @@ fn screen_after(keys: Str) -> Text {
   session.render((edit provider) => with ui.View = edit provider { show(edit game) }).text()
 }
 
-test "the screen shows the cellar and the player" { expect screen_after("").contains("╫╫  @   []") }
+test "the screen shows the cellar and the player" { expect screen_after("").contains("╫╫  @*  []") }
 
 test "arrows, WASD and HJKL all move the player" {
-  expect screen_after(each("\x1b[D", "a", "A", "h")).contains("╫╫@     []")
-  expect screen_after(each("\x1b[C", "d", "l")).contains("╫╫    @ []")
-  expect screen_after(each("\x1b[A", "w", "k")).contains("┬┴  @   ┬┴")
+  expect screen_after(each("\x1b[D", "a", "A", "h")).contains("╫╫@*    []")
+  expect screen_after(each("\x1b[C", "d", "l")).contains("╫╫    @*[]")
+  expect screen_after(each("\x1b[A", "w", "k")).contains("┬┴  @*  ┬┴")
   expect screen_after(each("w\x1b[B", "ws", "wj")) == screen_after("")
+}
+
+test "Space hoods the lantern, and opens it again" {
+  expect screen_after(" ").contains("@.") and screen_after("  ").contains("@*")
 }

@@ -1,0 +1,48 @@
+// How brightly the lantern lights each spot.
+import ./cellar { Cellar }
+import ./grid { Grid, Spot }
+
+// The light fades evenly from 1 at the lantern to 0 at this distance.
+const reach = 7
+
+pub type Light { glares: Grid<F64> }
+
+pub fn Light.darkness() -> Light { Light { glares: Grid.filled(0, 0, 0.0) } }
+
+pub fn Light.cast(cellar: Cellar, lantern: Spot) -> Light {
+  var glares = Grid.filled(cellar.tiles.width, cellar.tiles.height, 0.0)
+  for y in lantern.y - reach..=lantern.y + reach {
+    for x in lantern.x - reach..=lantern.x + reach {
+      spot = Spot { x, y }
+      fade = 1.0 - lantern.distance_to(spot) / F64(reach)
+      if glares.has(spot) and fade > 0.0 {
+        glares.set(spot, fade * clearness(cellar, lantern, spot))
+      }
+    }
+  }
+
+  Light { glares }
+}
+
+// From 0, in the dark, to 1.
+pub fn Light.glare(self, spot: Spot) -> F64 { @glares.get(spot) else 0.0 }
+
+// The share of the light that gets through the tiles between two spots.
+fn clearness(cellar: Cellar, from: Spot, to: Spot) -> F64 {
+  dx = to.x - from.x
+  dy = to.y - from.y
+  steps = max(dx.abs(), dy.abs())
+  var share = 1.0
+  for step in 1..steps {
+    x = from.x + nearest(dx * step, steps)
+    y = from.y + nearest(dy * step, steps)
+    share *= cellar.tile(Spot { x, y }).clearness
+  }
+
+  share
+}
+
+// Divides, and rounds halves away from zero, so that shadows are alike in every direction.
+fn nearest(dividend: Int, divisor: Int) -> Int {
+  dividend.sign() * ((2 * dividend.abs() + divisor) / (2 * divisor))
+}
