@@ -1,4 +1,4 @@
-fn game_of(picture: Str) -> Game { Game.new(Level { name: "Test", picture }) }
+fn game_of(picture: Str) -> Game { Game.new(Level { name: "Test", picture }, 1) }
 
 test "the player walks on the floor, and is stopped by all else" {
   var game = game_of(".#.\n=@.\n.D.")

@@ -1,4 +1,5 @@
 // Places on a square grid, and a rectangle that holds a value for each.
+import arrays
 
 // `x` grows to the right, and `y` downward.
 pub data Spot { x: Int, y: Int }
@@ -19,6 +20,12 @@ pub fn Spot.step(self, direction: Direction) -> Spot {
   claim touches(self, result)
 
   Spot { x: @x + direction.dx, y: @y + direction.dy }
+}
+
+// The eight spots around this one, clockwise from the top. Those at even positions touch it.
+pub fn Spot.ring(self) -> [Spot; 8] {
+  offsets = [(0, -1), (1, -1), (1, 0), (1, 1), (0, 1), (-1, 1), (-1, 0), (-1, -1)]
+  arrays.map(offsets, ((dx, dy)) => Spot { x: @x + dx, y: @y + dy })
 }
 
 // As the crow flies.

@@ -31,7 +31,7 @@ fn run_on_screen(edit game: Game) -> ui.Ending {
 
 fn main() -> u8 {
   _ = cli.read<Options>("slime") catch e { return cli.report(e) }
-  var game = Game.new(levels[0])
+  var game = Game.new(levels[0], Random.below(Int.max_value()))
   ending = run_on_screen(edit game) catch e {
     return io.report(1, "slime: can't use the terminal: {e}")
   }

@@ -2,7 +2,7 @@
 import extra/term_ui as ui
 import extra/tui { Key }
 import ./board
-import ./game { Game }
+import ./game { Game, tick_time }
 import ./grid { Direction }
 
 // This runs again after every key or timer, so it changes the state only inside a handler.
@@ -14,6 +14,7 @@ pub fn show(edit game: Game) {
 
   ui.label("arrows move   Space hood   Q quit", align: :center)
 
+  if ui.every("tick", tick_time) { game.tick() }
   ui.intercept_keys(event => {
     :key(key, :plain) = event else return false
     press(edit game, lower_case(key))

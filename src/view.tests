@@ -3,7 +3,7 @@ import ./levels { Level }
 
 // Returns the text on the screen after these keys are typed.
 fn screen_after(keys: Str) -> Text {
-  var game = Game.new(Level { name: "Test", picture: "#####\n#...#\n=.@.D\n#...#\n#####" })
+  var game = Game.new(Level { name: "Test", picture: "#####\n#...#\n=.@.D\n#...#\n#####" }, 1)
   var session = ui.Session.new((80, 24))
   session.send_keys(keys)
   session.render((edit provider) => with ui.View = edit provider { show(edit game) }).text()

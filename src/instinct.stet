@@ -1,0 +1,171 @@
+// How the slime wants to move. A blob moves as an amoeba does: the cell that's least at ease drains
+// away, and wells up at the most pleasant spot on the blob's rim.
+//
+// This module only proposes flows. game.stet checks each one and makes it, so no rule of the game
+// depends on the weights here.
+import arrays
+import random { Rng }
+import ./cellar { Cellar }
+import ./grid { Direction, Grid, Spot }
+import ./light { Light }
+import ./slime { Flow, Slime }
+
+// These weigh what makes a cell uneasy, against the comfort of 1 that each neighbor gives it.
+const fear_of_light = 16.0
+const sting_of_pinch = 9.0
+const longing = 2.2
+const viscosity = 0.5
+const restlessness = 1.2
+
+// The least glare that parts a neck of slime on a grate, and one that's pressed against a wall, as
+// it is in a corner. Nothing else parts one.
+const glare_to_part_on_grate = 0.15
+const glare_to_part_at_wall = 0.55
+
+// The least glare that keeps two blobs from joining.
+const glare_to_keep_apart = 0.15
+
+// `speed` is roughly how many spots the blob travels in a tick.
+table Mood   | speed: F64 {
+  frightened | 0.45
+  lonely     | 0.25
+  content    | 0.08
+}
+
+// All that the slime can sense.
+pub data Surroundings { cellar: read Cellar, light: read Light, player: Spot }
+
+// Returns one tick's flows, in the order that they have to be made.
+pub fn plan(around: Surroundings, take slime: Slime, edit rng: Rng) -> List<Flow> {
+  var flows = List<Flow>()
+  for blob in slime.blobs() {
+    // An earlier blob may have merged with this one, and moved its cells.
+    var anchor = blob.first_where(cell => slime.has(cell)) else continue
+    body = slime.blob_at(anchor)
+    lures = slime.cells.keys().filter(cell => not body.has(cell))
+    scent = scent_of(around.cellar, lures)
+    effort = mood_of(body, around.light, lures).speed * F64(body.size).sqrt()
+    for _ in 0..(effort + rng.float()).to_int_clamped(0, body.size) {
+      flow = best_flow(around, slime, Set.of(slime.blob_at(anchor)), scent, edit rng) else continue
+      slime.flow(flow)
+      flows.push(flow)
+      anchor = flow.to
+    }
+  }
+
+  flows
+}
+
+fn mood_of(body: [Spot], light: Light, lures: [Spot]) -> Mood {
+  if body.any(cell => light.glare(cell) > 0.2) {
+    :frightened
+  } else if lures.is_empty() {
+    :content
+  } else {
+    :lonely
+  }
+}
+
+// How many steps the slime would take from each spot to the nearest lure, if it can get to one.
+fn scent_of(cellar: Cellar, lures: [Spot]) -> Grid<Int?> {
+  var steps = Grid<Int?>.filled(cellar.tiles.width, cellar.tiles.height, none)
+  var frontier = Deque<(Spot, Int)>()
+  for lure in lures {
+    steps.set(lure, 0)
+    frontier.push_back((lure, 0))
+  }
+
+  while frontier.pop_front() is some((spot, distance)) {
+    for direction in Direction.all {
+      next = spot.step(direction)
+      if cellar.tile(next).admits_slime and steps.get(next) is some(none) {
+        steps.set(next, distance + 1)
+        frontier.push_back((next, distance + 1))
+      }
+    }
+  }
+
+  steps
+}
+
+// Returns none if no flow would leave the blob more at ease.
+fn best_flow(
+  around: Surroundings,
+  slime: Slime,
+  take body: Set<Spot>,
+  scent: Grid<Int?>,
+  edit rng: Rng,
+) -> Flow? {
+  // A scent differs more across a large blob, which the same pull would stretch into a worm.
+  pull = longing / F64(body.size).sqrt()
+  (from, unease_before) = try body.keys()
+    .filter(cell => can_leave(around, body, cell))
+    .map(cell => (cell, unease(around, body, scent, pull, cell) + itch(around, cell) * rng.float()))
+    .max_by(((_, score)) => score)
+
+  body.swap_remove(from)
+  rim = if body.is_empty() { rim_of([from]) } else { rim_of(body.keys()) }
+  (to, unease_after) = try rim
+    .filter(spot => can_enter(around, slime, body, from, spot))
+    .map(spot => {
+      drag = viscosity * from.distance_to(spot)
+      (spot, unease(around, body, scent, pull, spot) + drag - restlessness * rng.float())
+    })
+    .min_by(((_, score)) => score)
+
+  if unease_after < unease_before { Flow { from, to } } else { none }
+}
+
+// The most that chance adds to a cell's wish to leave. Slime slips onto a grate readily, but can't
+// bear to stay where it's pinched, which is what shaves pieces off it.
+fn itch(around: Surroundings, cell: Spot) -> F64 {
+  if is_pinched(around, cell) { sting_of_pinch } else { restlessness }
+}
+
+fn can_enter(around: Surroundings, slime: Slime, body: Set<Spot>, from: Spot, spot: Spot) -> Bool {
+  if not around.cellar.tile(spot).admits_slime or slime.has(spot) or spot == around.player {
+    return false
+  }
+
+  around.light.glare(spot) < glare_to_keep_apart or Direction.all.all(direction => {
+    neighbor = spot.step(direction)
+    not slime.has(neighbor) or body.has(neighbor) or neighbor == from
+  })
+}
+
+fn rim_of(cells: [Spot]) -> List<Spot> {
+  var rim = Set<Spot>()
+  for cell in cells {
+    for direction in Direction.all { rim.add(cell.step(direction)) }
+  }
+
+  rim.into_list()
+}
+
+fn unease(around: Surroundings, body: Set<Spot>, scent: Grid<Int?>, pull: F64, spot: Spot) -> F64 {
+  fear = fear_of_light * around.light.glare(spot)
+  yearning = if scent.get(spot) is some(some(steps)) { pull * F64(steps) } else { 0.0 }
+  fear + yearning - F64(spot.ring().count(other => body.has(other)))
+}
+
+fn can_leave(around: Surroundings, body: Set<Spot>, cell: Spot) -> Bool {
+  not is_neck(body, cell) or is_pinched(around, cell)
+}
+
+// Whether the cells that touch this one need it to reach each other, within the ring around it.
+fn is_neck(body: Set<Spot>, cell: Spot) -> Bool {
+  filled = arrays.map(cell.ring(), spot => body.has(spot))
+  var groups = 0
+  for edge in 0..8 by 2 {
+    // Count each group at its last cell, going clockwise.
+    if filled[edge] and not (filled[edge + 1] and filled[(edge + 2) % 8]) { groups += 1 }
+  }
+
+  groups > 1
+}
+
+fn is_pinched(around: Surroundings, cell: Spot) -> Bool {
+  glare = around.light.glare(cell)
+  if around.cellar.tile(cell) is :grate { return glare >= glare_to_part_on_grate }
+  glare >= glare_to_part_at_wall and cell.ring().any(spot => around.cellar.tile(spot) != :floor)
+}

@@ -1,0 +1,105 @@
+import ./cellar { find_marks }
+
+// A slime in a cellar, with a player who stands still.
+type Scene { cellar: Cellar, light: Light, player: Spot, slime: Slime, rng: Rng }
+
+fn Scene.new(picture: Str, seed: Int, is_lit: Bool = true) -> Scene {
+  cellar = Cellar.new(picture)
+  player = find_marks(picture, '@')[0]
+  light = if is_lit { Light.cast(cellar, player) } else { Light.darkness() }
+  Scene { cellar, light, player, slime: Slime.new(find_marks(picture, 's')), rng: random.new(seed) }
+}
+
+// Returns the most blobs that there were at any moment.
+fn Scene.run(edit self, ticks: Int) -> Int {
+  var most = @slime.blobs().size
+  for _ in 0..ticks {
+    around = Surroundings { cellar: @cellar, light: @light, player: @player }
+    for flow in plan(around, @slime, edit @rng) {
+      @slime.flow(flow)
+      most = max(most, @slime.blobs().size)
+    }
+  }
+
+  most
+}
+
+const open_floor = """
+  ................
+  ................
+  ................
+  ................
+  ...sss..........
+  .@.sss..........
+  ...sss..........
+  ................
+  ................
+  ................
+  ................
+  """
+
+const against_a_grate = """
+  ########......
+  ..ssss=.......
+  ...sss=.......
+  ..@sss=.......
+  ...sss=.......
+  ..ssss=.......
+  ########......
+  """
+
+const in_a_corner = """
+  sssss....
+  sss......
+  ss@......
+  s........
+  s........
+  .........
+  """
+
+const two_pieces = """
+  @.....#......
+  .ss...#...ss.
+  .ss...#...ss.
+  ......#......
+  .............
+  """
+
+test "the slime flees the light, and stays whole on an open floor" {
+  var scene = Scene.new(open_floor, each(0..10))
+  expect scene.run(30) == 1
+  expect scene.slime.cells.all(cell => scene.light.glare(cell) < 0.3)
+}
+
+test "the light drives it through a grate, which usually shaves it" {
+  var shaved = 0
+  for seed in 0..20 {
+    var scene = Scene.new(against_a_grate, seed)
+    if scene.run(40) > 1 { shaved += 1 }
+    expect scene.slime.cells.any(cell => cell.x > 6)
+  }
+
+  expect shaved > 10
+}
+
+test "it oozes apart when it's pressed into a corner" {
+  var scene = Scene.new(in_a_corner, each(0..10))
+  expect scene.run(20) > 1
+}
+
+test "it never splits in the dark" {
+  var scene = Scene.new(each(against_a_grate, in_a_corner), each(0..5), is_lit: false)
+  expect scene.run(200) == 1
+}
+
+test "pieces find their way around a wall, and merge" {
+  var scene = Scene.new(two_pieces, each(0..10), is_lit: false)
+  _ = scene.run(50)
+  expect scene.slime.blobs().size == 1
+}
+
+test "a slime that's walled in stays as it is" {
+  var scene = Scene.new("@.#ss#s", 1)
+  _ = scene.run(20)
+  expect scene.slime.cells == Set.of(find_marks("@.#ss#s", 's'))
+}
