@@ -7,6 +7,8 @@ import ./grid { Spot }
 // Two columns make a spot about square.
 pub const columns_per_spot = 2
 
+const key_glyph = "o╖"
+
 data Rgb { red: u8, green: u8, blue: u8 }
 
 fn rgb(hex: u32) -> Rgb {
@@ -55,6 +57,14 @@ pub fn draw(edit frame: Frame, column: Int, row: Int, game: Game) {
 fn look_at(game: Game, spot: Spot) -> Look {
   if spot == game.player {
     return Look { glyph: if game.is_hooded { "@." } else { "@*" }, ink: white, paper: flagstone }
+  }
+
+  if game.key == :swallowed(spot) {
+    return Look { glyph: key_glyph, ink: flagstone, paper: gold }
+  }
+
+  if game.key == :dropped(spot) {
+    return Look { glyph: key_glyph, ink: gold, paper: flagstone }
   }
 
   if game.slime.has(spot) {

@@ -1,7 +1,11 @@
-fn game_of(picture: Str) -> Game { Game.new(Level { name: "Test", picture }, 1) }
+fn game_of(picture: Str, carry_size: CarrySize = 3, seed: Int = 1) -> Game {
+  Game.new(Level { name: "Test", carry_size, picture }, seed)
+}
+
+fn spot(x: Int, y: Int) -> Spot { Spot { x, y } }
 
 test "the player walks on the floor, and is stopped by all else" {
-  var game = game_of(".#.\n=@.\n.D.")
+  var game = game_of("K#.\n=@.\n.D.")
   game.walk(each(Direction.up, :left, :down))
   expect game.player == Spot { x: 1, y: 1 }
   game.walk(:right)
@@ -11,15 +15,79 @@ test "the player walks on the floor, and is stopped by all else" {
 }
 
 test "the slime is in the player's way" {
-  var game = game_of("@s.")
+  var game = game_of("@sK")
   game.walk(:right)
   expect game.player == Spot { x: 0, y: 0 }
 }
 
 test "the light goes with the player, unless the lantern is hooded" {
-  var game = game_of("@..")
+  var game = game_of("@..K")
   game.walk(:right)
   expect game.light().glare(game.player) == 1.0
   game.toggle_hood()
   expect game.light().glare(game.player) == 0.0
+}
+
+test "a blob of exactly the carrying size keeps the key, and one cell fewer drops it" {
+  var game = game_of("Kssss.\n.....@")
+  game.ooze(Flow { from: spot(3, 0), to: spot(5, 0) })
+  expect game.key == :swallowed(spot(0, 0))
+  game.ooze(Flow { from: spot(2, 0), to: spot(4, 1) })
+  expect game.key == :dropped(spot(0, 0))
+}
+
+test "only the key's own blob counts, and not cells that meet it at a corner" {
+  expect game_of("Ks...\n..sss\n@.sss").key == :dropped(spot(0, 0))
+  expect game_of("Kss.s\n@...s").key == :swallowed(spot(0, 0))
+}
+
+test "the key slips into the next cell when its own drains away" {
+  var game = game_of("Kss.@")
+  game.ooze(Flow { from: spot(0, 0), to: spot(3, 0) })
+  expect game.key == :swallowed(spot(1, 0))
+}
+
+test "a puddle leaves a dropped key behind, and a big enough blob swallows it again" {
+  var game = game_of("K..ss@")
+  game.ooze(Flow { from: spot(0, 0), to: spot(2, 0) })
+  game.ooze(Flow { from: spot(4, 0), to: spot(1, 0) })
+  expect game.key == :dropped(spot(0, 0))
+  game.ooze(Flow { from: spot(3, 0), to: spot(0, 0) })
+  expect game.key == :swallowed(spot(0, 0))
+}
+
+test "the player snatches a dropped key from under a puddle, but not a swallowed one" {
+  var game = game_of("@Ks")
+  game.walk(:right)
+  expect game.key == :held and game.player == spot(0, 0)
+
+  game = game_of("@Kss")
+  game.walk(:right)
+  expect game.key == :swallowed(spot(1, 0))
+}
+
+test "the player snatches a key from between a grate's bars" {
+  var game = game_of("@=Ks#.", carry_size: 2)
+  game.ooze(Flow { from: spot(3, 0), to: spot(1, 0) })
+  game.ooze(Flow { from: spot(2, 0), to: spot(5, 0) })
+  expect game.key == :dropped(spot(1, 0))
+  game.walk(:right)
+  expect game.key == :held and game.player == spot(0, 0)
+}
+
+test "the key drifts all through a blob that can't move" {
+  var game = game_of("@#Kss\n##sss"), visited = Set<Spot>()
+  for _ in 0..600 {
+    game.tick()
+    :swallowed(at) = game.key else panic("the key fell out")
+    visited.add(at)
+  }
+
+  expect visited == game.slime.cells
+}
+
+test "the slime goes back for a key that's left lying" {
+  var game = game_of("@#.......\n##K....ss\n##.....ss", seed: each(0..5))
+  for _ in 0..60 { game.tick() }
+  expect game.key is :swallowed(_)
 }

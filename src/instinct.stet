@@ -6,7 +6,7 @@
 import arrays
 import random { Rng }
 import ./cellar { Cellar }
-import ./grid { Direction, Grid, Spot }
+import ./grid { Direction, Grid, Spot, touches }
 import ./light { Light }
 import ./slime { Flow, Slime }
 
@@ -25,6 +25,11 @@ const glare_to_part_at_wall = 0.55
 // The least glare that keeps two blobs from joining.
 const glare_to_keep_apart = 0.15
 
+// The key wanders, but leans toward the thick of its blob and away from the light.
+const drift_chance = 0.3
+const key_depth = 0.15
+const key_shyness = 2.0
+
 // `speed` is roughly how many spots the blob travels in a tick.
 table Mood   | speed: F64 {
   frightened | 0.45
@@ -33,7 +38,12 @@ table Mood   | speed: F64 {
 }
 
 // All that the slime can sense.
-pub data Surroundings { cellar: read Cellar, light: read Light, player: Spot }
+pub data Surroundings {
+  cellar: read Cellar,
+  light: read Light,
+  player: Spot,
+  dropped_key: Spot? = none,
+}
 
 // Returns one tick's flows, in the order that they have to be made.
 pub fn plan(around: Surroundings, take slime: Slime, edit rng: Rng) -> List<Flow> {
@@ -42,7 +52,7 @@ pub fn plan(around: Surroundings, take slime: Slime, edit rng: Rng) -> List<Flow
     // An earlier blob may have merged with this one, and moved its cells.
     var anchor = blob.first_where(cell => slime.has(cell)) else continue
     body = slime.blob_at(anchor)
-    lures = slime.cells.keys().filter(cell => not body.has(cell))
+    lures = lures_for(body, slime, around.dropped_key)
     scent = scent_of(around.cellar, lures)
     effort = mood_of(body, around.light, lures).speed * F64(body.size).sqrt()
     for _ in 0..(effort + rng.float()).to_int_clamped(0, body.size) {
@@ -54,6 +64,28 @@ pub fn plan(around: Surroundings, take slime: Slime, edit rng: Rng) -> List<Flow
   }
 
   flows
+}
+
+// Returns the cell that a swallowed key drifts to next, which is `at` or one that touches it.
+pub fn drift(slime: Slime, light: Light, at: Spot, edit rng: Rng) -> Spot {
+  claim result == at or (slime.has(result) and touches(at, result))
+
+  if not rng.chance(drift_chance) { return at }
+  var best = at, best_appeal = -F64.infinity()
+  for cell in slime.neighbors(at) {
+    depth = F64(cell.ring().count(other => slime.has(other)))
+    appeal = key_depth * depth - key_shyness * light.glare(cell) + rng.float()
+    if appeal > best_appeal { (best, best_appeal) = (cell, appeal) }
+  }
+
+  best
+}
+
+// A blob wants to reach the rest of the slime, and a key that's lying about.
+fn lures_for(body: [Spot], slime: Slime, dropped_key: Spot?) -> List<Spot> {
+  var lures = slime.cells.keys()
+  if dropped_key is some(at) { lures.push(at) }
+  lures.filter(spot => not body.has(spot))
 }
 
 fn mood_of(body: [Spot], light: Light, lures: [Spot]) -> Mood {

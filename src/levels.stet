@@ -1,11 +1,14 @@
 // The cellars, in the order that they're played.
+import ./key { CarrySize }
 
-// In `picture`, `@` is where the player starts, and `s` is slime. cellar.stet has the other marks.
-pub data Level { name: Text, picture: Text }
+// In `picture`, `@` is where the player starts, `s` is slime and `K` is slime that holds the key.
+// cellar.stet has the other marks.
+pub data Level { name: Text, carry_size: CarrySize, picture: Text }
 
 pub const levels: List<Level> = [
   Level {
     name: "The Coal Hole",
+    carry_size: 8,
     picture: """
       ###########################
       #.........................#
@@ -14,7 +17,7 @@ pub const levels: List<Level> = [
       #............=............#
       #......sss...=............#
       #.....sssss..=............#
-      #.@...sssss..=............D
+      #.@...ssKss..=............D
       #.....sssss..=............#
       #......sss...=............#
       #............=............#

@@ -11,6 +11,13 @@ pub fn Slime.new(cells: [Spot]) -> Slime { Slime { cells: Set.of(cells) } }
 
 pub fn Slime.has(self, spot: Spot) -> Bool { @cells.has(spot) }
 
+// The cells that share an edge with this spot.
+pub fn Slime.neighbors(self, spot: Spot) -> List<Spot> {
+  claim every cell in result { @has(cell) and touches(spot, cell) }
+
+  Direction.all.map(direction => spot.step(direction)).filter(cell => @has(cell))
+}
+
 // This is the only way that the slime changes.
 pub fn Slime.flow(edit self, flow: Flow) {
   require @has(flow.from) and not @has(flow.to)

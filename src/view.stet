@@ -7,6 +7,7 @@ import ./grid { Direction }
 
 // This runs again after every key or timer, so it changes the state only inside a handler.
 pub fn show(edit game: Game) {
+  ui.label(key_status(game), align: :center)
   ui.canvas((edit frame) => {
     column = (frame.columns - game.cellar.tiles.width * board.columns_per_spot) / 2
     board.draw(edit frame, column, (frame.rows - game.cellar.tiles.height) / 2, game)
@@ -20,6 +21,14 @@ pub fn show(edit game: Game) {
     press(edit game, lower_case(key))
     true
   })
+}
+
+fn key_status(game: Game) -> Text {
+  match game.key {
+    :swallowed(at) => "Key's blob {game.slime.blob_at(at).size}   drops below {game.carry_size}"
+    :dropped(_) => "The key is loose!"
+    :held => "You have the key"
+  }
 }
 
 // Caps Lock makes no difference.

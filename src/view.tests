@@ -3,7 +3,10 @@ import ./levels { Level }
 
 // Returns the text on the screen after these keys are typed.
 fn screen_after(keys: Str) -> Text {
-  var game = Game.new(Level { name: "Test", picture: "#####\n#...#\n=.@.D\n#...#\n#####" }, 1)
+  var game = Game.new(
+    Level { name: "Test", carry_size: 2, picture: "#####\n#...#\n=.@.D\n#...#\n#####\nKss.." },
+    1,
+  )
   var session = ui.Session.new((80, 24))
   session.send_keys(keys)
   session.render((edit provider) => with ui.View = edit provider { show(edit game) }).text()
@@ -20,4 +23,9 @@ test "arrows, WASD and HJKL all move the player" {
 
 test "Space hoods the lantern, and opens it again" {
   expect screen_after(" ").contains("@.") and screen_after("  ").contains("@*")
+}
+
+test "the screen shows the key, its blob's size and the size that it drops below" {
+  expect screen_after("").contains("o╖░░░░")
+  expect screen_after("").contains("Key's blob 3   drops below 2")
 }
