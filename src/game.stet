@@ -10,6 +10,8 @@ import ./slime { Flow, Slime }
 
 pub const tick_time = 100ms
 
+pub type Outcome = undecided | escaped | drowned
+
 pub type Game {
   pub readonly cellar: Cellar,
   pub readonly slime: Slime,
@@ -17,6 +19,9 @@ pub type Game {
   pub readonly carry_size: CarrySize,
   pub readonly player: Spot,
   pub readonly is_hooded: Bool = false,
+  pub readonly flood_ticks: Size,
+  pub readonly ticks_left: Size,
+  pub readonly outcome: Outcome = :undecided,
   rng: Rng,
 }
   // The player is never in a wall or a grate, or under the slime.
@@ -32,6 +37,10 @@ pub type Game {
   // A dropped key is never in a wall, or under the player's feet.
   claim if @key is :dropped(at) { @cellar.tile(at) is :floor | :grate and at != @player }
 
+  // Nobody escapes without the key, and the player drowns exactly when the water is at the top.
+  claim if @outcome is :escaped { @key is :held }
+  claim (@outcome is :drowned) == (@ticks_left == 0)
+
 pub fn Game.new(level: Level, seed: Int) -> Game {
   cellar = Cellar.new(level.picture)
   [player] = find_marks(level.picture, '@') else panic("a level has one player")
@@ -40,16 +49,35 @@ pub fn Game.new(level: Level, seed: Int) -> Game {
   if cellar.tile(player) != :floor or slime.has(player) { panic("the player starts on bare floor") }
   if slime.cells.any(cell => cellar.tile(cell) != :floor) { panic("the slime starts on the floor") }
   key = settle(key_spot, slime, level.carry_size)
-  Game { cellar, slime, key, carry_size: level.carry_size, player, rng: random.new(seed) }
+  flood_ticks = level.flood_time.ms() / tick_time.ms()
+  Game {
+    cellar,
+    slime,
+    key,
+    carry_size: level.carry_size,
+    player,
+    flood_ticks,
+    ticks_left: flood_ticks,
+    rng: random.new(seed),
+  }
 }
 
 // Walking at a dropped key snatches it, even from a grate or a puddle.
 pub fn Game.walk(edit self, direction: Direction) {
   claim @player == old @player or touches(old @player, @player)
-  claim @key == if old @key == :dropped((old @player).step(direction)) { :held } else { old @key }
+  claim identical(self, Game { ..old self, player: @player, key: @key, outcome: @outcome })
+  claim if old @outcome is :undecided {
+    ahead = (old @player).step(direction)
+    @key == (if old @key == :dropped(ahead) { :held } else { old @key })
+      and (@outcome is :escaped) == (@key is :held and @cellar.tile(ahead) is :door)
+  } else {
+    identical(self, old self)
+  }
 
+  if @outcome is not :undecided { return }
   target = @player.step(direction)
   if @key == :dropped(target) { @key = :held }
+  if @key is :held and @cellar.tile(target) is :door { @outcome = :escaped }
   if @cellar.tile(target).admits_player and not @slime.has(target) { @player = target }
 }
 
@@ -62,6 +90,25 @@ pub fn Game.light(self) -> Light {
 
 // Lets `tick_time` pass.
 pub fn Game.tick(edit self) {
+  claim @slime.cells.size == old @slime.cells.size
+  claim if old @outcome is :undecided {
+    @ticks_left == old @ticks_left - 1 and @outcome is not :escaped
+  } else {
+    identical(self, old self)
+  }
+
+  if @outcome is not :undecided { return }
+  @move_slime()
+  @ticks_left -= 1
+  if @ticks_left == 0 { @outcome = :drowned }
+}
+
+pub fn Game.time_left(self) -> Duration { tick_time * @ticks_left }
+
+// From 0, when the cellar is dry, to 1.
+pub fn Game.water_level(self) -> F64 { 1.0 - F64(@ticks_left) / F64(@flood_ticks) }
+
+fn Game.move_slime(edit self) {
   claim @slime.cells.size == old @slime.cells.size
 
   light = @light()

@@ -1,5 +1,5 @@
 fn game_of(picture: Str, carry_size: CarrySize = 3, seed: Int = 1) -> Game {
-  Game.new(Level { name: "Test", carry_size, picture }, seed)
+  Game.new(Level { name: "Test", carry_size, flood_time: 100s, picture }, seed)
 }
 
 fn spot(x: Int, y: Int) -> Spot { Spot { x, y } }
@@ -90,4 +90,30 @@ test "the slime goes back for a key that's left lying" {
   var game = game_of("@#.......\n##K....ss\n##.....ss", seed: each(0..5))
   for _ in 0..60 { game.tick() }
   expect game.key is :swallowed(_)
+}
+
+test "the door opens only for the key" {
+  var game = game_of("D@K")
+  game.walk(:left)
+  expect game.outcome == :undecided
+  for direction in [Direction.right, :left] { game.walk(direction) }
+  expect game.outcome == :escaped
+}
+
+test "the player drowns at the last tick, and then can't get out" {
+  var game = game_of("D@K")
+  game.walk(:right)
+  for _ in 0..999 { game.tick() }
+  expect game.outcome == :undecided and game.time_left() == 100ms
+  game.tick()
+  expect game.outcome == :drowned and game.water_level() == 1.0
+  game.walk(:left)
+  expect game.outcome == :drowned
+}
+
+test "the water can't catch a player who has escaped" {
+  var game = game_of("D@K")
+  for direction in [Direction.right, :left] { game.walk(direction) }
+  for _ in 0..1001 { game.tick() }
+  expect game.outcome == :escaped and game.time_left() == 100s
 }

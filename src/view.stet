@@ -7,7 +7,7 @@ import ./grid { Direction }
 
 // This runs again after every key or timer, so it changes the state only inside a handler.
 pub fn show(edit game: Game) {
-  ui.label(key_status(game), align: :center)
+  ui.label("{key_status(game)}   Water {clock(game.time_left())}", align: :center)
   ui.canvas((edit frame) => {
     column = (frame.columns - game.cellar.tiles.width * board.columns_per_spot) / 2
     board.draw(edit frame, column, (frame.rows - game.cellar.tiles.height) / 2, game)
@@ -24,11 +24,19 @@ pub fn show(edit game: Game) {
 }
 
 fn key_status(game: Game) -> Text {
+  if game.outcome is :escaped { return "You escaped!" }
+  if game.outcome is :drowned { return "You drowned" }
   match game.key {
     :swallowed(at) => "Key's blob {game.slime.blob_at(at).size}   drops below {game.carry_size}"
     :dropped(_) => "The key is loose!"
     :held => "You have the key"
   }
+}
+
+// Rounds up, so that 0:00 means that it's over.
+fn clock(time: Duration) -> Text {
+  seconds = time.ms().ceil_div(1000)
+  "{seconds / 60}:{(seconds % 60).zero_pad(2)}"
 }
 
 // Caps Lock makes no difference.

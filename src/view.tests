@@ -4,7 +4,12 @@ import ./levels { Level }
 // Returns the text on the screen after these keys are typed.
 fn screen_after(keys: Str) -> Text {
   var game = Game.new(
-    Level { name: "Test", carry_size: 2, picture: "#####\n#...#\n=.@.D\n#...#\n#####\nKss.." },
+    Level {
+      name: "Test",
+      carry_size: 2,
+      flood_time: 90s,
+      picture: "#####\n#...#\n=.@.D\n#...#\n#####\nKss..",
+    },
     1,
   )
   var session = ui.Session.new((80, 24))
@@ -29,3 +34,5 @@ test "the screen shows the key, its blob's size and the size that it drops below
   expect screen_after("").contains("o╖░░░░")
   expect screen_after("").contains("Key's blob 3   drops below 2")
 }
+
+test "the screen shows how long is left" { expect screen_after("").contains("Water 1:30") }
