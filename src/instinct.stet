@@ -13,22 +13,24 @@ import ./slime { Flow, Slime }
 // These weigh what makes a cell uneasy, against the comfort of 1 that each neighbor gives it.
 const fear_of_light = 16.0
 const sting_of_pinch = 9.0
+const dislike_of_grates = 0.8
 const longing = 2.2
 const viscosity = 0.5
 const restlessness = 1.2
 
 // The least glare that parts a neck of slime on a grate, and one that's pressed against a wall, as
-// it is in a corner. Nothing else parts one.
+// it is in a corner. On an open floor, only a thread that's beside the lantern parts.
 const glare_to_part_on_grate = 0.15
 const glare_to_part_at_wall = 0.55
+const glare_to_melt_thread = 0.75
 
 // The least glare that keeps two blobs from joining.
 const glare_to_keep_apart = 0.15
 
 // The key wanders, but leans toward the thick of its blob and away from the light.
 const drift_chance = 0.3
-const key_depth = 0.15
-const key_shyness = 2.0
+const key_depth = 0.25
+const key_shyness = 5.0
 
 // `speed` is roughly how many spots the blob travels in a tick.
 table Mood   | speed: F64 {
@@ -70,7 +72,7 @@ pub fn plan(around: Surroundings, take slime: Slime, edit rng: Rng) -> List<Flow
 pub fn drift(slime: Slime, light: Light, at: Spot, edit rng: Rng) -> Spot {
   claim result == at or (slime.has(result) and touches(at, result))
 
-  if not rng.chance(drift_chance) { return at }
+  if not rng.chance(drift_chance + light.glare(at)) { return at }
   var best = at, best_appeal = -F64.infinity()
   for cell in slime.neighbors(at) {
     depth = F64(cell.ring().count(other => slime.has(other)))
@@ -176,12 +178,13 @@ fn rim_of(cells: [Spot]) -> List<Spot> {
 
 fn unease(around: Surroundings, body: Set<Spot>, scent: Grid<Int?>, pull: F64, spot: Spot) -> F64 {
   fear = fear_of_light * around.light.glare(spot)
+  scrape = if around.cellar.tile(spot) is :grate { dislike_of_grates } else { 0.0 }
   yearning = if scent.get(spot) is some(some(steps)) { pull * F64(steps) } else { 0.0 }
-  fear + yearning - F64(spot.ring().count(other => body.has(other)))
+  fear + scrape + yearning - F64(spot.ring().count(other => body.has(other)))
 }
 
 fn can_leave(around: Surroundings, body: Set<Spot>, cell: Spot) -> Bool {
-  not is_neck(body, cell) or is_pinched(around, cell)
+  not is_neck(body, cell) or is_pinched(around, cell) or is_melting(around, body, cell)
 }
 
 // Whether the cells that touch this one need it to reach each other, within the ring around it.
@@ -200,4 +203,11 @@ fn is_pinched(around: Surroundings, cell: Spot) -> Bool {
   glare = around.light.glare(cell)
   if around.cellar.tile(cell) is :grate { return glare >= glare_to_part_on_grate }
   glare >= glare_to_part_at_wall and cell.ring().any(spot => around.cellar.tile(spot) != :floor)
+}
+
+// Without this, a blob that has snagged on a corner can be left as a stiff thread, which neither
+// flees nor lets the player past.
+fn is_melting(around: Surroundings, body: Set<Spot>, cell: Spot) -> Bool {
+  around.light.glare(cell) >= glare_to_melt_thread
+    and cell.ring().count(spot => body.has(spot)) <= 3
 }

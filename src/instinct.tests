@@ -103,3 +103,17 @@ test "a slime that's walled in stays as it is" {
   _ = scene.run(20)
   expect scene.slime.cells == Set.of(find_marks("@.#ss#s", 's'))
 }
+
+test "a thread that's stretched past the lantern doesn't stay there" {
+  thread = """
+    ...............
+    ...............
+    sss.........sss
+    sssssssssssssss
+    sss....@....sss
+    ...............
+    """
+  var scene = Scene.new(thread, each(0..5))
+  _ = scene.run(5)
+  expect scene.player.ring().all(spot => not scene.slime.has(spot))
+}

@@ -11,7 +11,7 @@ pub data Level { name: Text, carry_size: CarrySize, flood_time: FloodTime, pictu
 pub const levels: List<Level> = [
   Level {
     name: "The Coal Hole",
-    carry_size: 8,
+    carry_size: 9,
     flood_time: 90s,
     picture: """
       ###########################
@@ -29,6 +29,104 @@ pub const levels: List<Level> = [
       #.........................#
       #.........................#
       ###########################
+      """,
+  },
+  Level {
+    name: "The Wine Racks",
+    carry_size: 7,
+    flood_time: 90s,
+    picture: """
+      ###############################
+      #.............................#
+      #.............................#
+      #.......#......#......#.......#
+      #.......=......=......=.......#
+      #.......=.ssss.=......=.......#
+      #.......=ssssss=......=.......#
+      #.......=ssKsss=......=.......#
+      D.@.....=ssssss=......=.......#
+      #.......=.ssss.=......=.......#
+      #.......=..ss..=......=.......#
+      #.......=......=......=.......#
+      #.......=......=......=.......#
+      #.......#......#......#.......#
+      #.............................#
+      #.............................#
+      ###############################
+      """,
+  },
+  Level {
+    name: "The Cistern",
+    carry_size: 6,
+    flood_time: 80s,
+    picture: """
+      #################D#################
+      ###.............................###
+      #................@................#
+      #....##.....................##....#
+      #....##.....#=========#.....##....#
+      #.................................#
+      #.................................#
+      #.......#......sssss......#.......#
+      #.......=.....sssssss.....=.......#
+      #.......=.....sssKsss.....=.......#
+      #.......=.....sssssss.....=.......#
+      #.......#.....sssssss.....#.......#
+      #...............sss...............#
+      #....##.....#=========#.....##....#
+      #....##.....................##....#
+      ###.............................###
+      ###################################
+      """,
+  },
+  Level {
+    name: "The Cages",
+    carry_size: 4,
+    flood_time: 70s,
+    picture: """
+      #######################################
+      #...........#.............#...........#
+      #.@.........=.............=...........#
+      #...........=.............=...........#
+      #.....................................#
+      #.....................................#
+      #...........=.............=...........#
+      ###===..===###====...====###===..===###
+      #...........=.............=...........#
+      #...........=....sssss....=...........#
+      #...........=...sssssss...=...........#
+      #...............sssKsss...............#
+      #...............sssssss...............#
+      #...........=...sssssss...=...........#
+      #...........=...sssssss...=...........#
+      #...........=.....sss.....=...........#
+      #...........#.............#...........D
+      #######################################
+      """,
+  },
+  Level {
+    name: "The Undercroft",
+    carry_size: 3,
+    flood_time: 70s,
+    picture: """
+      #######################################
+      #.....................................#
+      #.....................................#
+      #....#=====#...............#=====#....#
+      #....=.........sssssssss.........=....#
+      #....=........sssssssssss........=....#
+      #....=........sssssKsssss........=....#
+      #....#........sssssssssss........#....#
+      #..............sssssssss..............#
+      #................sssss................#
+      #....#...........................#....#
+      #....=.......#====#.#====#.......=....#
+      #....=...........................=....#
+      #....=...........................=....#
+      #....#=====#...............#=====#....#
+      #..................@..................#
+      #.....................................#
+      ###################D###################
       """,
   },
 ]
