@@ -6,20 +6,23 @@ import io
 import screen_io { ScreenIo }
 import terminal
 import extra/term_ui as ui
-import ./game { Game }
-import ./levels { levels }
+import ./app { App, CellarNumber }
 import ./view
 
 // The Slime Has the Key: herd a slime through grates with a lantern, until it drops the door key.
-data Options is cli.Cli {}
+data Options {
+  cellar: CellarNumber = 1,  // start in cellar N
+}
+
+Options is cli.Cli { cellar as "--cellar N" }
 
 // How long the program has to finish after a signal such as SIGTERM.
 const time_to_stop = 5s
 
 // Takes over the terminal, runs the view until it ends, and then puts the terminal back.
-fn run_on_screen(edit game: Game) -> ui.Ending {
+fn run_on_screen(edit app: App) -> ui.Ending {
   (ending, received) = terminal.full_screen(time_to_stop, screen => with ScreenIo = screen.io() {
-    ui.run(edit game, (edit draft, edit provider) => with ui.View = edit provider {
+    ui.run(edit app, (edit draft, edit provider) => with ui.View = edit provider {
       view.show(edit draft)
     })
   })
@@ -30,9 +33,9 @@ fn run_on_screen(edit game: Game) -> ui.Ending {
 }
 
 fn main() -> u8 {
-  _ = cli.read<Options>("slime") catch e { return cli.report(e) }
-  var game = Game.new(levels[0], Random.below(Int.max_value()))
-  ending = run_on_screen(edit game) catch e {
+  options = cli.read<Options>("slime") catch e { return cli.report(e) }
+  var app = App.new(options.cellar, Random.below(Int.max_value()))
+  ending = run_on_screen(edit app) catch e {
     return io.report(1, "slime: can't use the terminal: {e}")
   }
 

@@ -1,0 +1,58 @@
+import ./bot
+
+fn ready_app(number: CellarNumber = 1) -> App {
+  var app = App.new(number, 1)
+  app.go_on()
+  app
+}
+
+fn App.play_to_end(edit self) {
+  while @phase is not :over {
+    if bot.next_step(@game) is some(direction) { @steer(direction) }
+    @tick()
+  }
+}
+
+test "the water waits for the first step, and during a pause" {
+  var app = ready_app()
+  app.tick()
+  expect app.game.time_left() == 90s
+  app.steer(:up)
+  app.tick()
+  app.pause()
+  paused_at = app.game.player
+  app.steer(:up)
+  app.tick()
+  expect app.game.time_left() == 89.9s and app.game.player == paused_at
+  app.go_on()
+  app.tick()
+  expect app.game.time_left() == 89.8s
+}
+
+test "a key that repeats quickly gives one step in a tick, and one more after it's let go" {
+  var app = ready_app()
+  start = app.game.player
+  for _ in 0..5 { app.steer(:up) }
+  expect app.game.player.y == start.y - 1
+  for _ in 0..5 { app.tick() }
+  expect app.game.player.y == start.y - 2
+}
+
+test "each escape leads to the next cellar, and the last to the first" {
+  var app = ready_app()
+  for next in [2, 3, 4, 5, 1] {
+    app.play_to_end()
+    expect app.game.outcome == :escaped
+    app.go_on()
+    expect app.number == next and app.phase == :ready and app.game.key is :swallowed(_)
+  }
+}
+
+test "drowning leads to another try at the same cellar" {
+  var app = ready_app(2)
+  app.steer(:up)
+  while app.phase is :playing { app.tick() }
+  expect app.phase == :over and app.game.outcome == :drowned
+  app.go_on()
+  expect app.number == 2 and app.phase == :ready and app.game.time_left() == 90s
+}
