@@ -1,26 +1,25 @@
 // What the screen shows, and what each key does.
 import extra/term_ui as ui
-import extra/tui { Key }
+import extra/tui { Frame, Key }
 import ./app { App }
 import ./board
 import ./cards
-import ./game { Game, tick_time }
+import ./game { tick_time }
 import ./grid { Direction }
+import ./hud
 
 // This runs again after every key or timer, so it changes the state only inside a handler.
 pub fn show(edit app: App) {
-  ui.label(
-    "{app.cellar_name()}   {key_status(app.game)}   Water {clock(app.game.time_left())}",
-    align: :center,
-  )
-  ui.canvas((edit frame) => {
-    tiles = app.game.cellar.tiles
-    column = (frame.columns - tiles.width * board.columns_per_spot) / 2
-    board.draw(edit frame, column, (frame.rows - tiles.height) / 2, app.game)
-    cards.draw(edit frame, app)
-  })
+  ui.with_size((columns, rows) => {
+    if columns < hud.width or rows < rows_needed(app) {
+      ui.text("Make the terminal at least {hud.width} by {rows_needed(app)}, or press Q to quit.")
 
-  ui.label("arrows or WASD run   Space hood the lantern   P pause   Q quit", align: :center)
+      // Nobody should drown in a cellar that they can't see.
+      app.pause()
+    } else {
+      ui.canvas((edit frame) => draw(edit frame, app))
+    }
+  })
 
   if app.phase is :playing and ui.every("tick", tick_time) { app.tick() }
   ui.intercept_keys(event => {
@@ -30,18 +29,17 @@ pub fn show(edit app: App) {
   })
 }
 
-fn key_status(game: Game) -> Text {
-  match game.key {
-    :swallowed(at) => "Key's blob {game.slime.blob_at(at).size}   drops below {game.carry_size}"
-    :dropped(_) => "The key is loose!"
-    :held => "You have the key"
-  }
+fn rows_needed(app: App) -> Int {
+  hud.rows_above + app.game.cellar.tiles.height + hud.rows_below
 }
 
-// Rounds up, so that 0:00 means that it's over.
-fn clock(time: Duration) -> Text {
-  seconds = time.ms().ceil_div(1000)
-  "{seconds / 60}:{(seconds % 60).zero_pad(2)}"
+fn draw(edit frame: Frame, app: App) {
+  tiles = app.game.cellar.tiles
+  top = (frame.rows - rows_needed(app)) / 2
+  board_left = (frame.columns - tiles.width * board.columns_per_spot) / 2
+  board.draw(edit frame, board_left, top + hud.rows_above, app.game)
+  hud.draw(edit frame, (frame.columns - hud.width) / 2, top, tiles.height, app)
+  cards.draw(edit frame, app)
 }
 
 // Caps Lock makes no difference.

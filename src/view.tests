@@ -1,5 +1,4 @@
 // A Session runs the view with no terminal.
-import extra/tui { Frame }
 import ./app { CellarNumber }
 import ./bot
 
@@ -36,7 +35,9 @@ test "it opens with the instructions, and Enter shows the cellar" {
   var screen = Screen.new()
   expect screen.type_keys("").contains("THE SLIME HAS THE KEY")
   text = screen.type_keys("\r")
-  for part in ["The Coal Hole", "@*", "o╖", "╫╫", "[]", "1:30", "Key's blob 21   drops below 9"] {
+  for part in [
+    "The Coal Hole", "@*", "o╖", "╫╫", "[]", "1:30", "21  drops below 9", "21 cells in 1 blob",
+  ] {
     expect text.contains(part)
   }
 }
@@ -94,4 +95,55 @@ test "a player who waits too long is told so" {
   var screen = Screen.new(), text = screen.type_keys("\rw")
   while screen.app.phase is not :over { text = screen.type_keys("") }
   expect text.contains("THE WATER CLOSES OVER YOU") and text.contains("0:00")
+}
+
+// Reads the numbers from "Key's blob ███░░░ 21  drops below 9".
+fn shown_sizes(text: Str) -> (Int, Int)? {
+  (before, after) = text.cut_text("  drops below ")
+  blob_size = try (try before.words().last()).to_int()
+  (blob_size, try (try (try after).words().first()).to_int())
+}
+
+test "the key is loose exactly when the size on the screen is below the limit on the screen" {
+  var screen = Screen.new(each(1, 2, 3, 4, 5)), text = screen.type_keys("\r"), has_dropped = false
+  while screen.app.game.key is not :held and screen.app.phase is not :over {
+    (size, limit) = shown_sizes(text) else panic("no sizes in {text}")
+    expect (screen.app.game.key is :dropped(_)) == (size < limit)
+    expect text.contains("Snatch it!") == (size < limit)
+    expect text.contains("o╖")
+    if size < limit { has_dropped = true }
+    text = screen.take_bots_turn()
+  }
+
+  expect has_dropped and text.contains("You have the key")
+}
+
+test "every cellar fits a terminal of 80 by 24" {
+  var screen = Screen.new(each(1, 2, 3, 4, 5))
+  expect screen.type_keys("\r").contains("Q quit")
+  expect screen.app.game.cellar.tiles.width * board.columns_per_spot <= hud.width
+}
+
+test "the game waits while the terminal is too small, and can still be left" {
+  var screen = Screen.new()
+  _ = screen.type_keys("\rw")
+  screen.session.resize((60, 24))
+  time_left = screen.app.game.time_left()
+  expect screen.type_keys("").contains("at least 78 by 19")
+  for keys in ["", "\r", "p"] { _ = screen.type_keys(keys) }
+  expect screen.app.game.time_left() == time_left
+
+  screen.session.resize((78, 19))
+  expect screen.type_keys("").contains("PAUSED")
+  screen.session.resize((78, 18))
+  _ = screen.type_keys("q")
+  expect screen.session.has_quit()
+}
+
+test "any keys can be typed on a screen of any size" (keys: List<u8>, columns: u8, rows: u8) {
+  var screen = Screen.new()
+  screen.session.resize((Int(columns), Int(rows)))
+  for key in keys.first_items(40) {
+    _ = screen.type_keys(["w", "a", "s", "d", " ", "\r", "p", "r", "\x1b", "x"][key % 10])
+  }
 }

@@ -1,0 +1,93 @@
+// The lines above and below the board.
+import extra/tui { Frame, Run, Style }
+import ./app { App }
+import ./game { Game }
+import ./levels { levels }
+
+pub const width = 78
+pub const rows_above = 2
+pub const rows_below = 2
+
+const faint = Style { dim: true }
+const gauge_width = 16
+const hurry_time = 15s
+
+// Draws around a space of `board_rows`, with the top left corner at this column and row.
+pub fn draw(edit frame: Frame, left: Int, top: Int, board_rows: Int, app: App) {
+  name = [
+    Run { text: "Cellar {app.number} of {levels.size}  ", style: faint },
+    Run { text: app.cellar_name(), style: Style { bold: true } },
+  ]
+  frame.put_row(left, top, name)
+  put_right(edit frame, left + width, top, water_gauge(app.game))
+  frame.put_row(left, top + 1, key_gauge(app.game))
+  put_right(edit frame, left + width, top + 1, census(app.game))
+
+  bottom = top + rows_above + board_rows
+  put_centered(edit frame, bottom, hint(app), Style { color: :yellow })
+  put_centered(
+    edit frame,
+    bottom + 1,
+    "Arrows or WASD run   Space lantern hood   P pause   Q quit",
+    faint,
+  )
+}
+
+fn put_right(edit frame: Frame, right: Int, row: Int, runs: [Run]) {
+  frame.put_row(right - runs.sum(run => run.text.char_count()), row, runs)
+}
+
+fn put_centered(edit frame: Frame, row: Int, text: Str, style: Style) {
+  frame.put((frame.columns - text.char_count()) / 2, row, text, style)
+}
+
+fn gauge(share: F64, style: Style) -> List<Run> {
+  filled = (share * F64(gauge_width)).round().to_int_clamped(0, gauge_width)
+  [
+    Run { text: "█".repeat(filled), style },
+    Run { text: "░".repeat(gauge_width - filled), style: faint },
+  ]
+}
+
+fn water_gauge(game: Game) -> List<Run> {
+  style = Style { color: if game.time_left() <= hurry_time { :red } else { :blue }, bold: true }
+
+  // This rounds up, so that 0:00 means that it's over.
+  seconds = game.time_left().ms().ceil_div(1000)
+  var runs: List<Run> = [Run { text: "Water " }]
+  runs.append(gauge(game.water_level(), style))
+  runs.push(Run { text: " {seconds / 60}:{(seconds % 60).zero_pad(2)}", style })
+  runs
+}
+
+fn key_gauge(game: Game) -> List<Run> {
+  gold = Style { color: :yellow, bold: true }
+  green = Style { color: :green, bold: true }
+  at = game.key.spot() else return [Run { text: "You have the key", style: gold }]
+  size = game.slime.blob_at(at).size
+  style = if game.key is :dropped(_) { gold } else { green }
+  var runs: List<Run> = [Run { text: "Key's blob " }]
+  runs.append(gauge(F64(size) / F64(game.slime.cells.size), style))
+  runs.push(Run { text: " {"{size}".pad_start(2)}", style })
+  runs.push(Run { text: "  drops below " })
+  runs.push(Run { text: "{game.carry_size}", style: gold })
+  runs
+}
+
+fn census(game: Game) -> List<Run> {
+  blobs = game.slime.blobs().size.with_noun("blob", "blobs")
+  [Run { text: "{game.slime.cells.size} cells in {blobs}", style: faint }]
+}
+
+fn hint(app: App) -> Str {
+  if app.phase is :ready { return "The water starts to rise at your first step." }
+  if app.phase is not :playing { return "" }
+  match app.game.key {
+    :held => "Run to the door!"
+    :dropped(_) => "The key has dropped! Snatch it!"
+    :swallowed(_) if app.game.is_hooded => "Your lantern is hooded, and the slime is at ease."
+    :swallowed(_) if app.game.slime.blobs().size > 1 =>
+      "It's split! Shave the bright piece again before they merge."
+    :swallowed(_) => "Press the slime against a grate, or into a corner."
+  }
+}
