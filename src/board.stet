@@ -1,80 +1,133 @@
 // Draws the cellar and what's in it. Everything has a glyph of its own, so that the game can be
 // played without color.
-import extra/tui { Color, Frame, Style }
+import extra/tui { Frame, Style }
 import ./game { Game }
 import ./grid { Spot }
+import ./light { Light }
+import ./paint { Rgb, rgb }
 
 // Two columns make a spot about square.
 pub const columns_per_spot = 2
 
 const key_glyph = "o╖"
 
-data Rgb { red: u8, green: u8, blue: u8 }
-
-fn rgb(hex: u32) -> Rgb {
-  Rgb { red: u8.wrap(hex >> 16), green: u8.wrap(hex >> 8), blue: u8.wrap(hex) }
-}
-
-fn Rgb.color(self) -> Color { :rgb(@red, @green, @blue) }
-
-// Goes a share of the way from this color to the other.
-fn Rgb.mix(self, other: Rgb, share: F64) -> Rgb {
-  Rgb {
-    red: between(@red, other.red, share),
-    green: between(@green, other.green, share),
-    blue: between(@blue, other.blue, share),
-  }
-}
-
-fn between(from: u8, to: u8, share: F64) -> u8 {
-  u8((F64(from) + (F64(to) - F64(from)) * share).to_int_clamped(0, 255))
-}
-
-const lamplight = rgb(0xffb450)
 const flagstone = rgb(0x16141a)
 const brick = rgb(0x4a4048)
 const mortar = rgb(0x2e282f)
 const iron = rgb(0xb4bcc8)
 const oak = rgb(0x8a5220)
 const gold = rgb(0xffd83c)
-const slime_green = rgb(0x4cc03c)
-const slime_shine = rgb(0x7ee060)
+const lamplight = rgb(0xffb450)
+const shallows = rgb(0x14283c)
+const depths = rgb(0x143c78)
+const foam = rgb(0x5088b8)
 const white = rgb(0xffffff)
+
+// The blob that carries the key stands out from the rest.
+table Breed | glyph: Str | skin: Rgb     | shine: Rgb {
+  carrier   | "▒▒"       | rgb(0x48b838) | rgb(0x64d448)
+  stray     | "░░"       | rgb(0x1c7458) | rgb(0x349474)
+}
 
 data Look { glyph: Text, ink: Rgb, paper: Rgb }
 
 // Draws the board with its top left corner at this column and row.
 pub fn draw(edit frame: Frame, column: Int, row: Int, game: Game) {
   light = game.light()
+  slime_looks = slime_looks(game, light)
   for spot in game.cellar.tiles.spots() {
-    look = look_at(game, spot)
-    paper = look.paper.mix(lamplight, 0.55 * light.glare(spot).powi(2) + 0.1 * light.glare(spot))
-    style = Style { color: look.ink.color(), background: paper.color(), bold: true }
+    scenery = scenery_look(game, light, spot)
+    look = figure_look(game, spot, scenery.paper) else slime_looks.get(spot) else scenery
+    style = Style { color: look.ink.color(), background: look.paper.color(), bold: true }
     frame.put(column + spot.x * columns_per_spot, row + spot.y, look.glyph, style)
   }
 }
 
-fn look_at(game: Game, spot: Spot) -> Look {
+// The player or the key, which are drawn over all else.
+fn figure_look(game: Game, spot: Spot, ground: Rgb) -> Look? {
   if spot == game.player {
-    return Look { glyph: if game.is_hooded { "@." } else { "@*" }, ink: white, paper: flagstone }
+    if game.is_hooded { return Look { glyph: "@.", ink: white, paper: ground } }
+    return Look { glyph: "@*", ink: flagstone, paper: lamplight.mix(white, 0.6) }
   }
 
   if game.key == :swallowed(spot) {
     return Look { glyph: key_glyph, ink: flagstone, paper: gold }
   }
 
-  if game.key == :dropped(spot) {
-    return Look { glyph: key_glyph, ink: gold, paper: flagstone }
+  if game.key != :dropped(spot) { return none }
+  if is_flashing(game) {
+    return Look { glyph: key_glyph, ink: flagstone, paper: white }
   }
 
-  if game.slime.has(spot) {
-    return Look { glyph: "░░", ink: slime_shine, paper: slime_green }
+  Look { glyph: key_glyph, ink: gold, paper: ground }
+}
+
+fn is_flashing(game: Game) -> Bool { game.ticks_left / 3 % 2 == 0 }
+
+fn slime_looks(game: Game, light: Light) -> Map<Spot, Look> {
+  var looks = Map<Spot, Look>()
+  for blob in game.slime.blobs() {
+    breed: Breed = if game.key is :swallowed(at) and blob.has(at) { :carrier } else { :stray }
+    for cell in blob {
+      // The top of a blob catches what light there is.
+      gloss = if game.slime.has(cell.step(:up)) { 0.0 } else { 0.18 }
+      paper = breed.skin.mix(white, gloss).mix(lamplight, 0.3 * light.glare(cell))
+      looks[cell] = if game.cellar.tile(cell) is :grate {
+        Look { glyph: "╬╬", ink: flagstone, paper }
+      } else {
+        Look { glyph: breed.glyph, ink: paper.mix(breed.shine, 0.6), paper }
+      }
+    }
+
+    if face_spot(game, blob) is some(face) {
+      glyph = if blob.any(cell => light.glare(cell) > 0.4) { "><" } else { "••" }
+      looks[face] = Look { glyph, ink: flagstone, paper: breed.shine }
+    }
   }
 
-  match game.cellar.tile(spot) {
-    :floor => Look { glyph: "  ", ink: white, paper: flagstone }
-    :grate => Look { glyph: "╫╫", ink: iron, paper: flagstone }
+  looks
+}
+
+// The cell nearest the middle of a blob that the key isn't in.
+fn face_spot(game: Game, blob: [Spot]) -> Spot? {
+  middle = Spot {
+    x: (blob.sum(cell => cell.x) + blob.size / 2) / blob.size,
+    y: blob.sum(cell => cell.y) / blob.size,
+  }
+
+  blob
+    .filter(cell => game.key.spot() != cell)
+    .min_by(cell => (cell.distance_to(middle), cell.y, cell.x))
+}
+
+fn scenery_look(game: Game, light: Light, spot: Spot) -> Look {
+  depth = water_depth(game, spot)
+  ground = if depth > 0.0 { shallows.mix(depths, depth) } else { flagstone }
+  unlit = match game.cellar.tile(spot) {
+    :floor if depth > 0.0 => Look { glyph: ripple(game, spot), ink: foam, paper: ground }
+    :floor => Look { glyph: "  ", ink: white, paper: ground }
+    :grate => Look { glyph: "╫╫", ink: iron, paper: ground }
     :wall => Look { glyph: if spot.y % 2 == 0 { "┴┬" } else { "┬┴" }, ink: mortar, paper: brick }
+    :door if game.key is :held and is_flashing(game) => Look { glyph: "[]", ink: oak, paper: gold }
     :door => Look { glyph: "[]", ink: gold, paper: oak }
+  }
+
+  glare = light.glare(spot)
+  Look { ..unlit, paper: unlit.paper.mix(lamplight, glare * (0.2 + 0.45 * glare)) }
+}
+
+// The water creeps up from the bottom of the screen, with a wavy edge. It's above 0 where it has
+// arrived, and reaches about 1.
+fn water_depth(game: Game, spot: Spot) -> F64 {
+  rows = F64(game.cellar.tiles.height - 1)
+  wave = 0.4 * (0.5 * F64(spot.x) + 0.15 * F64(game.ticks_left)).sin()
+  game.water_level() - (rows - F64(spot.y) - 0.5 + wave) / rows
+}
+
+fn ripple(game: Game, spot: Spot) -> Str {
+  match (spot.x * 3 + spot.y * spot.y * 5 + game.ticks_left / 6) % 13 {
+    0 => "~ "
+    1 => " ~"
+    else => "  "
   }
 }
