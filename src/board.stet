@@ -11,15 +11,16 @@ pub const columns_per_spot = 2
 
 const key_glyph = "o╖"
 
+// The water and the light are vivid, since a terminal with 256 colors would round them to gray.
 const flagstone = rgb(0x16141a)
 const brick = rgb(0x4a4048)
 const mortar = rgb(0x2e282f)
 const iron = rgb(0xb4bcc8)
 const oak = rgb(0x8a5220)
 const gold = rgb(0xffd83c)
-const lamplight = rgb(0xffb450)
-const shallows = rgb(0x14283c)
-const depths = rgb(0x143c78)
+const lamplight = rgb(0xffa818)
+const shallows = rgb(0x041860)
+const depths = rgb(0x083888)
 const foam = rgb(0x5088b8)
 const white = rgb(0xffffff)
 
@@ -36,8 +37,8 @@ pub fn draw(edit frame: Frame, column: Int, row: Int, game: Game) {
   light = game.light()
   slime_looks = slime_looks(game, light)
   for spot in game.cellar.tiles.spots() {
-    scenery = scenery_look(game, light, spot)
-    look = figure_look(game, spot, scenery.paper) else slime_looks.get(spot) else scenery
+    beneath = slime_looks.get(spot) else scenery_look(game, light, spot)
+    look = figure_look(game, spot, beneath.paper) else beneath
     style = Style { color: look.ink.color(), background: look.paper.color(), bold: true }
     frame.put(column + spot.x * columns_per_spot, row + spot.y, look.glyph, style)
   }
