@@ -41,6 +41,15 @@ pub type Game {
   claim if @outcome is :escaped { @key is :held }
   claim (@outcome is :drowned) == (@ticks_left == 0)
 
+  // Nothing that happens changes the number of slime cells, the carrying size or the cellar, or
+  // takes the key from the player's hand.
+  claim every method {
+    @slime.cells.size == old @slime.cells.size
+      and @carry_size == old @carry_size
+      and identical(@cellar, old @cellar)
+      and if old @key is :held { @key is :held }
+  }
+
 pub fn Game.new(level: Level, seed: Int) -> Game {
   cellar = Cellar.new(level.picture)
   [player] = find_marks(level.picture, '@') else panic("a level has one player")
@@ -68,7 +77,9 @@ pub fn Game.walk(edit self, direction: Direction) {
   claim identical(self, Game { ..old self, player: @player, key: @key, outcome: @outcome })
   claim if old @outcome is :undecided {
     ahead = (old @player).step(direction)
-    @key == (if old @key == :dropped(ahead) { :held } else { old @key })
+    is_clear = @cellar.tile(ahead) is :floor and not @slime.has(ahead)
+    @player == (if is_clear { ahead } else { old @player })
+      and @key == (if old @key == :dropped(ahead) { :held } else { old @key })
       and (@outcome is :escaped) == (@key is :held and @cellar.tile(ahead) is :door)
   } else {
     identical(self, old self)
@@ -90,7 +101,7 @@ pub fn Game.light(self) -> Light {
 
 // Lets `tick_time` pass.
 pub fn Game.tick(edit self) {
-  claim @slime.cells.size == old @slime.cells.size
+  claim @player == old @player and (@key is :held) == (old @key is :held)
   claim if old @outcome is :undecided {
     @ticks_left == old @ticks_left - 1 and @outcome is not :escaped
   } else {
@@ -109,13 +120,12 @@ pub fn Game.time_left(self) -> Duration { tick_time * @ticks_left }
 pub fn Game.water_level(self) -> F64 { 1.0 - F64(@ticks_left) / F64(@flood_ticks) }
 
 fn Game.move_slime(edit self) {
-  claim @slime.cells.size == old @slime.cells.size
-
   light = @light()
   dropped_key = if @key is :dropped(at) { some(at) } else { none }
   around = Surroundings { cellar: @cellar, light, player: @player, dropped_key }
   for flow in instinct.plan(around, @slime, edit @rng) {
     invariant @slime.cells.size == old @slime.cells.size
+    invariant (@key is :held) == (old @key is :held)
 
     @ooze(flow)
   }
@@ -125,11 +135,10 @@ fn Game.move_slime(edit self) {
   }
 }
 
+// Makes one of the flows that instinct.stet proposed.
 fn Game.ooze(edit self, flow: Flow) {
   require @slime.has(flow.from) and not @slime.has(flow.to)
   require @cellar.tile(flow.to).admits_slime and flow.to != @player
-
-  claim @slime.cells.size == old @slime.cells.size
 
   // A cell that drains away leaves the key to a neighbor, so the key never jumps or falls out of a
   // blob that could carry it.

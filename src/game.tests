@@ -1,3 +1,5 @@
+import graph
+
 fn game_of(picture: Str, carry_size: CarrySize = 3, seed: Int = 1) -> Game {
   Game.new(Level { name: "Test", carry_size, flood_time: 100s, picture }, seed)
 }
@@ -116,4 +118,46 @@ test "the water can't catch a player who has escaped" {
   for direction in [Direction.right, :left] { game.walk(direction) }
   for _ in 0..1001 { game.tick() }
   expect game.outcome == :escaped and game.time_left() == 100s
+}
+
+type Move = walk(Direction) | hood | wait
+
+// A cramped cellar of 7 by 7, with a random mix of walls, grates and slime.
+fn jumble(seed: Int) -> Text {
+  var rng = random.new(seed)
+  var marks = List.filled_by(46, _ => ".....ssss=#".bytes[rng.below(11)])
+  marks.extend("@KD")
+  rng.shuffle(edit marks)
+  marks.chunks(7).map(row => row.utf8_lossy()).join("\n")
+}
+
+// The size of the blob that covers a spot, worked out from the spec's words.
+fn plain_blob_size(cells: [Spot], start: Spot) -> Int {
+  if not cells.has(start) { return 0 }
+  graph.reachable([start], cell => {
+    cells.filter(other => (other.x - cell.x).abs() + (other.y - cell.y).abs() == 1)
+  }).size
+}
+
+test "the slime's cells and the key follow the spec in any cellar, whatever the player does" (
+  seed: Int,
+  extra_size: u8,
+  moves: List<Move>,
+) {
+  picture = jumble(seed)
+  carry_size = 2 + extra_size % 8
+  var game = game_of(picture, carry_size, seed)
+  for move in moves.first_items(100) {
+    match move {
+      :walk(direction) => game.walk(direction)
+      :hood => game.toggle_hood()
+      :wait => for _ in 0..5 { game.tick() }
+    }
+
+    cells = game.slime.cells.keys()
+    expect cells.size == picture.count("s") + 1
+    if game.key.spot() is some(at) {
+      expect (game.key is :dropped(_)) == (plain_blob_size(cells, at) < carry_size)
+    }
+  }
 }
