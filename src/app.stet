@@ -5,7 +5,7 @@ import ./game { Game }
 import ./grid { Direction }
 import ./levels { levels }
 
-pub type CellarNumber = Int where 1 <= it <= levels.size
+pub type CellarNumber = Int where 1 <= it <= levels.size, "there's no such cellar"
 
 pub type Phase =
   // The instructions are showing.

@@ -36,3 +36,15 @@ test "it says so if there's no terminal" {
   Terminal.attached = false
   expect main() == 1 and Log.lines.any(line => line.contains("can't use the terminal"))
 }
+
+test "--cellar chooses where to start" {
+  run_as_written()
+  Env.arguments = ["--cellar", "5"]
+  Stdin.after(1s, "q")
+  expect main() == 0 and Stdout.out.contains("Undercroft")
+}
+
+test "a cellar that doesn't exist is refused" {
+  Env.arguments = ["--cellar", each("0", "6")]
+  expect main() == 2 and Log.lines.any(line => line.contains("no such cellar"))
+}
