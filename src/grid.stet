@@ -1,5 +1,4 @@
 // Places on a square grid, and a rectangle that holds a value for each.
-import arrays
 
 // `x` grows to the right, and `y` downward.
 pub data Spot { x: Int, y: Int }
@@ -24,8 +23,16 @@ pub fn Spot.step(self, direction: Direction) -> Spot {
 
 // The eight spots around this one, clockwise from the top. Those at even positions touch it.
 pub fn Spot.ring(self) -> [Spot; 8] {
-  offsets = [(0, -1), (1, -1), (1, 0), (1, 1), (0, 1), (-1, 1), (-1, 0), (-1, -1)]
-  arrays.map(offsets, ((dx, dy)) => Spot { x: @x + dx, y: @y + dy })
+  [
+    Spot { x: @x, y: @y - 1 },
+    Spot { x: @x + 1, y: @y - 1 },
+    Spot { x: @x + 1, y: @y },
+    Spot { x: @x + 1, y: @y + 1 },
+    Spot { x: @x, y: @y + 1 },
+    Spot { x: @x - 1, y: @y + 1 },
+    Spot { x: @x - 1, y: @y },
+    Spot { x: @x - 1, y: @y - 1 },
+  ]
 }
 
 // As the crow flies.

@@ -3,7 +3,6 @@
 //
 // This module only proposes flows. game.stet checks each one and makes it, so no rule of the game
 // depends on the weights here.
-import arrays
 import random { Rng }
 import ./cellar { Cellar }
 import ./grid { Direction, Grid, Spot, touches }
@@ -189,7 +188,7 @@ fn can_leave(around: Surroundings, body: Set<Spot>, cell: Spot) -> Bool {
 
 // Whether the cells that touch this one need it to reach each other, within the ring around it.
 fn is_neck(body: Set<Spot>, cell: Spot) -> Bool {
-  filled = arrays.map(cell.ring(), spot => body.has(spot))
+  filled = cell.ring().map(spot => body.has(spot))
   var groups = 0
   for edge in 0..8 by 2 {
     // Count each group at its last cell, going clockwise.
