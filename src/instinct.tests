@@ -117,3 +117,10 @@ test "a thread that's stretched past the lantern doesn't stay there" {
   _ = scene.run(5)
   expect scene.player.ring().all(spot => not scene.slime.has(spot))
 }
+
+test "pieces that are a step apart join in the dark, but not in the light" {
+  is_lit = each(true, false)
+  var scene = Scene.new("ss.ss@", each(0..5), is_lit)
+  _ = scene.run(50)
+  expect scene.slime.blobs().size == if is_lit { 2 } else { 1 }
+}
