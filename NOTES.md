@@ -16,3 +16,16 @@
 5. Nothing gets into a wall, I never pass through a grate, and the slime never covers me.
 6. I escape only by bringing the key to the door, and I drown only when the water is at the top.
 7. Every cellar can be won, and none wins itself.
+
+## Other rules that a player would notice
+- The slime only splits in the light: on a grate, against a wall, or where it's stretched to a
+  thread beside the lantern. Two blobs don't join at a lit spot.
+- Walls block the light, and a grate halves it.
+- The slime blocks the player's way, and does no other harm.
+- The key drifts from cell to cell, and leans away from the light and toward the thick of its blob.
+- A dropped key stays where it fell, and draws the blobs toward it. It can be snatched from a grate,
+  or from under a blob that's too small to lift it.
+- The player runs at most ten steps a second, however fast the keyboard repeats.
+- The water waits until the first step, during a pause, and while the terminal is too small.
+- After drowning, the player tries the same cellar again. The slime behaves differently each time,
+  and nothing is saved between runs.
