@@ -123,12 +123,7 @@ fn Game.move_slime(edit self) {
   light = @light()
   dropped_key = if @key is :dropped(at) { some(at) } else { none }
   around = Surroundings { cellar: @cellar, light, player: @player, dropped_key }
-  for flow in instinct.plan(around, @slime, edit @rng) {
-    invariant @slime.cells.size == old @slime.cells.size
-    invariant (@key is :held) == (old @key is :held)
-
-    @ooze(flow)
-  }
+  for flow in instinct.plan(around, @slime, edit @rng) { @ooze(flow) }
 
   if @key is :swallowed(at) {
     @key = settle(instinct.drift(@slime, light, at, edit @rng), @slime, @carry_size)

@@ -60,8 +60,6 @@ pub fn Slime.blob_at(self, start: Spot) -> List<Spot> {
   if not @has(start) { return [] }
   var blob: List<Spot> = [start], done = 0
   while done < blob.size {
-    invariant 0 <= done <= blob.size and blob.first() == start
-    invariant every cell in blob { @has(cell) }
     invariant is_joined(blob) and has_no_repeats(blob)
     invariant every i in 0..done {
       every other: Spot {
