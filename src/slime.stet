@@ -91,11 +91,55 @@ fn Slime.join(self, edit blob: List<Spot>, beside: Size, neighbor: Spot) {
   if @has(neighbor) and not blob.has(neighbor) { blob.push(neighbor) }
 }
 
+// The cells are one whole blob: they're slime, chains join them, and no other slime touches them.
+pub spec fn Slime.is_blob(self, blob: [Spot]) -> Bool {
+  blob.size > 0
+    and blob.all(cell => @has(cell))
+    and is_joined(blob)
+    and has_no_repeats(blob)
+    and @is_closed(blob)
+}
+
+// No slime touches these cells without being one of them.
+pub spec fn Slime.is_closed(self, cells: [Spot]) -> Bool {
+  every cell in cells {
+    every other: Spot {
+      if @has(other) and touches(cell, other) { cells.has(other) }
+    }
+  }
+}
+
+// A blob lies all inside a closed group of cells, or all outside it.
+pub proof fn Slime.all_or_none(self, blob: [Spot], group: [Spot]) {
+  require @is_blob(blob) and @is_closed(group)
+
+  claim every cell in blob { group.has(cell) == group.has(blob[0]) }
+}
+
 pub fn Slime.blobs(self) -> List<List<Spot>> {
+  claim every blob in result { @is_blob(blob) }
+
+  // Each cell is in one of them, and in only one.
+  claim every cell in @cells { result.any(blob => blob.has(cell)) }
+  claim every i in 0..result.size {
+    every j in 0..i { result[i].all(cell => not result[j].has(cell)) }
+  }
+
   var blobs = List<List<Spot>>(), seen = Set<Spot>()
   for cell in @cells {
+    invariant every blob in blobs { @is_blob(blob) }
+    invariant every spot: Spot { seen.has(spot) == blobs.any(blob => blob.has(spot)) }
+    invariant every spot in @cells { _rest.has(spot) or seen.has(spot) }
+    invariant every i in 0..blobs.size {
+      every j in 0..i { blobs[i].all(spot => not blobs[j].has(spot)) }
+    }
+
     if seen.has(cell) { continue }
     blob = @blob_at(cell)
+    prove every earlier in blobs { blob.all(spot => not earlier.has(spot)) } by {
+      @all_or_none(blob, earlier)
+    }
+
     seen.extend(blob)
     blobs.push(blob)
   }
