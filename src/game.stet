@@ -40,17 +40,33 @@ pub type Game {
   // Nobody escapes without the key, and the player drowns exactly when the water is at the top.
   claim if @outcome is :escaped { @key is :held }
   claim (@outcome is :drowned) == (@ticks_left == 0)
+  claim @ticks_left <= @flood_ticks
 
-  // Nothing that happens changes the number of slime cells, the carrying size or the cellar, or
-  // takes the key from the player's hand.
+  // Nothing that happens changes the number of slime cells, the carrying size, the time allowed or
+  // the cellar, or takes the key from the player's hand.
   claim every method {
     @slime.cells.size == old @slime.cells.size
       and @carry_size == old @carry_size
+      and @flood_ticks == old @flood_ticks
       and identical(@cellar, old @cellar)
       and if old @key is :held { @key is :held }
   }
 
+  // The water never goes down, and an ending is final.
+  claim every method {
+    @ticks_left <= old @ticks_left
+      and if old @outcome is not :undecided { @outcome == old @outcome }
+  }
+
 pub fn Game.new(level: Level, seed: Int) -> Game {
+  claim result.carry_size == level.carry_size
+
+  // The player has all of the level's time, to the last whole tick.
+  claim 0s <= level.flood_time - result.time_left() < tick_time
+  claim result.ticks_left == result.flood_ticks
+
+  claim result.outcome is :undecided and result.key is not :held and not result.is_hooded
+
   cellar = Cellar.new(level.picture)
   [player] = find_marks(level.picture, '@') else panic("a level has one player")
   [key_spot] = find_marks(level.picture, 'K') else panic("a level has one key")
@@ -93,7 +109,11 @@ pub fn Game.walk(edit self, direction: Direction) {
 }
 
 // A hooded lantern gives no light, so the player can go around the slime without pushing it.
-pub fn Game.toggle_hood(edit self) { @is_hooded = not @is_hooded }
+pub fn Game.toggle_hood(edit self) {
+  claim identical(self, Game { ..old self, is_hooded: not old @is_hooded })
+
+  @is_hooded = not @is_hooded
+}
 
 pub fn Game.light(self) -> Light {
   if @is_hooded { Light.darkness() } else { Light.cast(@cellar, @player) }
@@ -101,7 +121,8 @@ pub fn Game.light(self) -> Light {
 
 // Lets `tick_time` pass.
 pub fn Game.tick(edit self) {
-  claim @player == old @player and (@key is :held) == (old @key is :held)
+  claim @player == old @player and @is_hooded == old @is_hooded
+  claim (@key is :held) == (old @key is :held)
   claim if old @outcome is :undecided {
     @ticks_left == old @ticks_left - 1 and @outcome is not :escaped
   } else {
