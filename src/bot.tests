@@ -1,4 +1,5 @@
-// A plain player for the tests, who runs straight at the key and then at the door.
+// Players for the tests. The plain one runs straight at the key and then at the door.
+import random { Rng }
 import ./game { Game }
 import ./grid { Direction, Spot }
 
@@ -24,4 +25,32 @@ fn step_toward(game: Game, goal: Spot, avoids_slime: Bool) -> Direction? {
   }
 
   none
+}
+
+// A player who harries the slime, but also dashes off, stands about and fiddles with the hood. It
+// never takes the key, so the slime keeps dropping and swallowing it until the water wins.
+pub type Fidget { rng: Rng, whim: Whim = :chase }
+
+type Whim = chase | dash(Direction) | stand
+
+pub fn Fidget.new(seed: Int) -> Fidget { Fidget { rng: random.stream(seed, 2) } }
+
+// Does what the player does between two ticks.
+pub fn Fidget.act(edit self, edit game: Game) {
+  if @rng.chance(0.15) {
+    @whim = match @rng.below(8) {
+      0 => :stand
+      1 | 2 => :dash(Direction.all[@rng.below(4)])
+      else => :chase
+    }
+  }
+
+  if @rng.chance(if game.is_hooded { 0.1 } else { 0.02 }) { game.toggle_hood() }
+  direction = match @whim {
+    :chase => next_step(game) else return
+    :dash(way) => way
+    :stand => return
+  }
+
+  if game.key != :dropped(game.player.step(direction)) { game.walk(direction) }
 }

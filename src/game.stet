@@ -144,7 +144,15 @@ fn Game.move_slime(edit self) {
   light = @light()
   dropped_key = if @key is :dropped(at) { some(at) } else { none }
   around = Surroundings { cellar: @cellar, light, player: @player, dropped_key }
-  for flow in instinct.plan(around, @slime, edit @rng) { @ooze(flow) }
+  flows = instinct.plan(around, @slime, edit @rng)
+  for done, flow in flows {
+    invariant every spot: Spot {
+      @slime.has(spot) == (old @slime).has_after(flows[..done], spot)
+    }
+
+    @ooze(flow)
+    prove flows[..done + 1][..done] == flows[..done]
+  }
 
   if @key is :swallowed(at) {
     @key = settle(instinct.drift(@slime, light, at, edit @rng), @slime, @carry_size)
@@ -155,6 +163,14 @@ fn Game.move_slime(edit self) {
 fn Game.ooze(edit self, flow: Flow) {
   require @slime.has(flow.from) and not @slime.has(flow.to)
   require @cellar.tile(flow.to).admits_slime and flow.to != @player
+
+  // No plan can fail those checks, and so stop the game.
+  proved require @slime.has(flow.from) and not @slime.has(flow.to)
+  proved require @cellar.tile(flow.to).admits_slime and flow.to != @player
+
+  claim every spot: Spot {
+    @slime.has(spot) == (spot == flow.to or (spot != flow.from and (old @slime).has(spot)))
+  }
 
   // A cell that drains away leaves the key to a neighbor, so the key never jumps or falls out of a
   // blob that could carry it.
@@ -168,6 +184,9 @@ fn Game.ooze(edit self, flow: Flow) {
   var key_spot = @key.spot()
   if @key == :swallowed(flow.from) {
     neighbors = @slime.neighbors(flow.from)
+
+    // A blob that carries the key has a second cell, so this choice can't stop the game.
+    prove neighbors.size > 0
     key_spot = neighbors[@rng.below(neighbors.size)]
   }
 

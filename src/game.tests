@@ -1,4 +1,6 @@
 import graph
+import ./bot { Fidget }
+import ./levels { levels }
 
 fn game_of(picture: Str, carry_size: CarrySize = 3, seed: Int = 1) -> Game {
   Game.new(Level { name: "Test", carry_size, flood_time: 100s, picture }, seed)
@@ -139,6 +141,14 @@ fn plain_blob_size(cells: [Spot], start: Spot) -> Int {
   }).size
 }
 
+fn expect_spec_is_kept(game: Game, picture: Str, carry_size: CarrySize) {
+  cells = game.slime.cells.keys()
+  expect cells.size == picture.count("s") + 1
+  if game.key.spot() is some(at) {
+    expect (game.key is :dropped(_)) == (plain_blob_size(cells, at) < carry_size)
+  }
+}
+
 test "the slime's cells and the key follow the spec in any cellar, whatever the player does" (
   seed: Int,
   extra_size: u8,
@@ -154,10 +164,21 @@ test "the slime's cells and the key follow the spec in any cellar, whatever the 
       :wait => for _ in 0..5 { game.tick() }
     }
 
-    cells = game.slime.cells.keys()
-    expect cells.size == picture.count("s") + 1
-    if game.key.spot() is some(at) {
-      expect (game.key is :dropped(_)) == (plain_blob_size(cells, at) < carry_size)
-    }
+    expect_spec_is_kept(game, picture, carry_size)
   }
+}
+
+test "they follow it in the real cellars too, until the water wins" {
+  set_time_limit(120s)
+  level = levels[each(0..levels.size)]
+  seed = each(0..2)
+  var game = Game.new(level, seed), player = Fidget.new(seed), has_dropped = false
+  while game.outcome is :undecided {
+    player.act(edit game)
+    game.tick()
+    expect_spec_is_kept(game, level.picture, level.carry_size)
+    if game.key is :dropped(_) { has_dropped = true }
+  }
+
+  expect has_dropped and game.outcome == :drowned
 }

@@ -1,8 +1,8 @@
 // How the slime wants to move. A blob moves as an amoeba does: the cell that's least at ease drains
 // away, and wells up at the most pleasant spot on the blob's rim.
 //
-// This module only proposes flows. game.stet checks each one and makes it, so no rule of the game
-// depends on the weights here.
+// This module only proposes flows, which game.stet makes. They're proved legal whatever the weights
+// here are.
 import random { Rng }
 import ./cellar { Cellar }
 import ./grid { Direction, Grid, Spot, touches }
@@ -46,10 +46,20 @@ pub data Surroundings {
   dropped_key: Spot? = none,
 }
 
+pub spec fn Surroundings.has_room_at(self, spot: Spot) -> Bool {
+  @cellar.tile(spot) is :floor | :grate and spot != @player
+}
+
 // Returns one tick's flows, in the order that they have to be made.
 pub fn plan(around: Surroundings, take slime: Slime, edit rng: Rng) -> List<Flow> {
+  claim (old slime).can_make(result)
+  claim every flow in result { around.has_room_at(flow.to) }
+
   var flows = List<Flow>()
   for blob in slime.blobs() {
+    invariant (old slime).can_make(flows)
+    invariant every spot: Spot { slime.has(spot) == (old slime).has_after(flows, spot) }
+
     // An earlier blob may have merged with this one, and moved its cells.
     var anchor = blob.first_where(cell => slime.has(cell)) else continue
     body = slime.blob_at(anchor)
@@ -57,6 +67,9 @@ pub fn plan(around: Surroundings, take slime: Slime, edit rng: Rng) -> List<Flow
     scent = scent_of(around.cellar, lures)
     effort = mood_of(body, around.light, lures).speed * F64(body.size).sqrt()
     for _ in 0..(effort + rng.float()).to_int_clamped(0, body.size) {
+      invariant (old slime).can_make(flows)
+      invariant every spot: Spot { slime.has(spot) == (old slime).has_after(flows, spot) }
+
       flow = best_flow(around, slime, Set.of(slime.blob_at(anchor)), scent, edit rng) else continue
       slime.flow(flow)
       flows.push(flow)
@@ -129,24 +142,31 @@ fn best_flow(
   scent: Grid<Int?>,
   edit rng: Rng,
 ) -> Flow? {
+  proved require every cell in body { slime.has(cell) }
+
+  claim if result is some(flow) {
+    slime.has(flow.from) and not slime.has(flow.to) and around.has_room_at(flow.to)
+  }
+
   // A scent differs more across a large blob, which the same pull would stretch into a worm.
   pull = longing / F64(body.size).sqrt()
-  (from, unease_before) = try body.keys()
-    .filter(cell => can_leave(around, body, cell))
-    .map(cell => (cell, unease(around, body, scent, pull, cell) + itch(around, cell) * rng.float()))
-    .max_by(((_, score)) => score)
+  leavers = body.keys().filter(cell => can_leave(around, body, cell))
+  uneases_before = leavers.map(cell => {
+    unease(around, body, scent, pull, cell) + itch(around, cell) * rng.float()
+  })
 
+  worst = try uneases_before.find_max_by(score => score)
+  from = leavers[worst]
   body.swap_remove(from)
   rim = if body.is_empty() { rim_of([from]) } else { rim_of(body.keys()) }
-  (to, unease_after) = try rim
-    .filter(spot => can_enter(around, slime, body, from, spot))
-    .map(spot => {
-      drag = viscosity * from.distance_to(spot)
-      (spot, unease(around, body, scent, pull, spot) + drag - restlessness * rng.float())
-    })
-    .min_by(((_, score)) => score)
+  openings = rim.filter(spot => can_enter(around, slime, body, from, spot))
+  uneases_after = openings.map(spot => {
+    drag = viscosity * from.distance_to(spot)
+    unease(around, body, scent, pull, spot) + drag - restlessness * rng.float()
+  })
 
-  if unease_after < unease_before { Flow { from, to } } else { none }
+  best = try uneases_after.find_min_by(score => score)
+  if uneases_after[best] < uneases_before[worst] { Flow { from, to: openings[best] } } else { none }
 }
 
 // The most that chance adds to a cell's wish to leave. Slime slips onto a grate readily, but can't

@@ -21,6 +21,7 @@ pub fn Slime.neighbors(self, spot: Spot) -> List<Spot> {
 // This is the only way that the slime changes.
 pub fn Slime.flow(edit self, flow: Flow) {
   require @has(flow.from) and not @has(flow.to)
+  proved require @has(flow.from) and not @has(flow.to)
 
   claim @cells.size == old @cells.size
   claim every spot: Spot {
@@ -29,6 +30,19 @@ pub fn Slime.flow(edit self, flow: Flow) {
 
   @cells.swap_remove(flow.from)
   @cells.add(flow.to)
+}
+
+// Whether a spot would be slime after these flows.
+pub spec fn Slime.has_after(self, flows: [Flow], spot: Spot) -> Bool {
+  last = flows.last() else return @has(spot)
+  spot == last.to or (spot != last.from and @has_after(flows[..flows.size - 1], spot))
+}
+
+// Made in order, each of these flows takes a cell that's there to a spot that's free.
+pub spec fn Slime.can_make(self, flows: [Flow]) -> Bool {
+  every i, flow in flows {
+    @has_after(flows[..i], flow.from) and not @has_after(flows[..i], flow.to)
+  }
 }
 
 // Each cell after the first touches an earlier one, so a chain joins it to the first.
