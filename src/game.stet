@@ -168,9 +168,7 @@ fn Game.ooze(edit self, flow: Flow) {
   proved require @slime.has(flow.from) and not @slime.has(flow.to)
   proved require @cellar.tile(flow.to).admits_slime and flow.to != @player
 
-  claim every spot: Spot {
-    @slime.has(spot) == (spot == flow.to or (spot != flow.from and (old @slime).has(spot)))
-  }
+  claim @slime.follows(old @slime, flow)
 
   // A cell that drains away leaves the key to a neighbor, so the key never jumps or falls out of a
   // blob that could carry it.

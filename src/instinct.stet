@@ -50,6 +50,9 @@ pub spec fn Surroundings.has_room_at(self, spot: Spot) -> Bool {
   @cellar.tile(spot) is :floor | :grate and spot != @player
 }
 
+// The faint edge of the light doesn't count. This number is part of the rules, and isn't a weight.
+spec fn Surroundings.is_lit(self, spot: Spot) -> Bool { @light.glare(spot) >= 0.15 }
+
 // Returns one tick's flows, in the order that they have to be made.
 pub fn plan(around: Surroundings, take slime: Slime, edit rng: Rng) -> List<Flow> {
   claim (old slime).can_make(result)
@@ -70,14 +73,46 @@ pub fn plan(around: Surroundings, take slime: Slime, edit rng: Rng) -> List<Flow
       invariant (old slime).can_make(flows)
       invariant every spot: Spot { slime.has(spot) == (old slime).has_after(flows, spot) }
 
-      flow = best_flow(around, slime, Set.of(slime.blob_at(anchor)), scent, edit rng) else continue
-      slime.flow(flow)
+      flow = move_blob(around, edit slime, anchor, scent, edit rng) else continue
       flows.push(flow)
       anchor = flow.to
     }
   }
 
   flows
+}
+
+// Moves one cell of the blob that covers `anchor`, unless the blob would rather stay as it is.
+fn move_blob(
+  around: Surroundings,
+  edit slime: Slime,
+  anchor: Spot,
+  scent: Grid<Int?>,
+  edit rng: Rng,
+) -> Flow? {
+  claim if result is some(flow) {
+    (old slime).blob_at(anchor).has(flow.from)
+      and not (old slime).has(flow.to)
+      and around.has_room_at(flow.to)
+      and slime.follows(old slime, flow)
+  } else {
+    identical(slime, old slime)
+  }
+
+  // Two blobs don't join at a lit spot.
+  claim if result is some(flow) and around.is_lit(flow.to) {
+    every cell in slime.blob_at(flow.to) {
+      cell == flow.to or (old slime).blob_at(anchor).has(cell)
+    }
+  } by {
+    if result is some(flow) {
+      slime.all_or_none(slime.blob_at(flow.to), (old slime).blob_at(anchor) + [flow.to])
+    }
+  }
+
+  flow = try best_flow(around, slime, Set.of(slime.blob_at(anchor)), scent, edit rng)
+  slime.flow(flow)
+  flow
 }
 
 // Returns the cell that a swallowed key drifts to next, which is `at` or one that touches it.
@@ -142,10 +177,14 @@ fn best_flow(
   scent: Grid<Int?>,
   edit rng: Rng,
 ) -> Flow? {
-  proved require every cell in body { slime.has(cell) }
-
   claim if result is some(flow) {
-    slime.has(flow.from) and not slime.has(flow.to) and around.has_room_at(flow.to)
+    (old body).has(flow.from) and not slime.has(flow.to) and around.has_room_at(flow.to)
+  }
+
+  claim if result is some(flow) and around.is_lit(flow.to) {
+    every cell in slime.cells {
+      if touches(flow.to, cell) { (old body).has(cell) }
+    }
   }
 
   // A scent differs more across a large blob, which the same pull would stretch into a worm.
@@ -176,6 +215,13 @@ fn itch(around: Surroundings, cell: Spot) -> F64 {
 }
 
 fn can_enter(around: Surroundings, slime: Slime, body: Set<Spot>, from: Spot, spot: Spot) -> Bool {
+  claim if result { not slime.has(spot) and around.has_room_at(spot) }
+  claim if result and around.is_lit(spot) {
+    every cell in slime.cells {
+      if touches(spot, cell) { body.has(cell) or cell == from }
+    }
+  }
+
   if not around.cellar.tile(spot).admits_slime or slime.has(spot) or spot == around.player {
     return false
   }

@@ -24,12 +24,17 @@ pub fn Slime.flow(edit self, flow: Flow) {
   proved require @has(flow.from) and not @has(flow.to)
 
   claim @cells.size == old @cells.size
-  claim every spot: Spot {
-    @has(spot) == (spot == flow.to or (spot != flow.from and (old self).has(spot)))
-  }
+  claim @follows(old self, flow)
 
   @cells.swap_remove(flow.from)
   @cells.add(flow.to)
+}
+
+// Whether this is what one flow makes of an earlier slime.
+pub spec fn Slime.follows(self, earlier: Slime, flow: Flow) -> Bool {
+  every spot: Spot {
+    @has(spot) == (spot == flow.to or (spot != flow.from and earlier.has(spot)))
+  }
 }
 
 // Whether a spot would be slime after these flows.
