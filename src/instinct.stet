@@ -3,6 +3,8 @@
 //
 // This module only proposes flows, which game.stet makes. They're proved legal whatever the weights
 // here are.
+part proofs/instinct
+
 import random { Rng }
 import ./cellar { Cellar }
 import ./grid { Direction, Grid, Spot, touches }
@@ -110,6 +112,17 @@ fn move_blob(
     }
   }
 
+  // The slime only splits in the light.
+  claim if result is some(flow) and not around.is_lit(flow.from) {
+    every cell in (old slime).blob_at(anchor) {
+      cell == flow.from or slime.blob_at(flow.to).has(cell)
+    }
+  } by {
+    if result is some(flow) and not around.is_lit(flow.from) {
+      stays_whole(old slime, slime, flow, (old slime).blob_at(anchor), slime.blob_at(flow.to))
+    }
+  }
+
   flow = try best_flow(around, slime, Set.of(slime.blob_at(anchor)), scent, edit rng)
   slime.flow(flow)
   flow
@@ -187,6 +200,11 @@ fn best_flow(
     }
   }
 
+  claim if result is some(flow) { clings((old body).keys(), flow) }
+  claim if result is some(flow) and not around.is_lit(flow.from) {
+    has_detour((old body).keys(), flow.from)
+  }
+
   // A scent differs more across a large blob, which the same pull would stretch into a worm.
   pull = longing / F64(body.size).sqrt()
   leavers = body.keys().filter(cell => can_leave(around, body, cell))
@@ -233,6 +251,8 @@ fn can_enter(around: Surroundings, slime: Slime, body: Set<Spot>, from: Spot, sp
 }
 
 fn rim_of(cells: [Spot]) -> List<Spot> {
+  claim every spot in result { cells.any(cell => touches(cell, spot)) }
+
   var rim = Set<Spot>()
   for cell in cells {
     for direction in Direction.all { rim.add(cell.step(direction)) }
@@ -249,11 +269,15 @@ fn unease(around: Surroundings, body: Set<Spot>, scent: Grid<Int?>, pull: F64, s
 }
 
 fn can_leave(around: Surroundings, body: Set<Spot>, cell: Spot) -> Bool {
+  claim if result and not around.is_lit(cell) { has_detour(body.keys(), cell) }
+
   not is_neck(body, cell) or is_pinched(around, cell) or is_melting(around, body, cell)
 }
 
 // Whether the cells that touch this one need it to reach each other, within the ring around it.
 fn is_neck(body: Set<Spot>, cell: Spot) -> Bool {
+  claim result or has_detour(body.keys(), cell)
+
   filled = cell.ring().map(spot => body.has(spot))
   var groups = 0
   for edge in 0..8 by 2 {
