@@ -133,19 +133,19 @@ fn jumble(seed: Int) -> Text {
   marks.chunks(7).map(row => row.utf8_lossy()).join("\n")
 }
 
-// The size of the blob that covers a spot, worked out from the spec's words.
-fn plain_blob_size(cells: [Spot], start: Spot) -> Int {
-  if not cells.has(start) { return 0 }
+// The blob that covers a spot, worked out from the spec's words.
+fn plain_blob(cells: [Spot], start: Spot) -> Set<Spot> {
+  if not cells.has(start) { return Set() }
   graph.reachable([start], cell => {
     cells.filter(other => (other.x - cell.x).abs() + (other.y - cell.y).abs() == 1)
-  }).size
+  })
 }
 
 fn expect_spec_is_kept(game: Game, picture: Str, carry_size: CarrySize) {
   cells = game.slime.cells.keys()
   expect cells.size == picture.count("s") + 1
   if game.key.spot() is some(at) {
-    expect (game.key is :dropped(_)) == (plain_blob_size(cells, at) < carry_size)
+    expect (game.key is :dropped(_)) == (plain_blob(cells, at).size < carry_size)
   }
 }
 
@@ -171,14 +171,102 @@ test "the slime's cells and the key follow the spec in any cellar, whatever the 
 test "they follow it in the real cellars too, until the water wins" {
   set_time_limit(120s)
   level = levels[each(0..levels.size)]
-  seed = each(0..2)
-  var game = Game.new(level, seed), player = Fidget.new(seed), has_dropped = false
-  while game.outcome is :undecided {
-    player.act(edit game)
-    game.tick()
-    expect_spec_is_kept(game, level.picture, level.carry_size)
-    if game.key is :dropped(_) { has_dropped = true }
+  var has_dropped = false
+  for seed in 0..2 {
+    var game = Game.new(level, seed), player = Fidget.new(seed)
+    while game.outcome is :undecided {
+      player.act(edit game)
+      game.tick()
+      expect_spec_is_kept(game, level.picture, level.carry_size)
+      if game.key is :dropped(_) { has_dropped = true }
+    }
+
+    expect game.outcome == :drowned
   }
 
-  expect has_dropped and game.outcome == :drowned
+  expect has_dropped
+}
+
+// How often the slime has split and merged, so that a test can tell that it saw both.
+data Changes { splits: Int = 0, merges: Int = 0 }
+
+// The three places where NOTES.md lets the slime part.
+fn may_part_at(game: Game, cells: [Spot], cell: Spot) -> Bool {
+  is_pressed = (cell.ring()[..] + [cell]).any(spot => game.cellar.tile(spot) != :floor)
+  is_thread = cell.ring().count(spot => cells.has(spot)) <= 3
+  is_pressed or (is_thread and cell.distance_to(game.player) < 2.0)
+}
+
+// Lets a tick pass, and looks at each cell's move within it. To see those, it plans them again from
+// the same random numbers, by the light that the player should be giving.
+fn watch_tick(edit game: Game, edit changes: Changes) {
+  light = if game.is_hooded { Light.darkness() } else { Light.cast(game.cellar, game.player) }
+  dropped_key = if game.key is :dropped(at) { some(at) } else { none }
+  around = Surroundings { cellar: game.cellar, light, player: game.player, dropped_key }
+  var rng = copy game.rng, cells = game.slime.cells.keys()
+  for flow in instinct.plan(around, game.slime, edit rng) {
+    left = plain_blob(cells, flow.from)
+    cells = cells.map(cell => if cell == flow.from { flow.to } else { cell })
+    joined = plain_blob(cells, flow.to)
+    if left.any(cell => cell != flow.from and not joined.has(cell)) {
+      expect light.glare(flow.from) >= 0.15 and may_part_at(game, left.keys(), flow.from)
+      changes.splits += 1
+    }
+
+    if joined.any(cell => cell != flow.to and not left.has(cell)) {
+      expect light.glare(flow.to) < 0.15
+      changes.merges += 1
+    }
+  }
+
+  game.tick()
+  expect game.slime.cells == Set.of(cells)
+}
+
+test "under a moving lantern, the slime parts only where it's lit and pressed, and joins only in the dark" {
+  set_time_limit(120s)
+  seed = each(2..4)
+  var game = Game.new(levels[each(0..levels.size)], seed), player = Fidget.new(seed)
+  var changes = Changes {}
+  while game.outcome is :undecided {
+    player.act(edit game)
+    watch_tick(edit game, edit changes)
+  }
+
+  expect changes.splits >= 10 and changes.merges >= 10
+}
+
+test "it parts and joins by those rules in any cellar" (seed: Int) {
+  var game = game_of(jumble(seed), seed: seed), player = Fidget.new(seed), changes = Changes {}
+  for _ in 0..40 {
+    player.act(edit game)
+    watch_tick(edit game, edit changes)
+  }
+}
+
+// Hoods the lantern, and waits. A key on the floor is picked up first, since pieces linger by it.
+fn time_to_merge(take game: Game) -> Duration {
+  if not game.is_hooded { game.toggle_hood() }
+  if game.key is :dropped(_) { game.key = :held }
+  start = game.time_left()
+  while game.slime.blobs().size > 1 and game.outcome is :undecided { game.tick() }
+  start - game.time_left()
+}
+
+test "wherever the player has scattered the pieces, they merge within seconds in the dark" {
+  set_time_limit(120s)
+  seed = each(4, 160, 177)  // The last two once left pieces hooked around posts.
+  var game = Game.new(levels[each(0..levels.size)], seed), player = Fidget.new(seed)
+  var waits = List<Duration>()
+  for _ in 0..30 {
+    for _ in 0..10 {
+      player.act(edit game)
+      game.tick()
+    }
+
+    if game.slime.blobs().size > 1 { waits.push(time_to_merge(game)) }
+  }
+
+  expect waits.size >= 3 and waits.all(wait => wait <= 6s)
+  expect waits.sorted()[waits.size / 2] <= 2.5s
 }

@@ -271,7 +271,22 @@ fn unease(around: Surroundings, body: Set<Spot>, scent: Grid<Int?>, pull: F64, s
 fn can_leave(around: Surroundings, body: Set<Spot>, cell: Spot) -> Bool {
   claim if result and not around.is_lit(cell) { has_detour(body.keys(), cell) }
 
-  not is_neck(body, cell) or is_pinched(around, cell) or is_melting(around, body, cell)
+  not is_neck(body, cell)
+    or is_pinched(around, cell)
+    or is_melting(around, body, cell)
+    or is_in_loop(body, cell)
+}
+
+// Whether the cells that touch this one could reach each other the long way round. Without this, a
+// blob that has closed around a post can't let go of it in the dark, and never merges.
+fn is_in_loop(body: Set<Spot>, cell: Spot) -> Bool {
+  claim if result { has_detour(body.keys(), cell) }
+
+  rest = Slime.new(body.keys().filter(other => other != cell))
+  ends = rest.neighbors(cell)
+  reached = rest.blob_at(ends.first() else return false)
+  proof detour_through(body.keys(), cell, rest, reached)
+  ends.all(end => reached.has(end))
 }
 
 // Whether the cells that touch this one need it to reach each other, within the ring around it.

@@ -98,6 +98,27 @@ test "pieces find their way around a wall, and merge" {
   expect scene.slime.blobs().size == 1
 }
 
+test "pieces that have closed around posts let go of them, and merge" {
+  hooked = """
+    ........
+    ...sss..
+    ...s#s..
+    ...sss..
+    ....=...
+    ...@=...
+    ....=...
+    ...s=...
+    ..sss...
+    ..ssss..
+    ...s#s..
+    ...sss..
+    ........
+    """
+  var scene = Scene.new(hooked, each(0..10), is_lit: false)
+  expect scene.run(30) == 2
+  expect scene.slime.blobs().size == 1
+}
+
 test "a slime that's walled in stays as it is" {
   var scene = Scene.new("@.#ss#s", 1)
   _ = scene.run(20)

@@ -14,6 +14,9 @@ pub fn Slime.has(self, spot: Spot) -> Bool { @cells.has(spot) }
 // The cells that share an edge with this spot.
 pub fn Slime.neighbors(self, spot: Spot) -> List<Spot> {
   claim every cell in result { @has(cell) and touches(spot, cell) }
+  claim every cell in @cells {
+    if touches(spot, cell) { result.has(cell) }
+  }
 
   Direction.all.map(direction => spot.step(direction)).filter(cell => @has(cell))
 }

@@ -23,6 +23,24 @@ spec fn is_apart(cells: [Spot], gap: Spot, group: [Spot]) -> Bool {
   }
 }
 
+// If one blob of the other cells has all that touch `gap`, then that blob is a detour.
+proof fn detour_through(cells: [Spot], gap: Spot, rest: Slime, blob: [Spot]) {
+  require every spot: Spot { rest.has(spot) == (spot != gap and cells.has(spot)) }
+  require rest.is_blob(blob)
+
+  claim if every cell in cells {
+    if touches(gap, cell) { blob.has(cell) }
+  } {
+    has_detour(cells, gap)
+  }
+
+  prove every group: List<Spot> {
+    if is_apart(cells, gap, group) { blob.all(spot => group.has(spot) == group.has(blob[0])) }
+  } by {
+    rest.all_or_none(blob, group)
+  }
+}
+
 // Whether the flow's cell stays with the rest of its blob, if there's any.
 spec fn clings(cells: [Spot], flow: Flow) -> Bool {
   cells.all(cell => cell == flow.from)
