@@ -255,7 +255,9 @@ fn time_to_merge(take game: Game) -> Duration {
 
 test "wherever the player has scattered the pieces, they merge within seconds in the dark" {
   set_time_limit(120s)
-  seed = each(4, 160, 177)  // The last two once left pieces hooked around posts.
+
+  // 160 and 177 once left pieces hooked around posts, and 29 left them pressing on the player.
+  seed = each(29, 160, 177)
   var game = Game.new(levels[each(0..levels.size)], seed), player = Fidget.new(seed)
   var waits = List<Duration>()
   for _ in 0..30 {

@@ -48,6 +48,11 @@ pub data Surroundings {
   dropped_key: Spot? = none,
 }
 
+fn Surroundings.admits(self, spot: Spot) -> Bool {
+  @cellar.tile(spot).admits_slime and spot != @player
+}
+
+// What the rules ask of a spot that a cell moves to.
 pub spec fn Surroundings.has_room_at(self, spot: Spot) -> Bool {
   @cellar.tile(spot) is :floor | :grate and spot != @player
 }
@@ -69,7 +74,7 @@ pub fn plan(around: Surroundings, take slime: Slime, edit rng: Rng) -> List<Flow
     var anchor = blob.first_where(cell => slime.has(cell)) else continue
     body = slime.blob_at(anchor)
     lures = lures_for(body, slime, around.dropped_key)
-    scent = scent_of(around.cellar, lures)
+    scent = scent_of(around, lures)
     effort = mood_of(body, around.light, lures).speed * F64(body.size).sqrt()
     for _ in 0..(effort + rng.float()).to_int_clamped(0, body.size) {
       invariant (old slime).can_make(flows)
@@ -161,8 +166,10 @@ fn mood_of(body: [Spot], light: Light, lures: [Spot]) -> Mood {
 }
 
 // How many steps the slime would take from each spot to the nearest lure, if it can get to one.
-fn scent_of(cellar: Cellar, lures: [Spot]) -> Grid<Int?> {
-  var steps = Grid<Int?>.filled(cellar.tiles.width, cellar.tiles.height, none)
+// The way leads around the player, or pieces would press on a hooded one from both sides for good.
+fn scent_of(around: Surroundings, lures: [Spot]) -> Grid<Int?> {
+  tiles = around.cellar.tiles
+  var steps = Grid<Int?>.filled(tiles.width, tiles.height, none)
   var frontier = Deque<(Spot, Int)>()
   for lure in lures {
     steps.set(lure, 0)
@@ -172,7 +179,7 @@ fn scent_of(cellar: Cellar, lures: [Spot]) -> Grid<Int?> {
   while frontier.pop_front() is some((spot, distance)) {
     for direction in Direction.all {
       next = spot.step(direction)
-      if cellar.tile(next).admits_slime and steps.get(next) is some(none) {
+      if around.admits(next) and steps.get(next) is some(none) {
         steps.set(next, distance + 1)
         frontier.push_back((next, distance + 1))
       }
@@ -240,9 +247,7 @@ fn can_enter(around: Surroundings, slime: Slime, body: Set<Spot>, from: Spot, sp
     }
   }
 
-  if not around.cellar.tile(spot).admits_slime or slime.has(spot) or spot == around.player {
-    return false
-  }
+  if not around.admits(spot) or slime.has(spot) { return false }
 
   around.light.glare(spot) < glare_to_keep_apart or Direction.all.all(direction => {
     neighbor = spot.step(direction)

@@ -119,6 +119,19 @@ test "pieces that have closed around posts let go of them, and merge" {
   expect scene.slime.blobs().size == 1
 }
 
+test "pieces go around a player who stands in the gap between them" {
+  blocked = """
+    ..........
+    ....##....
+    .ss.##.ss.
+    .sss@sss..
+    ##########
+    """
+  var scene = Scene.new(blocked, each(0..10), is_lit: false)
+  _ = scene.run(40)
+  expect scene.slime.blobs().size == 1
+}
+
 test "a slime that's walled in stays as it is" {
   var scene = Scene.new("@.#ss#s", 1)
   _ = scene.run(20)
