@@ -3,7 +3,7 @@ import random { Rng }
 import ./cellar { Cellar, find_marks }
 import ./grid { Direction, Spot, touches }
 import ./instinct { Surroundings }
-import ./key { CarrySize, DoorKey, settle }
+import ./key { CarrySize, DoorKey, Still, is_fair_step, is_fair_trail, settle }
 import ./levels { Level }
 import ./light { Light }
 import ./slime { Flow, Slime }
@@ -23,6 +23,8 @@ pub type Game {
   pub readonly ticks_left: Size,
   pub readonly outcome: Outcome = :undecided,
   rng: Rng,
+  // Every instant of the latest tick, in which the key may be dropped and swallowed several times.
+  trail: ProofOnly<List<Still>> = proof_only([]),
 }
   // The player is never in a wall or a grate, or under the slime.
   claim @cellar.tile(@player) == :floor and not @slime.has(@player)
@@ -129,6 +131,14 @@ pub fn Game.tick(edit self) {
     identical(self, old self)
   }
 
+  // The key never jumps, however many cells move and wherever it drifts.
+  claim if old @outcome is :undecided { is_fair_trail(@trail, (old self).still(), @still()) }
+
+  // A dropped key stays where it fell, unless a blob that was big enough covered it there.
+  claim if old @key is :dropped(at) {
+    @key == :dropped(at) or any still in @trail { still.slime.blob_at(at).size >= @carry_size }
+  }
+
   if @outcome is not :undecided { return }
   @move_slime()
   @ticks_left -= 1
@@ -140,22 +150,37 @@ pub fn Game.time_left(self) -> Duration { tick_time * @ticks_left }
 // From 0, when the cellar is dry, to 1.
 pub fn Game.water_level(self) -> F64 { 1.0 - F64(@ticks_left) / F64(@flood_ticks) }
 
+spec fn Game.still(self) -> Still { Still { slime: @slime, key: @key } }
+
 fn Game.move_slime(edit self) {
+  claim is_fair_trail(@trail, (old self).still(), @still())
+  claim if old @key is :dropped(at) {
+    @key == :dropped(at) or any still in @trail { still.slime.blob_at(at).size >= @carry_size }
+  }
+
   light = @light()
   dropped_key = if @key is :dropped(at) { some(at) } else { none }
   around = Surroundings { cellar: @cellar, light, player: @player, dropped_key }
   flows = instinct.plan(around, @slime, edit @rng)
+  @trail = proof_only([@still()])
   for done, flow in flows {
     invariant every spot: Spot {
       @slime.has(spot) == (old @slime).has_after(flows[..done], spot)
     }
 
+    invariant is_fair_trail(@trail, (old self).still(), @still())
+    invariant if old @key is :dropped(at) {
+      @key == :dropped(at) or any still in @trail { still.slime.blob_at(at).size >= @carry_size }
+    }
+
     @ooze(flow)
+    @trail = proof_only(@trail + [@still()])
     prove flows[..done + 1][..done] == flows[..done]
   }
 
   if @key is :swallowed(at) {
     @key = settle(instinct.drift(@slime, light, at, edit @rng), @slime, @carry_size)
+    @trail = proof_only(@trail + [@still()])
   }
 }
 
@@ -172,11 +197,7 @@ fn Game.ooze(edit self, flow: Flow) {
 
   // A cell that drains away leaves the key to a neighbor, so the key never jumps or falls out of a
   // blob that could carry it.
-  claim if old @key is :swallowed(before) {
-    @key.spot() is some(at) and @slime.has(at) and (at == before or touches(before, at))
-  }
-
-  claim if old @key is :dropped(before) { @key.spot() == before }
+  claim is_fair_step((old self).still(), @still())
   claim (@key is :held) == (old @key is :held)
 
   var key_spot = @key.spot()
