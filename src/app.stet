@@ -1,8 +1,8 @@
 // A run through the cellars: which one is being played, whether its time is running, and how the
 // player's keys become steps.
 import random { Rng }
-import ./game { Game }
-import ./grid { Direction }
+import ./game { Game, tick_time }
+import ./grid { Direction, touches }
 import ./levels { levels }
 
 pub type CellarNumber = Int where 1 <= it <= levels.size, "there's no such cellar"
@@ -25,6 +25,31 @@ pub type App {
   next_step: Direction? = none,
   seeds: Rng,
 }
+  claim (@phase is :over) == (@game.outcome is not :undecided)
+
+  // The game has the carrying size and the time of the cellar that it's said to be.
+  claim @game.carry_size == levels[@number - 1].carry_size
+  claim @game.flood_ticks == levels[@number - 1].flood_time.ms() / tick_time.ms()
+
+  // The water hasn't begun to rise before play does, and no step is saved up for later.
+  claim if @phase is :title | :ready { @game.ticks_left == @game.flood_ticks and not @has_stepped }
+  claim if @phase is :title | :ready | :paused { @next_step is none }
+
+  // A game that's paused or over stays just as it is, until a new one takes its place.
+  claim every method {
+    if old @phase is :paused | :over and @phase is not :ready { identical(@game, old @game) }
+  }
+
+  // Within a game, the player takes one step at most, and then no more until a tick has passed.
+  claim every method {
+    may_step = @game.ticks_left < old @game.ticks_left or not old @has_stepped
+    @phase is :ready
+      or if @game.player == old @game.player {
+        may_step or @has_stepped
+      } else {
+        may_step and @has_stepped and touches(old @game.player, @game.player)
+      }
+  }
 
 pub fn App.new(number: CellarNumber, seed: Int) -> App {
   App { number, game: Game.new(levels[number - 1], seed), seeds: random.stream(seed, 1) }
@@ -37,6 +62,20 @@ pub fn App.is_last_cellar(self) -> Bool { @number == levels.size }
 // The player takes one step in each tick, so a keyboard that repeats faster runs no faster. The
 // first is taken at once, and the last of any others waits for the next tick.
 pub fn App.steer(edit self, direction: Direction) {
+  claim if old @phase is :ready | :playing {
+    @phase is :playing | :over
+      and @number == old @number
+      and @game.ticks_left == old @game.ticks_left
+  } else {
+    identical(self, old self)
+  }
+
+  // A step that's due is taken.
+  claim if old @phase is :ready | :playing and not old @has_stepped {
+    ahead = (old @game.player).step(direction)
+    (@game.player == ahead) == (@game.cellar.tile(ahead) is :floor and not @game.slime.has(ahead))
+  }
+
   if @phase is :ready { @phase = :playing }
   if @phase is not :playing { return }
   if @has_stepped {
@@ -50,12 +89,21 @@ pub fn App.steer(edit self, direction: Direction) {
 }
 
 pub fn App.toggle_hood(edit self) {
+  claim if old @phase is :ready | :playing {
+    @phase == old @phase and @game.is_hooded != old @game.is_hooded
+  } else {
+    identical(self, old self)
+  }
+
   if @phase is :ready | :playing { @game.toggle_hood() }
 }
 
 pub fn App.tick(edit self) {
   // The water and the slime wait while the game isn't being played.
   claim if old @phase is not :playing { identical(self, old self) }
+  claim if old @phase is :playing {
+    @phase is :playing | :over and @game.ticks_left == old @game.ticks_left - 1
+  }
 
   if @phase is not :playing { return }
   @game.tick()
@@ -65,11 +113,20 @@ pub fn App.tick(edit self) {
 }
 
 pub fn App.pause(edit self) {
+  claim @phase == if old @phase is :playing { :paused } else { old @phase }
+  claim identical(@game, old @game)
+
   if @phase is :playing { (@phase, @next_step) = (:paused, none) }
 }
 
 // Goes on from whatever is being shown. After the last cellar, that's to the first again.
 pub fn App.go_on(edit self) {
+  // Only an escape leads to another cellar.
+  claim @number
+    == if old @game.outcome is :escaped { old @number % levels.size + 1 } else { old @number }
+  claim @phase == if old @phase is :title | :over { :ready } else { :playing }
+  claim old @phase is :over or identical(@game, old @game)
+
   match @phase {
     :title => @phase = :ready
     :ready | :paused => @phase = :playing
@@ -79,7 +136,11 @@ pub fn App.go_on(edit self) {
   }
 }
 
-pub fn App.restart(edit self) { @enter(@number) }
+pub fn App.restart(edit self) {
+  claim @number == old @number and @phase is :ready
+
+  @enter(@number)
+}
 
 fn App.enter(edit self, number: CellarNumber) {
   seed = @seeds.below(Int.max_value())
