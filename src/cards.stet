@@ -18,6 +18,14 @@ const instructions: List<Text> = [
 ]
 
 fn card_for(app: App) -> Card? {
+  // An ending shows exactly when the game is decided, and it's the right one.
+  claim (result?.title == "THE WATER CLOSES OVER YOU") == (app.game.outcome is :drowned)
+  claim (result?.title == "THE DOOR SWINGS OPEN" or result?.title == "DAYLIGHT AT LAST")
+    == (app.game.outcome is :escaped)
+
+  // No card hides the board while it can be played.
+  claim (result is none) == (app.phase is :ready | :playing)
+
   match app.phase {
     :ready | :playing => none
     :title => Card {

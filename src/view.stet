@@ -49,6 +49,20 @@ fn lower_case(key: Key) -> Key {
 
 // Q and R lie beside WASD, so in the middle of play they only pause.
 fn press(edit app: App, key: Key) {
+  // In a pause, no key does anything but resume, restart or quit.
+  claim if old app.phase is :paused {
+    match key {
+      :enter | :escape | :char('p') => app.phase is :playing and identical(app.game, old app.game)
+      :char('r') => app.phase is :ready and app.number == old app.number
+      else => identical(app, old app)
+    }
+  }
+
+  // No one key throws away a game that's being played, or costs it any time.
+  claim if old app.phase is :playing {
+    app.phase is :playing | :paused | :over and app.game.ticks_left == old app.game.ticks_left
+  }
+
   match key {
     :char('p' | 'q' | 'r') | :escape if app.phase is :playing => app.pause()
     :char('p') | :escape if app.phase is :paused => app.go_on()

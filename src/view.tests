@@ -84,6 +84,30 @@ test "P pauses and resumes" {
   expect not screen.type_keys("p").contains("PAUSED")
 }
 
+test "keys leave the screen of a paused game as it is, and aren't saved up" {
+  var screen = Screen.new()
+  paused = screen.type_keys("\rwp")
+  paused_at = screen.app.game.player
+  expect screen.type_keys(each("w", "aa", " ", "\x1b[B", "x")) == paused
+  for keys in ["p", "", ""] { _ = screen.type_keys(keys) }
+  expect screen.app.game.player == paused_at and not screen.app.game.is_hooded
+}
+
+test "a key that repeats every 10 ms gives ten steps a second, and pausing gives no more" {
+  keys = each("d", "dpp")
+  var screen = Screen.new(5)
+  _ = screen.type_keys("\r")
+  start = screen.app.game.player
+  for _ in 0..100 {
+    screen.session.advance(10ms)
+    screen.session.send_keys(keys)
+    _ = screen.frame()
+  }
+
+  steps = screen.app.game.player.x - start.x
+  expect if keys == "d" { steps == 10 } else { 1 <= steps <= 10 }
+}
+
 test "a cellar can be won from the keyboard" {
   (number, ending) = each((1, "THE DOOR SWINGS OPEN"), (5, "DAYLIGHT AT LAST"))
   var screen = Screen.new(number), text = screen.type_keys("\r")
