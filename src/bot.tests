@@ -35,8 +35,10 @@ type Whim = chase | dash(Direction) | stand
 
 pub fn Fidget.new(seed: Int) -> Fidget { Fidget { rng: random.stream(seed, 2) } }
 
-// Does what the player does between two ticks.
-pub fn Fidget.act(edit self, edit game: Game) {
+// What a player does between two ticks.
+pub data Turn { toggles_hood: Bool, step: Direction? }
+
+pub fn Fidget.next_turn(edit self, game: Game) -> Turn {
   if @rng.chance(0.15) {
     @whim = match @rng.below(8) {
       0 => :stand
@@ -45,12 +47,19 @@ pub fn Fidget.act(edit self, edit game: Game) {
     }
   }
 
-  if @rng.chance(if game.is_hooded { 0.1 } else { 0.02 }) { game.toggle_hood() }
-  direction = match @whim {
-    :chase => next_step(game) else return
+  toggles_hood = @rng.chance(if game.is_hooded { 0.1 } else { 0.02 })
+  step: Direction? = match @whim {
+    :chase => next_step(game)
     :dash(way) => way
-    :stand => return
+    :stand => none
   }
 
-  if game.key != :dropped(game.player.step(direction)) { game.walk(direction) }
+  would_snatch = step is some(way) and game.key == :dropped(game.player.step(way))
+  Turn { toggles_hood, step: if would_snatch { none } else { step } }
+}
+
+pub fn Fidget.act(edit self, edit game: Game) {
+  turn = @next_turn(game)
+  if turn.toggles_hood { game.toggle_hood() }
+  if turn.step is some(direction) { game.walk(direction) }
 }

@@ -1,11 +1,12 @@
 // A Session runs the view with no terminal.
 import ./app { CellarNumber }
-import ./bot
+import ./bot { Fidget }
+import ./onlooker
 
 type Screen { app: App, session: ui.Session }
 
-fn Screen.new(number: CellarNumber = 1) -> Screen {
-  Screen { app: App.new(number, 1), session: ui.Session.new((80, 24)) }
+fn Screen.new(number: CellarNumber = 1, seed: Int = 1) -> Screen {
+  Screen { app: App.new(number, seed), session: ui.Session.new((80, 24)) }
 }
 
 fn Screen.frame(edit self) -> Frame {
@@ -29,6 +30,12 @@ table letter_for(direction: Direction) -> Str {
 
 fn Screen.take_bots_turn(edit self) -> Text {
   @type_keys(bot.next_step(@app.game).map(direction => letter_for(direction)) else "")
+}
+
+fn Screen.take_fidgets_turn(edit self, edit player: Fidget) {
+  turn = player.next_turn(@app.game)
+  hood = if turn.toggles_hood { " " } else { "" }
+  _ = @type_keys("{hood}{turn.step.map(direction => letter_for(direction)) else ""}")
 }
 
 test "it opens with the instructions, and Enter shows the cellar" {
@@ -140,6 +147,56 @@ test "the key is loose exactly when the size on the screen is below the limit on
   }
 
   expect has_dropped and text.contains("You have the key")
+}
+
+// Holds what's drawn against the numbers beside it, and against the spec. Returns what it saw.
+fn expect_honest(frame: Frame, total: Int, limit: Int) -> onlooker.Sighting {
+  text = frame.text()
+  seen = onlooker.look_at(frame)
+
+  // If one cell is missing, it has to be under the key, and the key's size has to bear that out.
+  var cells = copy seen.slime
+  if cells.size < total and seen.key is some(at) { cells.add(at) }
+  expect cells.size == total
+  blobs = onlooker.blobs_of(cells)
+  expect text.contains(" {total} cells in {blobs.size} blob")
+
+  expect text.contains("You have the key") == (seen.key is none)
+  var carrier = Set<onlooker.Place>()
+  if seen.key is some(at) {
+    own = blobs.first_where(blob => blob.has(at)) else Set()
+    expect shown_sizes(text) == (own.size, limit)
+    expect seen.is_key_swallowed == (own.size >= limit)
+    if own.size >= limit { carrier = own.filter(place => place != at) }
+  }
+
+  expect seen.bright == carrier
+  seen
+}
+
+test "the slime that's drawn never gains or loses a cell, and the key drops by its drawn blob" {
+  set_time_limit(120s)
+  (number, total, limit) = each((1, 21, 9), (2, 28, 7), (3, 36, 6), (4, 43, 4), (5, 56, 3))
+  seed = each(2..5)
+  var screen = Screen.new(number, seed), player = Fidget.new(seed), ticks = 0
+  var has_dropped = false, has_split = false
+  _ = screen.type_keys("\r")
+  while screen.app.phase is not :over {
+    seen = expect_honest(screen.frame(), total, limit)
+    if seen.key is not none and not seen.is_key_swallowed { has_dropped = true }
+    if seen.is_key_swallowed and seen.bright != seen.slime { has_split = true }
+    if ticks < 150 {
+      screen.take_fidgets_turn(edit player)
+    } else if screen.app.game.is_hooded {
+      _ = screen.type_keys(" ")  // The plain bot never touches the hood.
+    } else {
+      _ = screen.take_bots_turn()
+    }
+
+    ticks += 1
+  }
+
+  expect has_dropped and has_split
 }
 
 test "every cellar fits a terminal of 80 by 24" {

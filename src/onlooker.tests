@@ -1,0 +1,60 @@
+// Works out the slime and the key from a screen alone, as someone who watched it would. Nothing
+// here may look at the game, or use the code that finds blobs.
+import graph
+import extra/tui { Color, Frame }
+
+// A spot's column and row on the board.
+pub type Place = (Int, Int)
+
+pub data Sighting {
+  // The slime that can be seen, which leaves out a cell that's under the key.
+  slime: Set<Place> = Set(),
+  bright: Set<Place> = Set(),
+  key: Place? = none,
+  is_key_swallowed: Bool = false,
+}
+
+const swallowed_gold: Color = :rgb(0xff, 0xd8, 0x3c)
+
+// In any light, the bright blob has more green than this, and the others have less.
+const bright_green = 0xa4
+
+// No card may be covering the board.
+pub fn look_at(frame: Frame) -> Sighting {
+  var seen = Sighting {}
+  for y, runs in frame.runs() {
+    cells = runs.flat_map(run => run.text.char_list().map(char => (char, run.style.background)))
+
+    // Each row of the board begins with a wall or the door.
+    left = cells.find_where(((char, _)) => char != ' ') else continue
+    if cells[left].0 is not '┴' | '┬' | '[' { continue }
+    for column in left..cells.size - 1 by 2 {
+      place = ((column - left) / 2, Int(y))
+      (first, paper) = cells[column]
+      glyph = "{first}{cells[column + 1].0}"
+      if glyph == "o╖" {
+        expect seen.key is none
+        (seen.key, seen.is_key_swallowed) = (place, paper == swallowed_gold)
+      } else if ["▒▒", "░░", "╬╬", "••", "><"].has(glyph) {
+        is_bright = paper is :rgb(_, green, _) and green > bright_green
+        expect glyph != if is_bright { "░░" } else { "▒▒" }
+        seen.slime.add(place)
+        if is_bright { seen.bright.add(place) }
+      }
+    }
+  }
+
+  seen
+}
+
+pub fn blobs_of(cells: Set<Place>) -> List<Set<Place>> {
+  var blobs = List<Set<Place>>()
+  for cell in cells {
+    if blobs.any(blob => blob.has(cell)) { continue }
+    blobs.push(graph.reachable([cell], ((x, y)) => {
+      [(x - 1, y), (x + 1, y), (x, y - 1), (x, y + 1)].filter(place => cells.has(place))
+    }))
+  }
+
+  blobs
+}
