@@ -1,4 +1,5 @@
 import ./bot
+import ./grid { Spot }
 
 fn ready_app(number: CellarNumber = 1) -> App {
   var app = App.new(number, 1)
@@ -55,4 +56,15 @@ test "drowning leads to another try at the same cellar" {
   expect app.phase == :over and app.game.outcome == :drowned
   app.go_on()
   expect app.number == 2 and app.phase == :ready and app.game.time_left() == 90s
+}
+
+test "the slime behaves differently at each try" {
+  var app = ready_app(), outlines = List<Set<Spot>>()
+  for _ in 0..3 {
+    app.steer(:right)
+    for _ in 0..20 { app.tick() }
+    expect not outlines.has(app.game.slime.cells)
+    outlines.push(app.game.slime.cells)
+    app.restart()
+  }
 }

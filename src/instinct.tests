@@ -158,3 +158,20 @@ test "pieces that are a step apart join in the dark, but not in the light" {
   _ = scene.run(50)
   expect scene.slime.blobs().size == if is_lit { 2 } else { 1 }
 }
+
+// How many of 200 drifts from `from` end at `to`.
+fn Scene.count_drifts(edit self, from: Spot, to: Spot) -> Int {
+  List.filled_by(200, _ => drift(@slime, @light, from, edit @rng)).count(at => at == to)
+}
+
+test "the key leans away from the light" {
+  var scene = Scene.new("@sss", 1)
+  key = Spot { x: 2, y: 0 }
+  expect scene.count_drifts(key, key.step(:right)) > 4 * scene.count_drifts(key, key.step(:left))
+}
+
+test "in the dark, it leans toward the thick of its blob" {
+  var scene = Scene.new("@..ss\n.ssss\n...ss", 1, is_lit: false)
+  key = Spot { x: 2, y: 1 }
+  expect scene.count_drifts(key, key.step(:right)) > 4 * scene.count_drifts(key, key.step(:left))
+}
