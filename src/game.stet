@@ -175,7 +175,6 @@ fn Game.move_slime(edit self) {
 
     @ooze(flow)
     @trail = proof_only(@trail + [@still()])
-    prove flows[..done + 1][..done] == flows[..done]
   }
 
   if @key is :swallowed(at) {

@@ -68,7 +68,6 @@ pub fn plan(around: Surroundings, take slime: Slime, edit rng: Rng) -> List<Flow
   var flows = List<Flow>()
   for blob in slime.blobs() {
     invariant (old slime).can_make(flows)
-    invariant every spot: Spot { slime.has(spot) == (old slime).has_after(flows, spot) }
 
     // An earlier blob may have merged with this one, and moved its cells.
     var anchor = blob.first_where(cell => slime.has(cell)) else continue

@@ -69,6 +69,8 @@ proof fn stays_whole(earlier: Slime, later: Slime, flow: Flow, was: List<Spot>, 
     earlier.all_or_none(was, now + [flow.from])
   } else {
     spec rest = now.filter(cell => cell != flow.to)
+
+    // This case can't happen: `rest` would have part of `was`, and so all of it, even the gap.
     prove earlier.is_closed(rest)
     earlier.all_or_none(was, rest)
   }
