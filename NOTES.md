@@ -6,6 +6,9 @@
   hand is safe.
 - **What does the flood do?** The spec only says that there is one. Here it's the time limit, and
   it slows nobody down.
+- **Should a dropped key distract the pieces from merging?** The spec says that they "hurry to merge
+  again". Here a key on the floor draws them as much as they draw each other, so a piece that's too
+  small to lift it lingers there. Merging can then take 15 seconds, where it otherwise takes under 5.
 
 ## Rules that must always hold
 1. However the slime splits and merges, it has as many cells as it started with.
@@ -18,8 +21,10 @@
 7. Every cellar can be won, and none wins itself.
 
 ## Other rules that a player would notice
-- The slime only splits in the light: on a grate, against a wall, or where it's stretched to a
-  thread beside the lantern. Two blobs don't join at a lit spot.
+- The slime only splits in the light: on a grate, against a wall or a grate, or where it's stretched
+  to a thread beside the lantern. Two blobs don't join at a lit spot. A spot is lit if it gets 15%
+  of the lantern's glare, so the faintest edge of the light doesn't count.
+- On their way to merge, pieces go around the player, and let go of any post that they've ringed.
 - Walls block the light, and a grate halves it.
 - The slime blocks the player's way, and does no other harm.
 - The key drifts from cell to cell, and leans away from the light and toward the thick of its blob.

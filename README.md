@@ -19,19 +19,39 @@ It needs a terminal of 80 by 24, and looks best in true color.
 You're `@*`, the key is `o╖`, a grate is `╫╫` and the door is `[]`. The blob with the key is the bright one.
 
 ## What's proved
+**The slime**
 - Within a cellar, the number of slime cells never changes.
-- The blob at a spot is exactly the cells that are joined to it along edges, each counted once.
-- Until you take it, the key is carried exactly when its own blob has at least the carrying size. That holds after each single cell moves. A cell that drains away passes the key to one that touches it, and a key in your hand stays there.
-- You only stand on bare floor, and neither the slime nor a dropped key is ever in a wall.
-- You escape exactly when you run into the door with the key, and drown exactly when the time runs out.
+- The blob at a spot is exactly the cells that are joined to it along edges, each counted once. The list of blobs, which the screen counts and colors, has each such blob once and leaves no cell out.
+- Every move that the slime plans takes a real cell to a free spot, outside the walls and not under you. So an illegal move can't stop the game.
+- When a blob moves a cell away from an unlit spot, it stays whole, and when it moves one to a lit spot, it gains no other blob's cells. That's about one move, in the light that it's given. That the game gives it your lantern's light is only tested.
 
-The slime's moves are chosen by unproved code. That each one takes a real cell to a free spot outside the walls is checked at run time, on every move, and so is each cellar's starting position. The proofs above rest on those checks.
+**The key**
+- Until you take it, the key is carried exactly when its own blob has at least the carrying size. That holds after each single cell moves.
+- All through a tick, as cells move and the key drifts, a swallowed key only goes to a cell that touches its own, so it never jumps to another blob. A dropped key stays where it fell until a big enough blob swallows it there. A key in your hand stays there.
+
+**You**
+- You only stand on bare floor, and neither the slime nor a dropped key is ever in a wall.
+- Each try has its cellar's carrying size and time. You escape exactly when you run into the door with the key, and drown exactly when the time runs out. The hood changes nothing but the light.
+- An ending's card is chosen exactly when the game is decided, and it's the right one. Only an escape leads to another cellar.
+- You take at most one step in a tick, and a step onto free floor that's due is taken.
+- A paused game doesn't change. There, keys can only resume, restart or quit, and no step is saved up.
+
+## Where the proofs stop
+- They're about calls that return. Nothing proves that the game never panics or hangs.
+- Each cellar's starting position is checked at run time. Reading its picture, and looking up a tile or the glare at a spot, are only tested, and the claims take those answers as given.
+- They say what the slime may not do, and one that never moved would pass.
+- They count ticks, and stop short of the drawing. That a tick comes ten times a second, and that the screen shows the game, are only tested.
 
 ## What's only tested
-- How the slime flees, parts and gathers, and how the light falls.
-- That the screen shows the sizes that the rules use, and the rest of the drawing and the keys.
+- How the light falls, how the slime flees it, and which way the key leans.
+- That the slime does part, and only on or beside a grate or a wall, or as a thread by the lantern. A restless bot tries this in the five cellars and in random ones, and each cell's move is looked at.
+- That the pieces which that bot scatters merge within six seconds in the dark, once no key is on the floor.
+- That the screen is honest. In play, the slime that's drawn is counted, and its blobs are worked out from the screen alone. They have to match the numbers, the bright blob, and whether the key has dropped.
+- The rest of the drawing, and which key does what.
 - That you can get at every spot where the key could drop.
-- That a simple bot wins each cellar in time, and a player who stands still never frees the key. Both are tried on a few seeds.
+- That a simple bot wins each cellar in time, and a player who stands still never frees the key.
+
+All that's played in the five cellars is tried on a few seeds.
 
 ## The code
-src/game.stet has the rules, on top of slime.stet and key.stet. instinct.stet chooses the slime's moves, and levels.stet has the cellars. app.stet leads from one cellar to the next, and view.stet reads the keys and draws with board.stet, hud.stet and cards.stet.
+src/game.stet has the rules, on top of slime.stet and key.stet. instinct.stet chooses the slime's moves, with its lemmas in src/proofs/, and levels.stet has the cellars. app.stet leads from one cellar to the next, and view.stet reads the keys and draws with board.stet, hud.stet and cards.stet. The tests' players are in bot.tests, and onlooker.tests reads the screen.
