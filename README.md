@@ -33,7 +33,7 @@ You're `@*`, the key is `o╖`, a grate is `╫╫` and the door is `[]`. The bl
 - You only stand on bare floor, and neither the slime nor a dropped key is ever in a wall.
 - Each try has its cellar's carrying size and time. You escape exactly when you run into the door with the key, and drown exactly when the time runs out. The hood changes nothing but the light.
 - An ending's card is chosen exactly when the game is decided, and it's the right one. Only an escape leads to another cellar.
-- You take at most one step in a tick, and a step onto free floor that's due is taken.
+- You take at most one step in a tick. If you haven't had that step yet, steering toward free floor moves you at once.
 - A paused game doesn't change. There, keys can only resume, restart or quit, and no step is saved up.
 
 ## Where the proofs stop

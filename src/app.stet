@@ -35,6 +35,9 @@ pub type App {
   claim if @phase is :title | :ready { @game.ticks_left == @game.flood_ticks and not @has_stepped }
   claim if @phase is :title | :ready | :paused { @next_step is none }
 
+  // Only an escape leads to another cellar.
+  claim every method { @number == old @number or old @game.outcome is :escaped }
+
   // A game that's paused or over stays just as it is, until a new one takes its place.
   claim every method {
     if old @phase is :paused | :over and @phase is not :ready { identical(@game, old @game) }
@@ -121,7 +124,6 @@ pub fn App.pause(edit self) {
 
 // Goes on from whatever is being shown. After the last cellar, that's to the first again.
 pub fn App.go_on(edit self) {
-  // Only an escape leads to another cellar.
   claim @number
     == if old @game.outcome is :escaped { old @number % levels.size + 1 } else { old @number }
   claim @phase == if old @phase is :title | :over { :ready } else { :playing }
@@ -143,6 +145,8 @@ pub fn App.restart(edit self) {
 }
 
 fn App.enter(edit self, number: CellarNumber) {
+  proved require number == @number or @game.outcome is :escaped
+
   seed = @seeds.below(Int.max_value())
   self = App { ..App.new(number, seed), phase: :ready }
 }
