@@ -75,6 +75,12 @@ test "the water rises with the clock" {
   expect screen.type_keys("").contains("1:29")
 }
 
+test "the water waits for the first step, however often Enter is pressed" {
+  var screen = Screen.new(), text = screen.type_keys("\r\r")
+  for _ in 0..20 { text = screen.type_keys("") }
+  expect text.contains("1:30") and text.contains("The water starts to rise at your first step.")
+}
+
 test "a stray Q or R only pauses, and a second one acts" {
   var screen = Screen.new()
   expect screen.type_keys("\rwr").contains("PAUSED")
