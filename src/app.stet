@@ -35,6 +35,11 @@ pub type App {
   claim if @phase is :title | :ready { @game.ticks_left == @game.flood_ticks and not @has_stepped }
   claim if @phase is :title | :ready | :paused { @next_step is none }
 
+  // Nothing but a step starts play.
+  claim every method {
+    if old @phase is not :playing | :paused and @phase is :playing | :paused { @has_stepped }
+  }
+
   // Only an escape leads to another cellar.
   claim every method { @number == old @number or old @game.outcome is :escaped }
 
