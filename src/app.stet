@@ -131,13 +131,13 @@ pub fn App.pause(edit self) {
 pub fn App.go_on(edit self) {
   claim @number
     == if old @game.outcome is :escaped { old @number % levels.size + 1 } else { old @number }
-  claim @phase == if old @phase is :title | :over { :ready } else { :playing }
+  claim @phase == if old @phase is :playing | :paused { :playing } else { :ready }
   claim old @phase is :over or identical(@game, old @game)
 
   match @phase {
     :title => @phase = :ready
-    :ready | :paused => @phase = :playing
-    :playing => {}
+    :paused => @phase = :playing
+    :ready | :playing => {}
     :over if @game.outcome is :drowned => @restart()
     :over => @enter(if @is_last_cellar() { 1 } else { @number + 1 })
   }
