@@ -96,6 +96,26 @@ test "the slime goes back for a key that's left lying" {
   expect game.key is :swallowed(_)
 }
 
+test "a piece that can't lift a dropped key leaves it, to merge with the rest" {
+  cut_off = """
+    ###############
+    #......sssssss#
+    #....K@sssssss#
+    #....#sssss#ss#
+    #....=ssssssss#
+    #....=sssssss.#
+    #....=ssssss..#
+    #....#sssss...#
+    #......sss....#
+    #.............#
+    ###############
+    """
+  var game = game_of(cut_off, seed: each(0..5))
+  game.toggle_hood()
+  for _ in 0..60 { game.tick() }
+  expect game.slime.blobs().size == 1
+}
+
 test "the door opens only for the key" {
   var game = game_of("D@K")
   game.walk(:left)
