@@ -264,10 +264,9 @@ test "it parts and joins by those rules in any cellar" (seed: Int) {
   }
 }
 
-// Hoods the lantern, and waits. A key on the floor is picked up first, since pieces linger by it.
+// Hoods the lantern, and waits.
 fn time_to_merge(take game: Game) -> Duration {
   if not game.is_hooded { game.toggle_hood() }
-  if game.key is :dropped(_) { game.key = :held }
   start = game.time_left()
   while game.slime.blobs().size > 1 and game.outcome is :undecided { game.tick() }
   start - game.time_left()
@@ -290,5 +289,26 @@ test "wherever the player has scattered the pieces, they merge within seconds in
   }
 
   expect waits.size >= 3 and waits.all(wait => wait <= 6s)
+  expect waits.sorted()[waits.size / 2] <= 2.5s
+}
+
+test "they merge within seconds wherever the key has dropped, whether it's left there or taken" {
+  set_time_limit(120s)
+  level = levels[each(0..levels.size)]
+  var waits = List<Duration>()
+  for seed in 0..12 {
+    var game = Game.new(level, seed), player = Fidget.new(seed)
+    for tick in 0..300 {
+      player.act(edit game)
+      game.tick()
+      if tick % 5 == 0 and game.key is :dropped(_) {
+        waits.push(time_to_merge(game))
+        waits.push(time_to_merge(Game { ..game, key: :held }))
+      }
+    }
+  }
+
+  expect waits.size >= 100
+  expect waits.filter(wait => wait > 6s) == []
   expect waits.sorted()[waits.size / 2] <= 2.5s
 }
