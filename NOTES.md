@@ -6,9 +6,6 @@
   hand is safe.
 - **What does the flood do?** The spec only says that there is one. Here it's the time limit, and
   it slows nobody down.
-- **Should a dropped key distract the pieces from merging?** The spec says that they "hurry to merge
-  again". Here a key on the floor draws them as much as they draw each other, so a piece that's too
-  small to lift it lingers there. Merging can then take 15 seconds, where it otherwise takes under 5.
 
 ## Rules that must always hold
 1. However the slime splits and merges, it has as many cells as it started with.
@@ -28,8 +25,8 @@
 - Walls block the light, and a grate halves it.
 - The slime blocks the player's way, and does no other harm.
 - The key drifts from cell to cell, and leans away from the light and toward the thick of its blob.
-- A dropped key stays where it fell, and draws the blobs toward it. It can be snatched from a grate,
-  or from under a blob that's too small to lift it.
+- A dropped key stays where it fell. The pieces merge first, and the whole slime then goes back for
+  it. It can be snatched from a grate, or from under a blob that's too small to lift it.
 - The player runs at most ten steps a second, however fast the keyboard repeats.
 - The water waits until the first step, during a pause, and while the terminal is too small.
 - After drowning, the player tries the same cellar again. The slime behaves differently each time,

@@ -147,11 +147,11 @@ pub fn drift(slime: Slime, light: Light, at: Spot, edit rng: Rng) -> Spot {
   best
 }
 
-// A blob wants to reach the rest of the slime, and a key that's lying about.
+// A blob wants to reach the rest of the slime. Only once it's whole does it go back for the key.
 fn lures_for(body: [Spot], slime: Slime, dropped_key: Spot?) -> List<Spot> {
-  var lures = slime.cells.keys()
-  if dropped_key is some(at) { lures.push(at) }
-  lures.filter(spot => not body.has(spot))
+  var lures = slime.cells.keys().filter(cell => not body.has(cell))
+  if lures.is_empty() and dropped_key is some(at) and not body.has(at) { lures.push(at) }
+  lures
 }
 
 fn mood_of(body: [Spot], light: Light, lures: [Spot]) -> Mood {
