@@ -97,6 +97,12 @@ test "P pauses and resumes" {
   expect not screen.type_keys("p").contains("PAUSED")
 }
 
+test "Esc pauses, even if the next key comes with it" {
+  var screen = Screen.new()
+  _ = screen.type_keys("\rw")
+  expect screen.type_keys("\x1bd").contains("PAUSED")
+}
+
 test "keys leave the screen of a paused game as it is, and aren't saved up" {
   var screen = Screen.new()
   paused = screen.type_keys("\rwp")
