@@ -1,5 +1,5 @@
 // A Session runs the view with no terminal.
-import ./app { CellarNumber }
+import ./app { CellarNumber, Phase }
 import ./bot { Fidget }
 import ./onlooker
 
@@ -101,6 +101,18 @@ test "Esc pauses, even if the next key comes with it" {
   var screen = Screen.new()
   _ = screen.type_keys("\rw")
   expect screen.type_keys("\x1bd").contains("PAUSED")
+}
+
+test "Esc pauses and resumes, alone or with any of the game's keys, and never ends the game" {
+  keys = ["", "\x1b[A", "\x1b[B", "\x1b[C", "\x1b[D"].map(key => "{key}")
+    + "wasdhjklpqrWASDHJKLPQR \r".char_list().map(key => "{key}")
+  next_key = keys[each(0..keys.size)]
+  var screen = Screen.new()
+  _ = screen.type_keys("\rw")
+  for phase in [Phase.paused, :playing] {
+    _ = screen.type_keys("\x1b{next_key}")
+    expect screen.app.phase == phase and not screen.session.has_quit()
+  }
 }
 
 test "keys leave the screen of a paused game as it is, and aren't saved up" {
