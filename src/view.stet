@@ -23,8 +23,13 @@ pub fn show(edit app: App) {
 
   if app.phase is :playing and ui.every("tick", tick_time) { app.tick() }
   ui.intercept_keys(event => {
-    :key(key, :plain) = event else return false
-    press(edit app, lower_case(key))
+    match event {
+      :key(key, :plain) => press(edit app, lower_case(key))
+      // This is how Esc arrives if another key follows it at once.
+      :key(_, :alt) => press(edit app, :escape)
+      else => return false
+    }
+
     true
   })
 }
