@@ -23,7 +23,7 @@ You're `@*`, the key is `o╖`, a grate is `╫╫` and the door is `[]`. The bl
 - Within a cellar, the number of slime cells never changes.
 - The blob at a spot is exactly the cells that are joined to it along edges, each counted once. The list of blobs, which the screen counts and colors, has each such blob once and leaves no cell out.
 - Every move that the slime plans takes a real cell to a free spot, outside the walls and not under you. So an illegal move can't stop the game.
-- When a blob moves a cell away from an unlit spot, it stays whole, and when it moves one to a lit spot, it gains no other blob's cells. That's about one move, in the light that it's given. That the game gives it your lantern's light is only tested.
+- A cell that moves wells up beside its own blob. When a blob moves a cell away from an unlit spot, it stays whole, and when it moves one to a lit spot, it gains no other blob's cells. That's about one move, in the light that it's given. That the game gives it your lantern's light is only tested.
 
 **The key**
 - Until you take it, the key is carried exactly when its own blob has at least the carrying size. That holds after each single cell moves.

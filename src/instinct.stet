@@ -105,6 +105,11 @@ fn move_blob(
     identical(slime, old slime)
   }
 
+  // A cell wells up beside its own blob, and so never leaps a gap or a wall.
+  claim if result is some(flow) {
+    (old slime).blob_at(anchor).any(cell => touches(cell, flow.to))
+  }
+
   // Two blobs don't join at a lit spot.
   claim if result is some(flow) and around.is_lit(flow.to) {
     every cell in slime.blob_at(flow.to) {
@@ -206,6 +211,7 @@ fn best_flow(
     }
   }
 
+  claim if result is some(flow) { (old body).keys().any(cell => touches(cell, flow.to)) }
   claim if result is some(flow) { clings((old body).keys(), flow) }
   claim if result is some(flow) and not around.is_lit(flow.from) {
     has_detour((old body).keys(), flow.from)
