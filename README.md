@@ -31,9 +31,10 @@ You're `@*`, the key is `o╖`, a grate is `╫╫` and the door is `[]`. The bl
 
 **You**
 - You only stand on bare floor, and neither the slime nor a dropped key is ever in a wall.
-- Each try has its cellar's carrying size and time. You escape exactly when you run into the door with the key, and drown exactly when the time runs out. The hood changes nothing but the light.
+- Each try has its cellar's carrying size and time. You escape exactly when you run into the door with the key, and drown exactly when the time runs out. Hooding the lantern costs no time and moves nothing. That it darkens the cellar is only tested.
 - An ending's card is chosen exactly when the game is decided, and it's the right one. Only an escape leads to another cellar.
-- You take at most one step in a tick. If you haven't had that step yet, steering toward free floor moves you at once.
+- You take at most one step in a tick. If you haven't had that step yet, steering moves you onto free floor, snatches a dropped key or opens the door at once. That a further key waits for the next tick is only tested.
+- Nothing but a step starts play, and the water waits for it.
 - A paused game doesn't change. There, keys can only resume, restart or quit, and no step is saved up.
 
 ## Where the proofs stop

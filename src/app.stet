@@ -78,10 +78,12 @@ pub fn App.steer(edit self, direction: Direction) {
     identical(self, old self)
   }
 
-  // A step that's due is taken.
+  // A step that's due is taken, whether it moves the player, snatches the key or opens the door.
   claim if old @phase is :ready | :playing and not old @has_stepped {
     ahead = (old @game.player).step(direction)
     (@game.player == ahead) == (@game.cellar.tile(ahead) is :floor and not @game.slime.has(ahead))
+      and (@game.key is :held) == (old @game.key is :held or old @game.key == :dropped(ahead))
+      and (@game.outcome is :escaped) == (@game.key is :held and @game.cellar.tile(ahead) is :door)
   }
 
   if @phase is :ready { @phase = :playing }

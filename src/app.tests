@@ -39,6 +39,14 @@ test "a key that repeats quickly gives one step in a tick, and one more after it
   expect app.game.player.y == start.y - 2
 }
 
+test "of the keys that come too soon, the last is taken at the next tick" {
+  var app = ready_app()
+  start = app.game.player
+  for direction in [Direction.up, :right, :left] { app.steer(direction) }
+  app.tick()
+  expect app.game.player == Spot { x: start.x - 1, y: start.y - 1 }
+}
+
 test "each escape leads to the next cellar, and the last to the first" {
   var app = ready_app()
   for next in [2, 3, 4, 5, 1] {

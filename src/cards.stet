@@ -1,6 +1,7 @@
 // The cards that cover the middle of the board while nobody is playing.
 import extra/tui { Frame, Style }
 import ./app { App }
+import ./levels { levels }
 
 data Card { title: Text, lines: List<Text>, keys: Text }
 
@@ -22,6 +23,8 @@ fn card_for(app: App) -> Card? {
   claim (result?.title == "THE WATER CLOSES OVER YOU") == (app.game.outcome is :drowned)
   claim (result?.title == "THE DOOR SWINGS OPEN" or result?.title == "DAYLIGHT AT LAST")
     == (app.game.outcome is :escaped)
+  claim (result?.title == "DAYLIGHT AT LAST")
+    == (app.game.outcome is :escaped and app.number == levels.size)
 
   // No card hides the board while it can be played.
   claim (result is none) == (app.phase is :ready | :playing)
