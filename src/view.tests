@@ -75,6 +75,14 @@ test "the water rises with the clock" {
   expect screen.type_keys("").contains("1:29")
 }
 
+test "the water's gauge fills as the time runs out" {
+  var screen = Screen.new(), text = screen.type_keys("\r")
+  expect text.contains("Water ░░░░░░░░░░░░░░░░ 1:30")
+  _ = screen.type_keys("w")
+  for _ in 1..225 { text = screen.type_keys("") }
+  expect text.contains("Water ████░░░░░░░░░░░░ 1:08")
+}
+
 test "the water waits for the first step, however often Enter is pressed" {
   var screen = Screen.new(), text = screen.type_keys("\r\r")
   for _ in 0..20 { text = screen.type_keys("") }
@@ -190,6 +198,8 @@ fn expect_honest(frame: Frame, total: Int, limit: Int) -> onlooker.Sighting {
   if seen.key is some(at) {
     own = blobs.first_where(blob => blob.has(at)) else Set()
     expect shown_sizes(text) == (own.size, limit)
+    filled = (32 * own.size + total) / (2 * total)  // Its share of 16, to the nearest.
+    expect text.contains("Key's blob {"█".repeat(filled)}{"░".repeat(16 - filled)} ")
     expect seen.is_key_swallowed == (own.size >= limit)
     if own.size >= limit { carrier = own.filter(place => place != at) }
   }
