@@ -6,6 +6,14 @@
   hand is safe.
 - **What does the flood do?** The spec only says that there is one. Here it's the time limit, and
   it slows nobody down.
+- **Should the pieces find a way around the light?** The spec says that they "hurry to merge again",
+  and that the slime dislikes the lantern. Here a piece heads straight for the others, and waits at
+  the edge of the light if that's in the way. So a player who stands still with the lantern open
+  keeps them apart for over 15 seconds about a third of the time. If they looked for a dark way
+  round, the game would be harder, and the cellars would need tuning again.
+- **Should keys work while the terminal is too small?** The spec doesn't say. Here they act unseen,
+  so Enter can skip the instructions, and R restarts the paused cellar. They could all be ignored
+  but for Q.
 
 ## Rules that must always hold
 1. However the slime splits and merges, it has as many cells as it started with.
@@ -21,7 +29,7 @@
 - The slime only splits in the light: on a grate, against a wall or a grate, or where it's stretched
   to a thread beside the lantern. Two blobs don't join at a lit spot. A spot is lit if it gets 15%
   of the lantern's glare, so the faintest edge of the light doesn't count.
-- On their way to merge, pieces go around the player, and let go of any post that they've ringed.
+- On their way to merge, pieces go around a hooded player, and let go of any post that they've ringed.
 - Walls block the light, and a grate halves it.
 - The slime blocks the player's way, and does no other harm.
 - The key drifts from cell to cell, and leans away from the light and toward the thick of its blob.
