@@ -132,6 +132,32 @@ test "pieces go around a player who stands in the gap between them" {
   expect scene.slime.blobs().size == 1
 }
 
+test "two large pieces that have settled a step apart still merge" {
+  settled = """
+    ##################
+    #................#
+    #...sssssssss....#
+    #..ss#=====#ss...#
+    #..ss=......ss...#
+    #.sss=.......s...#
+    #.sss=..........@#
+    #....#...........#
+    #.sss.......s....#
+    #.sss.......ss...#
+    #.sss#......ss...#
+    #..ss=......s#===#
+    #...s=......s....#
+    #...s=......s....#
+    #...s#=====#s....#
+    #...sssssssss....#
+    #................#
+    ##################
+    """
+  var scene = Scene.new(settled, each(0..10), is_lit: false)
+  _ = scene.run(30)
+  expect scene.slime.blobs().size == 1
+}
+
 test "a slime that's walled in stays as it is" {
   var scene = Scene.new("@.#ss#s", 1)
   _ = scene.run(20)
