@@ -312,3 +312,37 @@ test "they merge within seconds wherever the key has dropped, whether it's left 
   expect waits.filter(wait => wait > 6s) == []
   expect waits.sorted()[waits.size / 2] <= 2.5s
 }
+
+// A real cellar whose slime lies in ragged pieces, with the key and a hooded player anywhere. It
+// has shapes that a bot would rarely leave it in.
+fn strewn_game(level: Level, piece_count: Int, seed: Int) -> Game {
+  game = Game.new(level, seed)
+  var rng = random.stream(seed, 3)
+  var floor = game.cellar.tiles.spots().filter(spot => game.cellar.tile(spot) is :floor)
+  rng.shuffle(edit floor)
+  [player, key_spot, ..] = floor else panic("a cellar has room")
+  var cells = Set.of(floor.last_items(piece_count))
+  var pieces = cells.map(cell => List.filled(1, cell))
+  while cells.size < game.slime.cells.size {
+    edit piece = pieces[rng.below(piece_count)]
+    next = piece[rng.below(piece.size)].step(Direction.all[rng.below(4)])
+    if game.cellar.tile(next).admits_slime and next != player and not cells.has(next) {
+      piece.push(next)
+      cells.add(next)
+    }
+  }
+
+  slime = Slime.new(cells.keys())
+  Game { ..game, slime, key: settle(key_spot, slime, level.carry_size), player, is_hooded: true }
+}
+
+test "however the slime lies in the dark, it soon merges, and then fetches the key" {
+  set_time_limit(120s)
+  level = levels[each(0..levels.size)]
+  for seed in 0..30 {
+    var game = strewn_game(level, 2 + seed % 3, seed)
+    expect time_to_merge(game) <= 10s
+    while game.key is :dropped(_) and game.outcome is :undecided { game.tick() }
+    expect level.flood_time - game.time_left() <= 20s
+  }
+}
