@@ -46,7 +46,7 @@ You're `@*`, the key is `o╖`, a grate is `╫╫` and the door is `[]`. The bl
 ## What's only tested
 - How the light falls, how the slime flees it, and which way the key leans.
 - That the slime does part, and only on or beside a grate or a wall, or as a thread by the lantern. A restless bot tries this in the five cellars and in random ones, and each cell's move is looked at.
-- That the pieces which that bot scatters merge within six seconds in the dark, wherever the key is.
+- That the pieces which that bot scatters merge within six seconds in the dark, wherever the key is. Slime that's strewn at random merges within ten, and has a dropped key within twenty.
 - That the screen is honest. In play, the slime that's drawn is counted, and its blobs are worked out from the screen alone. They have to match the numbers, the bright blob, and whether the key has dropped.
 - The rest of the drawing, and which key does what.
 - That you can get at every spot where the key could drop.

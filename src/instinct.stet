@@ -74,12 +74,13 @@ pub fn plan(around: Surroundings, take slime: Slime, edit rng: Rng) -> List<Flow
     body = slime.blob_at(anchor)
     lures = lures_for(body, slime, around.dropped_key)
     scent = scent_of(around, lures)
-    effort = mood_of(body, around.light, lures).speed * F64(body.size).sqrt()
+    mood = mood_of(body, around.light, lures)
+    effort = mood.speed * F64(body.size).sqrt()
     for _ in 0..(effort + rng.float()).to_int_clamped(0, body.size) {
       invariant (old slime).can_make(flows)
       invariant every spot: Spot { slime.has(spot) == (old slime).has_after(flows, spot) }
 
-      flow = move_blob(around, edit slime, anchor, scent, edit rng) else continue
+      flow = move_blob(around, edit slime, anchor, mood, scent, edit rng) else continue
       flows.push(flow)
       anchor = flow.to
     }
@@ -93,6 +94,7 @@ fn move_blob(
   around: Surroundings,
   edit slime: Slime,
   anchor: Spot,
+  mood: Mood,
   scent: Grid<Int?>,
   edit rng: Rng,
 ) -> Flow? {
@@ -132,9 +134,23 @@ fn move_blob(
     }
   }
 
-  flow = try best_flow(around, slime, Set.of(slime.blob_at(anchor)), scent, edit rng)
-  slime.flow(flow)
-  flow
+  body = slime.blob_at(anchor)
+  for pull in pulls_to_try(mood, body.size) {
+    invariant identical(slime, old slime)
+
+    flow = best_flow(around, slime, Set.of(body), scent, pull, edit rng) else continue
+    slime.flow(flow)
+    return flow
+  }
+
+  none
+}
+
+// A scent differs more across a large blob, which a lone cell's pull would stretch into a worm. But
+// a gentler one may not stir it at all, so a lonely blob falls back on the full pull.
+fn pulls_to_try(mood: Mood, size: Size) -> List<F64> {
+  gentle = longing / F64(size).sqrt()
+  if mood is :lonely { [gentle, longing] } else { [gentle] }
 }
 
 // Returns the cell that a swallowed key drifts to next, which is `at` or one that touches it.
@@ -199,6 +215,7 @@ fn best_flow(
   slime: Slime,
   take body: Set<Spot>,
   scent: Grid<Int?>,
+  pull: F64,
   edit rng: Rng,
 ) -> Flow? {
   claim if result is some(flow) {
@@ -217,8 +234,6 @@ fn best_flow(
     has_detour((old body).keys(), flow.from)
   }
 
-  // A scent differs more across a large blob, which the same pull would stretch into a worm.
-  pull = longing / F64(body.size).sqrt()
   leavers = body.keys().filter(cell => can_leave(around, body, cell))
   uneases_before = leavers.map(cell => {
     unease(around, body, scent, pull, cell) + itch(around, cell) * rng.float()
