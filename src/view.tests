@@ -123,6 +123,12 @@ test "Esc pauses and resumes, alone or with any of the game's keys, and never en
   }
 }
 
+test "Alt-Tab leaves a paused game paused" {
+  var screen = Screen.new()
+  _ = screen.type_keys("\rwp")
+  expect screen.type_keys("\x1b\t").contains("PAUSED")
+}
+
 test "keys leave the screen of a paused game as it is, and aren't saved up" {
   var screen = Screen.new()
   paused = screen.type_keys("\rwp")
