@@ -129,6 +129,22 @@ test "Alt-Tab leaves a paused game paused" {
   expect screen.type_keys("\x1b\t").contains("PAUSED")
 }
 
+test "no shortcut that's meant for another program changes a paused game" {
+  keys = [Key.enter, :escape, :tab, :left, :function(4)][..]
+    + "pqrd 1".char_list().map(letter => Key.char(letter))
+  var screen = Screen.new()
+  paused = screen.type_keys("\rwp")
+  for mods in tui.Mods.all.filter(mods => mods.has_alt or mods.has_ctrl or mods.has_super) {
+    for key in keys {
+      screen.session.send_event(:key(key, mods))
+      _ = screen.frame()
+      expect screen.app.phase == :paused and not screen.session.has_quit()
+    }
+  }
+
+  expect screen.type_keys("") == paused
+}
+
 test "keys leave the screen of a paused game as it is, and aren't saved up" {
   var screen = Screen.new()
   paused = screen.type_keys("\rwp")
