@@ -36,7 +36,7 @@
 - A dropped key stays where it fell. The pieces merge first, and the whole slime then goes back for
   it. It can be snatched from a grate, or from under a blob that's too small to lift it.
 - The player runs at most ten steps a second, however fast the keyboard repeats.
-- Alt with another key counts as Esc alone, since that's how a quick Esc and a key arrive.
+- Alt with another key pauses, since that's how a quick Esc and a key arrive. It never resumes.
 - The water waits until the first step, during a pause, and while the terminal is too small.
 - After drowning, the player tries the same cellar again. The slime behaves differently each time,
   and nothing is saved between runs.

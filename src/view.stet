@@ -25,8 +25,9 @@ pub fn show(edit app: App) {
   ui.intercept_keys(event => {
     match event {
       :key(key, :plain) => press(edit app, lower_case(key))
-      // This is how Esc arrives if another key follows it at once.
-      :key(_, :alt) => press(edit app, :escape)
+      // This is how Esc arrives if another key follows it at once. But it may be a shortcut for
+      // leaving the window, so it mustn't resume.
+      :key(_, :alt) => app.pause()
       else => return false
     }
 

@@ -111,13 +111,13 @@ test "Esc pauses, even if the next key comes with it" {
   expect screen.type_keys("\x1bd").contains("PAUSED")
 }
 
-test "Esc pauses and resumes, alone or with any of the game's keys, and never ends the game" {
+test "Esc pauses with any of the game's keys, resumes only alone, and never ends the game" {
   keys = ["", "\x1b[A", "\x1b[B", "\x1b[C", "\x1b[D"].map(key => "{key}")
     + "wasdhjklpqrWASDHJKLPQR \r".char_list().map(key => "{key}")
   next_key = keys[each(0..keys.size)]
   var screen = Screen.new()
   _ = screen.type_keys("\rw")
-  for phase in [Phase.paused, :playing] {
+  for phase in [Phase.paused, if next_key.is_empty() { :playing } else { :paused }] {
     _ = screen.type_keys("\x1b{next_key}")
     expect screen.app.phase == phase and not screen.session.has_quit()
   }
