@@ -31,11 +31,12 @@ You're `@*`, the key is `o╖`, a grate is `╫╫` and the door is `[]`. The bl
 
 **You**
 - You only stand on bare floor, and neither the slime nor a dropped key is ever in a wall.
-- Each try has its cellar's carrying size and time. You escape exactly when you run into the door with the key, and drown exactly when the time runs out. Hooding the lantern costs no time and moves nothing. That it darkens the cellar is only tested.
-- An ending's card is chosen exactly when the game is decided, and it's the right one. Only an escape leads to another cellar.
+- Each try has its cellar's carrying size and time. You escape exactly when you run into the door with the key, and drown exactly when the time runs out. Hooding the lantern costs no time and moves nothing, and within a try only Space hoods or opens it. That it darkens the cellar is only tested.
+- An ending's card is chosen exactly when the game is decided, and it's the right one. It stays until you press Enter, or R for the same cellar, or quit. Only an escape leads to another cellar.
 - You take at most one step in a tick. If you haven't had that step yet, steering moves you onto free floor, snatches a dropped key or opens the door at once. That a further key waits for the next tick is only tested.
 - Nothing but a step starts play, and the water waits for it.
 - A paused game doesn't change. There, keys can only resume, restart or quit, and no step is saved up.
+- Of the keys above, only Q quits, and it does so at any time but the middle of play.
 
 ## Where the proofs stop
 - They're about calls that return. Nothing proves that the game never panics or hangs.

@@ -70,6 +70,7 @@ pub fn App.is_last_cellar(self) -> Bool { @number == levels.size }
 // The player takes one step in each tick, so a keyboard that repeats faster runs no faster. The
 // first is taken at once, and the last of any others waits for the next tick.
 pub fn App.steer(edit self, direction: Direction) {
+  claim @game.is_hooded == old @game.is_hooded
   claim if old @phase is :ready | :playing {
     @phase is :playing | :over
       and @number == old @number
@@ -105,10 +106,16 @@ pub fn App.toggle_hood(edit self) {
     identical(self, old self)
   }
 
+  // It costs no time, and moves nothing.
+  claim @game.ticks_left == old @game.ticks_left and @game.player == old @game.player
+  claim identical(@game.slime, old @game.slime) and @game.key == old @game.key
+
   if @phase is :ready | :playing { @game.toggle_hood() }
 }
 
 pub fn App.tick(edit self) {
+  claim @game.is_hooded == old @game.is_hooded
+
   // The water and the slime wait while the game isn't being played.
   claim if old @phase is not :playing { identical(self, old self) }
   claim if old @phase is :playing {

@@ -69,6 +69,27 @@ fn press(edit app: App, key: Key) {
     app.phase is :playing | :paused | :over and app.game.ticks_left == old app.game.ticks_left
   }
 
+  // Q quits except in the middle of play, and no other key does.
+  claim if key == :char('q') and old app.phase is not :playing {
+    ui.quit called
+  } else {
+    ui.quit never called
+  }
+
+  // An ending stays until the player goes on with Enter, or replays the same cellar with R.
+  claim if old app.phase is :over {
+    match key {
+      :enter => app.phase is :ready
+      :char('r') => app.phase is :ready and app.number == old app.number
+      else => identical(app, old app)
+    }
+  }
+
+  // Within a game, only Space hoods or opens the lantern.
+  claim if key is not :char(' ' | 'r') and old app.phase is not :over {
+    app.game.is_hooded == old app.game.is_hooded
+  }
+
   match key {
     :char('p' | 'q' | 'r') | :escape if app.phase is :playing => app.pause()
     :char('p') | :escape if app.phase is :paused => app.go_on()
