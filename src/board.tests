@@ -4,10 +4,20 @@ fn game_of(picture: Str) -> Game {
   Game.new(Level { name: "Test", carry_size: 3, flood_time: 10s, picture }, 1)
 }
 
-fn drawing(game: Game) -> Text {
+fn frame_of(game: Game) -> Frame {
   var frame = Frame.new((game.cellar.tiles.width * columns_per_spot, game.cellar.tiles.height))
   draw(edit frame, 0, 0, game)
-  frame.text()
+  frame
+}
+
+fn drawing(game: Game) -> Text { frame_of(game).text() }
+
+// The color that's drawn behind a spot.
+fn paper_at(game: Game, x: Int, y: Int) -> Rgb {
+  papers =
+    frame_of(game).runs()[y].flat_map(run => run.text.char_list().map(_ => run.style.background))
+  :rgb(red, green, blue) = papers[x * columns_per_spot] else panic("the board has its own colors")
+  Rgb { red, green, blue }
 }
 
 test "the key's blob differs from the others without color, and each blob has a face" {
@@ -24,4 +34,20 @@ test "the floor starts dry, and is all under water at the end" {
   expect floor.all(spot => water_depth(game, spot) <= 0.0)
   while game.outcome is :undecided { game.tick() }
   expect floor.all(spot => water_depth(game, spot) > 0.0)
+}
+
+test "the water is drawn in blue, from the bottom up" {
+  var game = game_of("@#K\n.##\n.##\n.##\n.##\n.##\n.##")
+  game.toggle_hood()
+  for _ in 0..50 { game.tick() }
+  bottom = paper_at(game, 0, 6)
+  expect paper_at(game, 0, 1) == flagstone and bottom.blue / 4 > bottom.red
+}
+
+test "the lantern's light is drawn fading along the floor, and not at all once it's hooded" {
+  var game = game_of("@.......#K\n##########\n##########")
+  reds = List.filled_by(7, i => paper_at(game, i + 1, 0).red)
+  for i in 1..7 { expect reds[i] < reds[i - 1] }
+  game.toggle_hood()
+  for x in 1..8 { expect paper_at(game, x, 0) == flagstone }
 }

@@ -174,6 +174,7 @@ test "a cellar can be won from the keyboard" {
   var screen = Screen.new(number), text = screen.type_keys("\r")
   while screen.app.phase is not :over { text = screen.take_bots_turn() }
   expect text.contains(ending)
+  expect text.contains("You got out with {screen.app.game.time_left()} to spare.")
 }
 
 test "a player who waits too long is told so" {
@@ -200,7 +201,7 @@ test "the key is loose exactly when the size on the screen is below the limit on
     text = screen.take_bots_turn()
   }
 
-  expect has_dropped and text.contains("You have the key")
+  expect has_dropped and text.contains("You have the key") and text.contains("Run to the door!")
 }
 
 // Holds what's drawn against the numbers beside it, and against the spec. Returns what it saw.
@@ -275,6 +276,16 @@ test "the game waits while the terminal is too small, and can still be left" {
   screen.session.resize((78, 18))
   _ = screen.type_keys("q")
   expect screen.session.has_quit()
+}
+
+test "a cellar is shown whole on the smallest terminal that takes it, and not on a smaller one" {
+  (number, rows) = each((1, 19), (2, 21), (3, 21), (4, 22), (5, 22))
+  var screen = Screen.new(number)
+  screen.session.resize((78, rows))
+  text = screen.type_keys("\r")
+  expect text.contains("Cellar {number} of 5") and text.contains("P pause   Q quit")
+  screen.session.resize(each((77, rows), (78, rows - 1)))
+  expect screen.type_keys("").contains("at least 78 by {rows}")
 }
 
 test "any keys can be typed on a screen of any size" (keys: List<u8>, columns: u8, rows: u8) {
