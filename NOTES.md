@@ -14,6 +14,13 @@
 - **Should keys work while the terminal is too small?** The spec doesn't say. Here they act unseen,
   so Enter can skip the instructions, and R restarts the paused cellar. They could all be ignored
   but for Q.
+- **Should quitting or restarting a paused game take a different key?** Q and R lie beside WASD, so
+  in play they pause first. But players hold keys to run, and a terminal sends a held key as more
+  presses, so holding Q by mistake still quits, and holding R restarts. A Y to confirm would stop
+  that, at the cost of one more key to learn.
+- **Do terminals with 16 colors, or none, matter?** The game can be played on them. But in 16 the
+  key's blob is green and the others are cyan, so it isn't the bright one, and a lit cell of
+  another piece can turn green. With none, the light doesn't show. Each could have its own palette.
 
 ## Rules that must always hold
 1. However the slime splits and merges, it has as many cells as it started with.

@@ -13,10 +13,10 @@ It needs a terminal of 80 by 24, and looks best in true color.
 | Arrows, WASD or HJKL | Run. Run into a dropped key to snatch it, and into the door to open it |
 | Space | Hood or open the lantern. Hooded, you can get around the slime without pushing it |
 | P or Esc | Pause and resume |
-| R, Q | Restart the cellar, quit. In the middle of play, the first press only pauses |
+| R, Q | Restart the cellar, quit. In the middle of play, the first press only pauses, unless you hold it |
 | Enter | Go on |
 
-You're `@*`, the key is `o╖`, a grate is `╫╫` and the door is `[]`. The blob with the key is the bright one.
+You're `@*`, the key is `o╖`, a grate is `╫╫` and the door is `[]`. The blob with the key is the bright one, or in 16 colors the green one.
 
 ## What's proved
 **The slime**
