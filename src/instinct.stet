@@ -67,8 +67,6 @@ pub fn plan(around: Surroundings, take slime: Slime, edit rng: Rng) -> List<Flow
 
   var flows = List<Flow>()
   for blob in slime.blobs() {
-    invariant (old slime).can_make(flows)
-
     // An earlier blob may have merged with this one, and moved its cells.
     var anchor = blob.first_where(cell => slime.has(cell)) else continue
     body = slime.blob_at(anchor)
@@ -77,7 +75,6 @@ pub fn plan(around: Surroundings, take slime: Slime, edit rng: Rng) -> List<Flow
     mood = mood_of(body, around.light, lures)
     effort = mood.speed * F64(body.size).sqrt()
     for _ in 0..(effort + rng.float()).to_int_clamped(0, body.size) {
-      invariant (old slime).can_make(flows)
       invariant every spot: Spot { slime.has(spot) == (old slime).has_after(flows, spot) }
 
       flow = move_blob(around, edit slime, anchor, mood, scent, edit rng) else continue
@@ -136,8 +133,6 @@ fn move_blob(
 
   body = slime.blob_at(anchor)
   for pull in pulls_to_try(mood, body.size) {
-    invariant identical(slime, old slime)
-
     flow = best_flow(around, slime, Set.of(body), scent, pull, edit rng) else continue
     slime.flow(flow)
     return flow

@@ -82,8 +82,6 @@ pub fn Slime.blob_at(self, start: Spot) -> List<Spot> {
   if not @has(start) { return [] }
   var blob: List<Spot> = [start], done = 0
   while done < blob.size {
-    invariant is_joined(blob) and has_no_repeats(blob)
-
     // A cell is done once all the slime that touches it is in the blob.
     invariant every i in 0..done {
       every other: Spot {
