@@ -42,7 +42,7 @@ You're `@*`, the key is `o╖`, a grate is `╫╫` and the door is `[]`. The bl
 - They're about calls that return. Nothing proves that the game never panics or hangs.
 - Each cellar's starting position is checked at run time. Reading its picture, and looking up a tile or the glare at a spot, are only tested, and the claims take those answers as given.
 - They say what the slime may not do, and one that never moved would pass.
-- They count ticks, and stop short of the drawing. That a tick comes ten times a second, and that the screen shows the game, are only tested.
+- They count ticks, and stop short of the drawing. That a tick comes ten times a second, that the screen shows the game, and how Alt and other modifiers are read, are only tested.
 
 ## What's only tested
 - How the light falls, how the slime flees it, and which way the key leans.
