@@ -21,6 +21,22 @@ fn Screen.type_keys(edit self, keys: Str) -> Text {
   @frame().text()
 }
 
+// Holds a key down for a second, as a terminal reports that.
+fn Screen.hold(edit self, key: Str) -> Text {
+  for _ in 0..30 {
+    @session.send_keys(key)
+    @session.advance(33ms)
+    _ = @frame()
+  }
+
+  @frame().text()
+}
+
+fn Screen.wait(edit self, time: Duration) -> Text {
+  for _ in 0..time.ms() / tick_time.ms() { _ = @type_keys("") }
+  @frame().text()
+}
+
 table letter_for(direction: Direction) -> Str {
   :up    => "w"
   :down  => "s"
@@ -97,6 +113,25 @@ test "a stray Q or R only pauses, and a second one acts" {
   expect screen.type_keys("wq").contains("PAUSED") and not screen.session.has_quit()
   _ = screen.type_keys("q")
   expect screen.session.has_quit()
+}
+
+test "holding Q or R only asks, and the cellar waits for the answer" {
+  (key, question) = each(("q", "Quit the game?"), ("r", "Restart this cellar?"))
+  var screen = Screen.new(3)
+  _ = screen.type_keys("\ra")
+  expect screen.wait(2s).contains("1:18")
+  asking = screen.hold(key)
+  expect not screen.session.has_quit() and asking.contains("1:18")
+  expect asking.contains(question) and asking.contains("Y yes   N no")
+  expect screen.wait(5s) == asking
+}
+
+test "before the first step Q asks too, and after a no the water still waits" {
+  var screen = Screen.new()
+  waiting = screen.type_keys("\r")
+  expect screen.type_keys("q").contains("Quit the game?") and not screen.session.has_quit()
+  _ = screen.type_keys(each("n", "\r", "p", "\x1b"))
+  expect screen.wait(5s) == waiting and waiting.contains("1:30")
 }
 
 test "P pauses and resumes" {
