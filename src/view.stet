@@ -69,6 +69,11 @@ fn press(edit app: App, key: Key) {
     app.phase is :playing | :paused | :over and app.game.ticks_left == old app.game.ticks_left
   }
 
+  // It takes a Y to quit from a cellar, or to restart one that's under way.
+  claim if key != :char('y') and old app.phase is :ready | :playing | :paused {
+    ui.quit never called and app.game.ticks_left == old app.game.ticks_left
+  }
+
   // Q quits except in the middle of play, and no other key does.
   claim if key == :char('q') and old app.phase is not :playing {
     ui.quit called

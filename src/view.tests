@@ -37,6 +37,12 @@ fn Screen.wait(edit self, time: Duration) -> Text {
   @frame().text()
 }
 
+// Every key of the game but Esc, as a terminal sends it.
+fn game_keys() -> List<Text> {
+  ["\x1b[A", "\x1b[B", "\x1b[C", "\x1b[D"].map(key => "{key}")
+    + "wasdhjklpqrynWASDHJKLPQRYN \r".char_list().map(key => "{key}")
+}
+
 table letter_for(direction: Direction) -> Str {
   :up    => "w"
   :down  => "s"
@@ -126,6 +132,16 @@ test "holding Q or R only asks, and the cellar waits for the answer" {
   expect screen.wait(5s) == asking
 }
 
+test "no one key, however long it's held, quits or restarts a cellar that's under way" {
+  set_time_limit(120s)
+  keys = game_keys() + ["\x1b"]
+  var screen = Screen.new()
+  _ = screen.type_keys(each("\rw", "\rwp"))
+  time_left = screen.app.game.time_left()
+  _ = screen.hold(keys[each(0..keys.size)])
+  expect not screen.session.has_quit() and screen.app.game.time_left() <= time_left
+}
+
 test "before the first step Q asks too, and after a no the water still waits" {
   var screen = Screen.new()
   waiting = screen.type_keys("\r")
@@ -147,8 +163,7 @@ test "Esc pauses, even if the next key comes with it" {
 }
 
 test "Esc pauses with any of the game's keys, resumes only alone, and never ends the game" {
-  keys = ["", "\x1b[A", "\x1b[B", "\x1b[C", "\x1b[D"].map(key => "{key}")
-    + "wasdhjklpqrWASDHJKLPQR \r".char_list().map(key => "{key}")
+  keys = game_keys() + [""]
   next_key = keys[each(0..keys.size)]
   var screen = Screen.new()
   _ = screen.type_keys("\rw")
