@@ -14,10 +14,6 @@
 - **Should keys work while the terminal is too small?** The spec doesn't say. Here they act unseen,
   so Enter can skip the instructions, and R restarts the paused cellar. They could all be ignored
   but for Q.
-- **Should quitting or restarting a paused game take a different key?** Q and R lie beside WASD, so
-  in play they pause first. But players hold keys to run, and a terminal sends a held key as more
-  presses, so holding Q by mistake still quits, and holding R restarts. A Y to confirm would stop
-  that, at the cost of one more key to learn.
 - **Do terminals with 16 colors, or none, matter?** The game can be played on them. But in 16 the
   key's blob is green and the others are cyan, so it isn't the bright one, and a lit cell of
   another piece can turn green. With none, the light doesn't show. Each could have its own palette.
@@ -31,6 +27,9 @@
 5. Nothing gets into a wall, I never pass through a grate, and the slime never covers me.
 6. I escape only by bringing the key to the door, and I drown only when the water is at the top.
 7. Every cellar can be won, and none wins itself.
+8. On a terminal that's big enough, no one key of the game, however long I hold it, quits or
+   restarts a cellar that I'm in the middle of.
+9. While a question is showing, nothing in the cellar moves and the water waits.
 
 ## Other rules that a player would notice
 - The slime only splits in the light: on a grate, against a wall or a grate, or where it's stretched
@@ -43,7 +42,13 @@
 - A dropped key stays where it fell. The pieces merge first, and the whole slime then goes back for
   it. It can be snatched from a grate, or from under a blob that's too small to lift it.
 - The player runs at most ten steps a second, however fast the keyboard repeats.
-- Alt with another key pauses, since that's how a quick Esc and a key arrive. It never resumes.
+- At a question, Q or R changes it to its own, and other keys that aren't answers do nothing. A no
+  goes back to play, even if the game was paused. Without a question, Y and N do nothing.
+- Before the first step Q asks too, and after a no the water still waits for that step. R restarts
+  at once there, but does nothing while the question is showing. The title and endings never ask.
+- Caps Lock makes no difference.
+- Alt with another key pauses, since that's how a quick Esc and a key arrive. It never resumes, and
+  never answers a question.
 - The water waits until the first step, during a pause, and while the terminal is too small.
 - After drowning, the player tries the same cellar again. The slime behaves differently each time,
   and nothing is saved between runs.

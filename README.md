@@ -13,7 +13,8 @@ It needs a terminal of 80 by 24, and looks best in true color.
 | Arrows, WASD or HJKL | Run. Run into a dropped key to snatch it, and into the door to open it |
 | Space | Hood or open the lantern. Hooded, you can get around the slime without pushing it |
 | P or Esc | Pause and resume |
-| R, Q | Restart the cellar, quit. In the middle of play, the first press only pauses, unless you hold it |
+| R, Q | Restart the cellar, quit. In the middle of a cellar, they pause and ask first |
+| Y, N | Answer yes or no. Enter, P and Esc say no too |
 | Enter | Go on |
 
 You're `@*`, the key is `o╖`, a grate is `╫╫` and the door is `[]`. The blob with the key is the bright one, or in 16 colors the green one.
@@ -35,8 +36,9 @@ You're `@*`, the key is `o╖`, a grate is `╫╫` and the door is `[]`. The bl
 - An ending's card is chosen exactly when the game is decided, and it's the right one. It stays until you press Enter, or R for the same cellar, or quit. Only an escape leads to another cellar.
 - You take at most one step in a tick. If you haven't had that step yet, steering moves you onto free floor, snatches a dropped key or opens the door at once. That a further key waits for the next tick is only tested.
 - Nothing but a step starts play, and the water waits for it.
-- A paused game doesn't change. There, keys can only resume, restart or quit, and no step is saved up.
-- Of the keys above, only Q quits, and it does so at any time but the middle of play.
+- A paused game doesn't change. There, keys can only resume or ask a question, and no step is saved up.
+- In a cellar Q only asks, and so does R once you've taken a step. The card for that question is chosen, and nothing in the cellar changes until you answer. Y does what was asked, a no goes back to the same game, and without a question Y and N do nothing.
+- Of the keys above, only that Y quits, and Q at the title or an ending.
 
 ## Where the proofs stop
 - They're about calls that return. Nothing proves that the game never panics or hangs.

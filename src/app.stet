@@ -17,10 +17,15 @@ pub type Phase =
   // The player has escaped or drowned.
   | over
 
+// What the player may be asked to confirm.
+pub type Question = quit | restart
+
 pub type App {
   pub readonly number: CellarNumber,
   pub readonly game: Game,
   pub readonly phase: Phase = :title,
+  // This is asked over a cellar that's paused or ready.
+  pub readonly question: Question? = none,
   has_stepped: Bool = false,
   next_step: Direction? = none,
   seeds: Rng,
@@ -34,6 +39,15 @@ pub type App {
   // The water hasn't begun to rise before play does, and no step is saved up for later.
   claim if @phase is :title | :ready { @game.ticks_left == @game.flood_ticks and not @has_stepped }
   claim if @phase is :title | :ready | :paused { @next_step is none }
+
+  // The water never rises behind a question, and only a cellar that's under way asks to restart.
+  claim if @question is not none { @phase is :ready | :paused }
+  claim if @question == :restart { @phase is :paused }
+
+  // Nothing in the cellar changes until a question is answered.
+  claim every method {
+    if @question is not none { identical(@game, old @game) }
+  }
 
   // Nothing but a step starts play.
   claim every method {
@@ -67,11 +81,14 @@ pub fn App.cellar_name(self) -> Text { levels[@number - 1].name }
 
 pub fn App.is_last_cellar(self) -> Bool { @number == levels.size }
 
+// Whether the player can run, and work the hood.
+fn App.has_control(self) -> Bool { @phase is :ready | :playing and @question is none }
+
 // The player takes one step in each tick, so a keyboard that repeats faster runs no faster. The
 // first is taken at once, and the last of any others waits for the next tick.
 pub fn App.steer(edit self, direction: Direction) {
   claim @game.is_hooded == old @game.is_hooded
-  claim if old @phase is :ready | :playing {
+  claim if old @phase is :ready | :playing and old @question is none {
     @phase is :playing | :over
       and @number == old @number
       and @game.ticks_left == old @game.ticks_left
@@ -80,15 +97,15 @@ pub fn App.steer(edit self, direction: Direction) {
   }
 
   // A step that's due is taken, whether it moves the player, snatches the key or opens the door.
-  claim if old @phase is :ready | :playing and not old @has_stepped {
+  claim if old @phase is :ready | :playing and old @question is none and not old @has_stepped {
     ahead = (old @game.player).step(direction)
     (@game.player == ahead) == (@game.cellar.tile(ahead) is :floor and not @game.slime.has(ahead))
       and (@game.key is :held) == (old @game.key is :held or old @game.key == :dropped(ahead))
       and (@game.outcome is :escaped) == (@game.key is :held and @game.cellar.tile(ahead) is :door)
   }
 
-  if @phase is :ready { @phase = :playing }
-  if @phase is not :playing { return }
+  if not @has_control() { return }
+  @phase = :playing
   if @has_stepped {
     @next_step = direction
     return
@@ -100,7 +117,7 @@ pub fn App.steer(edit self, direction: Direction) {
 }
 
 pub fn App.toggle_hood(edit self) {
-  claim if old @phase is :ready | :playing {
+  claim if old @phase is :ready | :playing and old @question is none {
     @phase == old @phase and @game.is_hooded != old @game.is_hooded
   } else {
     identical(self, old self)
@@ -110,7 +127,7 @@ pub fn App.toggle_hood(edit self) {
   claim @game.ticks_left == old @game.ticks_left and @game.player == old @game.player
   claim identical(@game.slime, old @game.slime) and @game.key == old @game.key
 
-  if @phase is :ready | :playing { @game.toggle_hood() }
+  if @has_control() { @game.toggle_hood() }
 }
 
 pub fn App.tick(edit self) {
@@ -136,13 +153,24 @@ pub fn App.pause(edit self) {
   if @phase is :playing { (@phase, @next_step) = (:paused, none) }
 }
 
-// Goes on from whatever is being shown. After the last cellar, that's to the first again.
+// Pauses the game for a question, which takes the place of any other.
+pub fn App.ask(edit self, question: Question) {
+  proved require @phase is :playing | :paused or (@phase is :ready and question is :quit)
+
+  @pause()
+  @question = question
+}
+
+// Goes on from whatever is being shown, which answers a question with no. After the last cellar,
+// that's to the first again.
 pub fn App.go_on(edit self) {
   claim @number
     == if old @game.outcome is :escaped { old @number % levels.size + 1 } else { old @number }
   claim @phase == if old @phase is :playing | :paused { :playing } else { :ready }
   claim old @phase is :over or identical(@game, old @game)
+  claim @question is none
 
+  @question = none
   match @phase {
     :title => @phase = :ready
     :paused => @phase = :playing
@@ -153,7 +181,7 @@ pub fn App.go_on(edit self) {
 }
 
 pub fn App.restart(edit self) {
-  claim @number == old @number and @phase is :ready
+  claim @number == old @number and @phase is :ready and @question is none
 
   @enter(@number)
 }

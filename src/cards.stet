@@ -1,6 +1,6 @@
 // The cards that cover the middle of the board while nobody is playing.
 import extra/tui { Frame, Style }
-import ./app { App }
+import ./app { App, Question }
 import ./levels { levels }
 
 data Card { title: Text, lines: List<Text>, keys: Text }
@@ -18,6 +18,11 @@ const instructions: List<Text> = [
   "Hood the lantern to get around the slime without pushing it.",
 ]
 
+table wording(question: Question) -> Str {
+  :quit    => "Quit the game?"
+  :restart => "Restart this cellar?"
+}
+
 fn card_for(app: App) -> Card? {
   // An ending shows exactly when the game is decided, and it's the right one.
   claim (result?.title == "THE WATER CLOSES OVER YOU") == (app.game.outcome is :drowned)
@@ -26,8 +31,16 @@ fn card_for(app: App) -> Card? {
   claim (result?.title == "DAYLIGHT AT LAST")
     == (app.game.outcome is :escaped and app.number == levels.size)
 
+  // A question shows exactly when it's being asked, so a Y does what the card says.
+  claim (result?.title == "Quit the game?") == (app.question == :quit)
+  claim (result?.title == "Restart this cellar?") == (app.question == :restart)
+
   // No card hides the board while it can be played.
-  claim (result is none) == (app.phase is :ready | :playing)
+  claim (result is none) == (app.phase is :ready | :playing and app.question is none)
+
+  if app.question is some(question) {
+    return Card { title: wording(question), lines: [], keys: "Y yes   N no" }
+  }
 
   match app.phase {
     :ready | :playing => none

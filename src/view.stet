@@ -10,8 +10,10 @@ import ./hud
 
 // This runs again after every key or timer, so it changes the state only inside a handler.
 pub fn show(edit app: App) {
+  var is_too_small = false
   ui.with_size((columns, rows) => {
-    if columns < hud.width or rows < rows_needed(app) {
+    is_too_small = columns < hud.width or rows < rows_needed(app)
+    if is_too_small {
       ui.text("Make the terminal at least {hud.width} by {rows_needed(app)}, or press Q to quit.")
 
       // Nobody should drown in a cellar that they can't see.
@@ -24,6 +26,7 @@ pub fn show(edit app: App) {
   if app.phase is :playing and ui.every("tick", tick_time) { app.tick() }
   ui.intercept_keys(event => {
     match event {
+      :key(:char('q' | 'Q'), :plain) if is_too_small => ui.quit()
       :key(key, :plain) => press(edit app, lower_case(key))
       // This is how Esc arrives if another key follows it at once. But it may be a shortcut for
       // leaving the window, so it mustn't resume.
@@ -53,16 +56,40 @@ fn lower_case(key: Key) -> Key {
   if key is :char(letter) { :char(letter.lower_ascii()) } else { key }
 }
 
-// Q and R lie beside WASD, so in the middle of play they only pause.
+// Q and R lie beside WASD, and a key that's held repeats. So in a cellar they only ask, and it
+// takes another key to say yes.
 fn press(edit app: App, key: Key) {
-  // In a pause, no key does anything but resume, restart or quit.
-  claim if old app.phase is :paused {
+  // In a cellar Q asks to quit, and once it's under way R asks to restart. No other key asks.
+  claim match key {
+    :char('q') if old app.phase is :ready | :playing | :paused => app.question == :quit
+    :char('r') if old app.phase is :playing | :paused => app.question == :restart
+    else => app.question is none or app.question == old app.question
+  }
+
+  // In a pause, no key does anything but resume or ask.
+  claim if old app.phase is :paused and old app.question is none {
     match key {
       :enter | :escape | :char('p') => app.phase is :playing and identical(app.game, old app.game)
-      :char('r') => app.phase is :ready and app.number == old app.number
+      :char('q' | 'r') => identical(app.game, old app.game)
       else => identical(app, old app)
     }
   }
+
+  // A question stays until it's answered. A no goes back to play, or to the wait for a first step.
+  claim if old app.question is some(question) {
+    match key {
+      :char('y') if question is :restart =>
+        app.phase is :ready and app.number == old app.number and app.question is none
+      :enter | :escape | :char('n' | 'p') => app.question is none
+        and identical(app.game, old app.game)
+        and app.phase == if old app.phase is :ready { :ready } else { :playing }
+      :char('q' | 'r') => app.question is not none and identical(app.game, old app.game)
+      else => identical(app, old app)
+    }
+  }
+
+  // Without a question, Y and N do nothing.
+  claim if key is :char('y' | 'n') and old app.question is none { identical(app, old app) }
 
   // No one key throws away a game that's being played, or costs it any time.
   claim if old app.phase is :playing {
@@ -74,8 +101,9 @@ fn press(edit app: App, key: Key) {
     ui.quit never called and app.game.ticks_left == old app.game.ticks_left
   }
 
-  // Q quits except in the middle of play, and no other key does.
-  claim if key == :char('q') and old app.phase is not :playing {
+  // Q quits from the title or an ending, Y quits when that's the question, and no other key does.
+  claim if (key == :char('q') and old app.phase is :title | :over)
+      or (key == :char('y') and old app.question == :quit) {
     ui.quit called
   } else {
     ui.quit never called
@@ -91,15 +119,20 @@ fn press(edit app: App, key: Key) {
   }
 
   // Within a game, only Space hoods or opens the lantern.
-  claim if key is not :char(' ' | 'r') and old app.phase is not :over {
+  claim if key is not :char(' ' | 'r' | 'y') and old app.phase is not :over {
     app.game.is_hooded == old app.game.is_hooded
   }
 
   match key {
-    :char('p' | 'q' | 'r') | :escape if app.phase is :playing => app.pause()
+    :char('q') if app.phase is :title | :over => ui.quit()
+    :char('q') => app.ask(:quit)
+    :char('r') if app.phase is :playing | :paused => app.ask(:restart)
+    :char('r') if app.question is none => app.restart()
+    :char('y') if app.question == :quit => ui.quit()
+    :char('y') if app.question == :restart => app.restart()
+    :char('n' | 'p') | :escape if app.question is not none => app.go_on()
+    :char('p') | :escape if app.phase is :playing => app.pause()
     :char('p') | :escape if app.phase is :paused => app.go_on()
-    :char('q') => ui.quit()
-    :char('r') => app.restart()
     :char(' ') => app.toggle_hood()
     :enter => app.go_on()
     else => if direction_for(key) is some(direction) { app.steer(direction) }

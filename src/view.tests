@@ -111,16 +111,6 @@ test "the water waits for the first step, however often Enter is pressed" {
   expect text.contains("1:30") and text.contains("The water starts to rise at your first step.")
 }
 
-test "a stray Q or R only pauses, and a second one acts" {
-  var screen = Screen.new()
-  expect screen.type_keys("\rwr").contains("PAUSED")
-  _ = screen.type_keys("r")
-  expect screen.app.phase == :ready
-  expect screen.type_keys("wq").contains("PAUSED") and not screen.session.has_quit()
-  _ = screen.type_keys("q")
-  expect screen.session.has_quit()
-}
-
 test "holding Q or R only asks, and the cellar waits for the answer" {
   (key, question) = each(("q", "Quit the game?"), ("r", "Restart this cellar?"))
   var screen = Screen.new(3)
@@ -148,6 +138,72 @@ test "before the first step Q asks too, and after a no the water still waits" {
   expect screen.type_keys("q").contains("Quit the game?") and not screen.session.has_quit()
   _ = screen.type_keys(each("n", "\r", "p", "\x1b"))
   expect screen.wait(5s) == waiting and waiting.contains("1:30")
+}
+
+test "a no resumes the same game, whether the question came in play or in a pause" {
+  var screen = Screen.new(3)
+  _ = screen.type_keys("\ra")
+  playing = screen.wait(2s)
+  _ = screen.type_keys(each("r", "pq"))
+  _ = screen.wait(1s)
+  screen.session.send_event(
+    :key(each(Key.char('n'), :char('N'), :enter, :char('p'), :escape), :plain)
+  )
+  expect screen.frame().text() == playing and screen.app.phase == :playing
+}
+
+test "R and then Y gives a fresh cellar, which waits for the first step" {
+  var screen = Screen.new(3)
+  fresh = screen.type_keys("\r")
+  _ = screen.type_keys("a")
+  _ = screen.wait(2s)
+  _ = screen.type_keys(each("ry", "RY", "qry", "pryy"))
+  expect screen.wait(1s) == fresh and fresh.contains("1:20") and not screen.session.has_quit()
+}
+
+test "Q and then Y quits" {
+  var screen = Screen.new()
+  _ = screen.type_keys(each("\rq", "\rwq", "\rwpQ", "\rwrq"))
+  expect not screen.session.has_quit()
+  _ = screen.type_keys(each("y", "Y"))
+  expect screen.session.has_quit()
+}
+
+test "Q or R changes the question, and other keys neither answer it nor are saved up" {
+  var screen = Screen.new()
+  _ = screen.type_keys("\rw")
+  start = screen.app.game.player
+  expect screen.type_keys("q").contains("Quit the game?")
+  asking = screen.type_keys("r")
+  for keys in ["w", " ", "\x1by", "\x1bY", "\x1bn", "\x1b\r", "\x1bq"] {
+    expect screen.type_keys(keys) == asking and asking.contains("Restart this cellar?")
+  }
+
+  for keys in ["\r", "y", "n"] {
+    _ = screen.type_keys(keys)
+    expect screen.app.phase == :playing and not screen.session.has_quit()
+  }
+
+  expect screen.app.game.player == start and not screen.app.game.is_hooded
+}
+
+test "before the first step R restarts at once, but does nothing while the question shows" {
+  var screen = Screen.new()
+  asking = screen.type_keys("\r q")
+  for keys in ["r", "w", " ", "\x1by"] { expect screen.type_keys(keys) == asking }
+  expect screen.type_keys("n").contains("@.")
+  expect screen.type_keys("r").contains("@*") and screen.app.phase == :ready
+}
+
+test "Q quits at once from the title and from an ending" {
+  var screen = Screen.new()
+  if each(false, true) {
+    _ = screen.type_keys("\r")
+    while screen.app.phase is not :over { _ = screen.take_bots_turn() }
+  }
+
+  _ = screen.type_keys("q")
+  expect screen.session.has_quit()
 }
 
 test "P pauses and resumes" {
@@ -179,11 +235,11 @@ test "Alt-Tab leaves a paused game paused" {
   expect screen.type_keys("\x1b\t").contains("PAUSED")
 }
 
-test "no shortcut that's meant for another program changes a paused game" {
+test "no shortcut that's meant for another program changes a paused game, or answers a question" {
   keys = [Key.enter, :escape, :tab, :left, :function(4)][..]
-    + "pqrd 1".char_list().map(letter => Key.char(letter))
+    + "pqrynd 1".char_list().map(letter => Key.char(letter))
   var screen = Screen.new()
-  paused = screen.type_keys("\rwp")
+  paused = screen.type_keys(each("\rwp", "\rwq", "\rwr"))
   for mods in tui.Mods.all.filter(mods => mods.has_alt or mods.has_ctrl or mods.has_super) {
     for key in keys {
       screen.session.send_event(:key(key, mods))
@@ -342,6 +398,6 @@ test "any keys can be typed on a screen of any size" (keys: List<u8>, columns: u
   var screen = Screen.new()
   screen.session.resize((Int(columns), Int(rows)))
   for key in keys.first_items(40) {
-    _ = screen.type_keys(["w", "a", "s", "d", " ", "\r", "p", "r", "\x1b", "x"][key % 10])
+    _ = screen.type_keys(["w", "a", "s", "d", " ", "\r", "p", "r", "\x1b", "x", "y", "n"][key % 12])
   }
 }

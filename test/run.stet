@@ -35,9 +35,9 @@ fn main() {
   terminal.add("a".bytes)
   wait_for(terminal, edit screen, "┬┴@*")
   wait_for(terminal, edit screen, "1:29")
-  terminal.add("q".bytes)
-  wait_for(terminal, edit screen, "PAUSED")
-  terminal.add("q".bytes)
+  terminal.add("q".repeat(30).bytes)
+  wait_for(terminal, edit screen, "Quit the game?")
+  terminal.add("y".bytes)
 
   // Read to the end, since it can't end while the terminal's buffer is full.
   while tasks.limit_waits(10s, () => terminal.next()) is not none {}
