@@ -384,6 +384,26 @@ test "the game waits while the terminal is too small, and can still be left" {
   expect screen.session.has_quit()
 }
 
+test "keys don't skip the instructions while the terminal is too small" {
+  var screen = Screen.new()
+  screen.session.resize((60, 15))
+  expect screen.type_keys("\rd r").contains("press Q to quit")
+  screen.session.resize((80, 24))
+  expect screen.type_keys("").contains("THE SLIME HAS THE KEY")
+}
+
+test "a question can't be answered while the terminal is too small" {
+  var screen = Screen.new()
+  _ = screen.type_keys("\ra")
+  _ = screen.wait(2s)
+  asking = screen.type_keys("r")
+  screen.session.resize((60, 15))
+  _ = screen.type_keys("y")
+  _ = screen.wait(2s)
+  screen.session.resize((80, 24))
+  expect screen.type_keys("") == asking and asking.contains("Restart this cellar?")
+}
+
 test "a cellar is shown whole on the smallest terminal that takes it, and not on a smaller one" {
   (number, rows) = each((1, 19), (2, 21), (3, 21), (4, 22), (5, 22))
   var screen = Screen.new(number)
