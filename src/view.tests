@@ -404,6 +404,43 @@ test "a question can't be answered while the terminal is too small" {
   expect screen.type_keys("") == asking and asking.contains("Restart this cellar?")
 }
 
+// The title, a cellar before and after its first step, each question, a pause and an ending.
+fn every_kind_of_screen() -> List<Screen> {
+  var screens = List<Screen>()
+  for keys in ["", "\r ", "\rq", "\rw", "\rwp", "\rwq", "\rwr"] {
+    var screen = Screen.new()
+    _ = screen.type_keys(keys)
+    screens.push(screen)
+  }
+
+  var won = Screen.new()
+  _ = won.type_keys("\r")
+  while won.app.phase is not :over { _ = won.take_bots_turn() }
+  screens + [won]
+}
+
+// What's on the screen after the terminal has shrunk, been typed at and grown again, or none if the
+// game has quit. The keys come right behind the change of size, before anything is drawn.
+fn after_shrinking(take screen: Screen, size: (Int, Int), keys: Str) -> Text? {
+  screen.session.resize(size)
+  _ = screen.type_keys(keys)
+  if screen.session.has_quit() { return none }
+  screen.session.resize((80, 24))
+  screen.frame().text()
+}
+
+test "on a terminal that's too small, Q quits at once and no other key does anything" {
+  set_time_limit(120s)
+  size = each((77, 24), (80, 18), (1, 1))
+  for screen in every_kind_of_screen() {
+    untouched = after_shrinking(screen, size, "") else panic("it quit by itself")
+    for key in game_keys() + ["\x1b", "\x1bq"] {
+      expected: Text? = if key == "q" or key == "Q" { none } else { untouched }
+      expect after_shrinking(screen, size, key) == expected
+    }
+  }
+}
+
 test "a cellar is shown whole on the smallest terminal that takes it, and not on a smaller one" {
   (number, rows) = each((1, 19), (2, 21), (3, 21), (4, 22), (5, 22))
   var screen = Screen.new(number)
