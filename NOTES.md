@@ -11,9 +11,6 @@
   the edge of the light if that's in the way. So a player who stands still with the lantern open
   keeps them apart for over 15 seconds about a third of the time. If they looked for a dark way
   round, the game would be harder, and the cellars would need tuning again.
-- **Should keys work while the terminal is too small?** The spec doesn't say. Here they act unseen,
-  so Enter can skip the instructions, and R restarts the paused cellar. They could all be ignored
-  but for Q.
 - **Do terminals with 16 colors, or none, matter?** The game can be played on them. But in 16 the
   key's blob is green and the others are cyan, so it isn't the bright one, and a lit cell of
   another piece can turn green. With none, the light doesn't show. Each could have its own palette.
@@ -29,7 +26,8 @@
 7. Every cellar can be won, and none wins itself.
 8. On a terminal that's big enough, no one key of the game, however long I hold it, quits or
    restarts a cellar that I'm in the middle of.
-9. While a question is showing, nothing in the cellar moves and the water waits.
+9. While a question is showing, or the terminal is too small, nothing in the cellar moves and the
+   water waits.
 
 ## Other rules that a player would notice
 - The slime only splits in the light: on a grate, against a wall or a grate, or where it's stretched
@@ -49,6 +47,8 @@
 - Caps Lock makes no difference.
 - Alt with another key pauses, since that's how a quick Esc and a key arrive. It never resumes, and
   never answers a question.
-- The water waits until the first step, during a pause, and while the terminal is too small.
+- The water waits until the first step, and during a pause.
+- While the terminal is too small, Q quits at once, and every other key of the game does nothing.
+  When it has grown again, a game that was being played is paused, and a question is still there.
 - After drowning, the player tries the same cellar again. The slime behaves differently each time,
   and nothing is saved between runs.

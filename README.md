@@ -38,13 +38,14 @@ You're `@*`, the key is `o╖`, a grate is `╫╫` and the door is `[]`. The bl
 - Nothing but a step starts play, and the water waits for it.
 - A paused game doesn't change. There, keys can only resume or ask a question, and no step is saved up.
 - In a cellar Q only asks, and so does R once you've taken a step. The card for that question is chosen, and nothing in the cellar changes until you answer. Y does what was asked, a no goes back to the same game, and without a question Y and N do nothing.
-- Of the keys above, only that Y quits, and Q at the title or an ending.
+- Of the keys above, only that Y quits, and Q at the title or an ending. A key with Alt or another modifier never resumes or answers a question.
+- Once the terminal is found to be too small, Q quits at once, and no key changes the game. Measuring the terminal, and pausing for it, are only tested.
 
 ## Where the proofs stop
 - They're about calls that return. Nothing proves that the game never panics or hangs.
 - Each cellar's starting position is checked at run time. Reading its picture, and looking up a tile or the glare at a spot, are only tested, and the claims take those answers as given.
 - They say what the slime may not do, and one that never moved would pass.
-- They count ticks, and stop short of the drawing. That a tick comes ten times a second, that the screen shows the game, and how Alt and other modifiers are read, are only tested.
+- They count ticks, and stop short of the drawing. That a tick comes ten times a second, that the screen shows the game, and how a terminal's bytes become keys, are only tested.
 
 ## What's only tested
 - How the light falls, how the slime flees it, and which way the key leans.

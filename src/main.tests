@@ -20,8 +20,19 @@ test "Q and then Y quits, and the terminal is put back" {
   expect Stdout.out.contains("Coal") and Stdout.out.contains("Quit the game?")
 }
 
-test "Ctrl-C isn't a success" {
+test "keys that were typed ahead do nothing on a terminal that's too small, until it grows" {
   run_as_written()
+  (Terminal.columns, Terminal.rows) = (60, 15)
+  Stdin.after(0s, "\rd r")
+  Terminal.after(1s, 80, 24)
+  Signals.after(1s, :winch)
+  Stdin.after(2s, "q")
+  expect main() == 0 and Stdout.out.contains("THE SLIME HAS THE KEY")
+}
+
+test "Ctrl-C isn't a success, and works on a terminal that's too small" {
+  run_as_written()
+  Terminal.columns = each(80, 60)
   Stdin.after(1s, "\x03")
   expect main() == 130
 }

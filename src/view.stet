@@ -1,6 +1,6 @@
 // What the screen shows, and what each key does.
 import extra/term_ui as ui
-import extra/tui { Frame, Key }
+import extra/tui { Event, Frame, Key }
 import ./app { App }
 import ./board
 import ./cards
@@ -24,18 +24,7 @@ pub fn show(edit app: App) {
   })
 
   if app.phase is :playing and ui.every("tick", tick_time) { app.tick() }
-  ui.intercept_keys(event => {
-    match event {
-      :key(:char('q' | 'Q'), :plain) if is_too_small => ui.quit()
-      :key(key, :plain) => press(edit app, lower_case(key))
-      // This is how Esc arrives if another key follows it at once. But it may be a shortcut for
-      // leaving the window, so it mustn't resume.
-      :key(_, :alt) => app.pause()
-      else => return false
-    }
-
-    true
-  })
+  ui.intercept_keys(event => handle(edit app, event, is_too_small))
 }
 
 fn rows_needed(app: App) -> Int {
@@ -49,6 +38,35 @@ fn draw(edit frame: Frame, app: App) {
   board.draw(edit frame, board_left, top + hud.rows_above, app.game)
   hud.draw(edit frame, (frame.columns - hud.width) / 2, top, tiles.height, app)
   cards.draw(edit frame, app)
+}
+
+// Returns false for an event that's left to the library, such as Ctrl-C.
+fn handle(edit app: App, event: Event, is_too_small: Bool) -> Bool {
+  // While the game can't be seen, Q quits at once and nothing else happens.
+  claim if is_too_small { identical(app, old app) }
+  claim if is_too_small {
+    if event is :key(:char('q' | 'Q'), :plain) { ui.quit called } else { ui.quit never called }
+  }
+
+  // A key with Alt or another modifier may pause, but never resumes, quits or answers a question.
+  claim if event is not :key(_, :plain) {
+    ui.quit never called
+      and identical(app.game, old app.game)
+      and app.question == old app.question
+      and (app.phase == old app.phase or app.phase is :paused)
+  }
+
+  match event {
+    :key(:char('q' | 'Q'), :plain) if is_too_small => ui.quit()
+    _ if is_too_small => return false
+    :key(key, :plain) => press(edit app, lower_case(key))
+    // This is how Esc arrives if another key follows it at once. But it may be a shortcut for
+    // leaving the window, so it mustn't resume.
+    :key(_, :alt) => app.pause()
+    else => return false
+  }
+
+  true
 }
 
 // Caps Lock makes no difference.

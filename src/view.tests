@@ -404,6 +404,15 @@ test "a question can't be answered while the terminal is too small" {
   expect screen.type_keys("") == asking and asking.contains("Restart this cellar?")
 }
 
+test "keys stop at a next cellar that's too tall for the terminal" {
+  var screen = Screen.new()
+  screen.session.resize((78, 19))
+  _ = screen.type_keys("\r")
+  while screen.app.phase is not :over { _ = screen.take_bots_turn() }
+  expect screen.type_keys("\rw ").contains("at least 78 by 21")
+  expect screen.app.number == 2 and screen.app.phase == :ready and not screen.app.game.is_hooded
+}
+
 // The title, a cellar before and after its first step, each question, a pause and an ending.
 fn every_kind_of_screen() -> List<Screen> {
   var screens = List<Screen>()
