@@ -46,7 +46,8 @@
   at once there, but does nothing while the question is showing. The title and endings never ask.
 - Caps Lock makes no difference.
 - Alt with another key pauses, since that's how a quick Esc and a key arrive. It never resumes, and
-  never answers a question.
+  never answers a question. But a terminal sends Alt-Esc as two presses of Esc, so that says no and
+  then pauses.
 - The water waits until the first step, and during a pause.
 - While the terminal is too small, Q quits at once, and every other key of the game does nothing.
   When it has grown again, a game that was being played is paused, and a question is still there.

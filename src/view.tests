@@ -187,6 +187,14 @@ test "Q or R changes the question, and other keys neither answer it nor are save
   expect screen.app.game.player == start and not screen.app.game.is_hooded
 }
 
+test "Alt-Esc, which arrives as two presses of Esc, takes a question away but doesn't resume" {
+  var screen = Screen.new()
+  _ = screen.type_keys("\rw")
+  paused = screen.type_keys("p")
+  _ = screen.type_keys(each("q", "r"))
+  expect screen.type_keys("\x1b\x1b") == paused and not screen.session.has_quit()
+}
+
 test "before the first step R restarts at once, but does nothing while the question shows" {
   var screen = Screen.new()
   asking = screen.type_keys("\r q")
