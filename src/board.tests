@@ -1,4 +1,5 @@
 import ./levels { Level }
+import ./onlooker
 
 fn game_of(picture: Str) -> Game {
   Game.new(Level { name: "Test", carry_size: 3, flood_time: 10s, picture }, 1)
@@ -50,4 +51,11 @@ test "the lantern's light is drawn fading along the floor, and not at all once i
   for i in 1..7 { expect reds[i] < reds[i - 1] }
   game.toggle_hood()
   for x in 1..8 { expect paper_at(game, x, 0) == flagstone }
+}
+
+test "in 16 colors, a partly lit piece has none of the colors of the key's partly lit blob" {
+  game = game_of("sssssssK@ssssssss")
+  backgrounds = onlooker.backgrounds(onlooker.as_shown(frame_of(game), :ansi16))[0]
+  carrier = Set.of(backgrounds[..8 * columns_per_spot])
+  expect backgrounds[9 * columns_per_spot..].all(color => not carrier.has(color))
 }

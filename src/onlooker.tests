@@ -1,5 +1,6 @@
 // Works out the slime and the key from a screen alone, as someone who watched it would. Nothing
 // here may look at the game, or use the code that finds blobs.
+import colors { ColorSupport }
 import graph
 import extra/tui { Color, Frame }
 
@@ -18,6 +19,18 @@ const swallowed_gold: Color = :rgb(0xff, 0xd8, 0x3c)
 
 // In any light, the bright blob has more green than this, and the others have less.
 const bright_green = 0xa4
+
+// What a terminal with these colors makes of a frame.
+pub fn as_shown(frame: Frame, palette: ColorSupport) -> Frame {
+  var display = tui.Display.new(tui.Modes { palette })
+  var terminal = tui.Pane.new(frame.columns, frame.rows, 0)
+  _ = terminal.push(display.draw(frame).bytes)
+  terminal.frame(0)
+}
+
+pub fn backgrounds(frame: Frame) -> List<List<Color>> {
+  frame.runs().map(runs => runs.flat_map(run => run.text.char_list().map(_ => run.style.background)))
+}
 
 // No card may be covering the board.
 pub fn look_at(frame: Frame) -> Sighting {
