@@ -1,5 +1,7 @@
-import ./levels { Level }
-import ./onlooker
+import colors { ColorSupport }
+import ./bot { Fidget }
+import ./levels { Level, levels }
+import ./onlooker { Patch }
 
 fn game_of(picture: Str) -> Game {
   Game.new(Level { name: "Test", carry_size: 3, flood_time: 10s, picture }, 1)
@@ -12,6 +14,10 @@ fn frame_of(game: Game) -> Frame {
 }
 
 fn drawing(game: Game) -> Text { frame_of(game).text() }
+
+fn shown(game: Game, palette: ColorSupport) -> List<List<Patch>> {
+  onlooker.as_shown(frame_of(game), palette)
+}
 
 // The color that's drawn behind a spot.
 fn paper_at(game: Game, x: Int, y: Int) -> Rgb {
@@ -54,8 +60,51 @@ test "the lantern's light is drawn fading along the floor, and not at all once i
 }
 
 test "in 16 colors, a partly lit piece has none of the colors of the key's partly lit blob" {
-  game = game_of("sssssssK@ssssssss")
-  backgrounds = onlooker.backgrounds(onlooker.as_shown(frame_of(game), :ansi16))[0]
-  carrier = Set.of(backgrounds[..8 * columns_per_spot])
-  expect backgrounds[9 * columns_per_spot..].all(color => not carrier.has(color))
+  row = shown(game_of("sssssssK@ssssssss"), :ansi16)[0].map(patch => patch.style.background)
+  expect row[9..].all(color => not row[..8].has(color))
+}
+
+// Moments from a restless player's game in each cellar.
+fn moments() -> List<Game> {
+  var games = List<Game>()
+  for seed, level in levels {
+    var game = Game.new(level, seed), player = Fidget.new(seed)
+    for tick in 0..300 {
+      player.act(edit game)
+      game.tick()
+      if tick % 10 == 0 { games.push(game) }
+    }
+  }
+
+  games
+}
+
+// What a player has to tell one cell of slime from another by.
+fn features(patch: Patch, palette: ColorSupport) -> List<Text> {
+  if palette is :plain | :no_color { return [patch.glyph] }
+  is_stippled = patch.glyph == "▒▒" or patch.glyph == "░░"
+  [
+    "{patch.style.background}",
+    "{if is_stippled { patch.style.color } else { patch.style.background }}",
+  ]
+}
+
+test "on any terminal, no other piece ever looks like the key's blob" {
+  set_time_limit(120s)
+  palette = each(ColorSupport.all)
+  var of_carrier = Set<Text>(), of_others = Set<Text>(), kinds = Set<(Bool, Bool, Bool)>()
+  for game in moments() {
+    :swallowed(key) = game.key else continue
+    (patches, carrier, light) = (shown(game, palette), game.slime.blob_at(key), game.light())
+    for cell in game.slime.cells {
+      edit seen = if carrier.has(cell) { of_carrier } else { of_others }
+      seen.extend(features(patches[cell.y][cell.x], palette))
+      kinds.add((carrier.has(cell), light.glare(cell) >= 0.15, game.cellar.tile(cell) is :grate))
+    }
+  }
+
+  expect of_carrier.intersection(of_others).keys() == []
+
+  // Both kinds of piece were seen lit and unlit, on a grate and off one.
+  expect kinds.size == 8
 }

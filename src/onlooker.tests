@@ -2,7 +2,7 @@
 // here may look at the game, or use the code that finds blobs.
 import colors { ColorSupport }
 import graph
-import extra/tui { Color, Frame }
+import extra/tui { Color, Frame, Style }
 
 // A spot's column and row on the board.
 pub type Place = (Int, Int)
@@ -20,16 +20,18 @@ const swallowed_gold: Color = :rgb(0xff, 0xd8, 0x3c)
 // In any light, the bright blob has more green than this, and the others have less.
 const bright_green = 0xa4
 
-// What a terminal with these colors makes of a frame.
-pub fn as_shown(frame: Frame, palette: ColorSupport) -> Frame {
+// How one spot of a board looks.
+pub data Patch { glyph: Text, style: Style }
+
+// What a terminal with these colors makes of a frame that holds just a board, in rows of spots.
+pub fn as_shown(frame: Frame, palette: ColorSupport) -> List<List<Patch>> {
   var display = tui.Display.new(tui.Modes { palette })
   var terminal = tui.Pane.new(frame.columns, frame.rows, 0)
   _ = terminal.push(display.draw(frame).bytes)
-  terminal.frame(0)
-}
-
-pub fn backgrounds(frame: Frame) -> List<List<Color>> {
-  frame.runs().map(runs => runs.flat_map(run => run.text.char_list().map(_ => run.style.background)))
+  terminal.frame(0).runs().map(runs => {
+    cells = runs.flat_map(run => run.text.char_list().map(char => (char, run.style)))
+    cells.chunks(2).map(pair => Patch { glyph: "{pair[0].0}{pair[1].0}", style: pair[0].1 })
+  })
 }
 
 // No card may be covering the board.
