@@ -11,9 +11,8 @@
   the edge of the light if that's in the way. So a player who stands still with the lantern open
   keeps them apart for over 15 seconds about a third of the time. If they looked for a dark way
   round, the game would be harder, and the cellars would need tuning again.
-- **Do terminals with 16 colors, or none, matter?** The game can be played on them. But in 16 the
-  key's blob is green and the others are cyan, so it isn't the bright one, and a lit cell of
-  another piece can turn green. With none, the light doesn't show. Each could have its own palette.
+- **Do terminals with 16 colors, or none, matter?** The game can be played on them. But with none,
+  the light doesn't show.
 
 ## Rules that must always hold
 1. However the slime splits and merges, it has as many cells as it started with.
@@ -28,6 +27,7 @@
    restarts a cellar that I'm in the middle of.
 9. While a question is showing, or the terminal is too small, nothing in the cellar moves and the
    water waits.
+10. On any terminal, I can tell the key's blob from the other pieces.
 
 ## Other rules that a player would notice
 - The slime only splits in the light: on a grate, against a wall or a grate, or where it's stretched
@@ -37,6 +37,8 @@
 - Walls block the light, and a grate halves it.
 - The slime blocks the player's way, and does no other harm.
 - The key drifts from cell to cell, and leans away from the light and toward the thick of its blob.
+- No other piece has a color of the key's blob, lit or not, on a grate or not. With no color, none
+  has one of its glyphs. Once the key has dropped, no piece is drawn as the key's blob.
 - A dropped key stays where it fell. The pieces merge first, and the whole slime then goes back for
   it. It can be snatched from a grate, or from under a blob that's too small to lift it.
 - The player runs at most ten steps a second, however fast the keyboard repeats.

@@ -1,10 +1,11 @@
 // Draws the cellar and what's in it. Everything has a glyph of its own, so that the game can be
 // played without color.
+import colors { ColorSupport }
 import extra/tui { Frame, Style }
 import ./game { Game }
 import ./grid { Spot }
 import ./light { Light }
-import ./paint { Rgb, rgb }
+import ./paint { Rgb, has_color, has_shades, rgb }
 
 // Two columns make a spot about square.
 pub const columns_per_spot = 2
@@ -24,18 +25,20 @@ const depths = rgb(0x083888)
 const foam = rgb(0x5088b8)
 const white = rgb(0xffffff)
 
-// The blob that carries the key stands out from the rest.
-table Breed | glyph: Str | skin: Rgb     | shine: Rgb {
-  carrier   | "▒▒"       | rgb(0x48b838) | rgb(0x64d448)
-  stray     | "░░"       | rgb(0x1c7458) | rgb(0x349474)
+// The blob that carries the key stands out from the rest. In 16 colors its shine is bright green
+// and theirs is cyan. With no color, they have none of its glyphs.
+table Breed   | glyph: Str | on_grate: Str | gaze: Str | wince: Str | skin: Rgb     | shine: Rgb {
+  carrier     | "▒▒"       | "╬╬"          | "••"      | "><"       | rgb(0x48b838) | rgb(0x64d448)
+  stray       | "░░"       | "╬╬"          | "••"      | "><"       | rgb(0x1c7458) | rgb(0x349474)
+  plain_stray | "░░"       | "┼┼"          | "°°"      | "»«"       | rgb(0x1c7458) | rgb(0x349474)
 }
 
 data Look { glyph: Text, ink: Rgb, paper: Rgb }
 
 // Draws the board with its top left corner at this column and row.
-pub fn draw(edit frame: Frame, column: Int, row: Int, game: Game) {
+pub fn draw(edit frame: Frame, column: Int, row: Int, game: Game, palette: ColorSupport) {
   light = game.light()
-  slime_looks = slime_looks(game, light)
+  slime_looks = slime_looks(game, light, palette)
   for spot in game.cellar.tiles.spots() {
     beneath = slime_looks.get(spot) else scenery_look(game, light, spot)
     look = figure_look(game, spot, beneath.paper) else beneath
@@ -65,23 +68,25 @@ fn figure_look(game: Game, spot: Spot, ground: Rgb) -> Look? {
 
 fn is_flashing(game: Game) -> Bool { game.ticks_left / 3 % 2 == 0 }
 
-fn slime_looks(game: Game, light: Light) -> Map<Spot, Look> {
+fn slime_looks(game: Game, light: Light, palette: ColorSupport) -> Map<Spot, Look> {
+  stray: Breed = if has_color(palette) { :stray } else { :plain_stray }
   var looks = Map<Spot, Look>()
   for blob in game.slime.blobs() {
-    breed: Breed = if game.key is :swallowed(at) and blob.has(at) { :carrier } else { :stray }
+    breed: Breed = if game.key is :swallowed(at) and blob.has(at) { :carrier } else { stray }
     for cell in blob {
       // The top of a blob catches what light there is.
       gloss = if game.slime.has(cell.step(:up)) { 0.0 } else { 0.18 }
-      paper = breed.skin.mix(white, gloss).mix(lamplight, 0.3 * light.glare(cell))
+      shaded = breed.skin.mix(white, gloss).mix(lamplight, 0.3 * light.glare(cell))
+      paper = if has_shades(palette) { shaded } else { breed.shine }
       looks[cell] = if game.cellar.tile(cell) is :grate {
-        Look { glyph: "╬╬", ink: flagstone, paper }
+        Look { glyph: breed.on_grate, ink: flagstone, paper }
       } else {
         Look { glyph: breed.glyph, ink: paper.mix(breed.shine, 0.6), paper }
       }
     }
 
     if face_spot(game, blob) is some(face) {
-      glyph = if blob.any(cell => light.glare(cell) > 0.4) { "><" } else { "••" }
+      glyph = if blob.any(cell => light.glare(cell) > 0.4) { breed.wince } else { breed.gaze }
       looks[face] = Look { glyph, ink: flagstone, paper: breed.shine }
     }
   }

@@ -1,4 +1,3 @@
-import colors { ColorSupport }
 import ./bot { Fidget }
 import ./levels { Level, levels }
 import ./onlooker { Patch }
@@ -7,16 +6,16 @@ fn game_of(picture: Str) -> Game {
   Game.new(Level { name: "Test", carry_size: 3, flood_time: 10s, picture }, 1)
 }
 
-fn frame_of(game: Game) -> Frame {
+fn frame_of(game: Game, palette: ColorSupport = :true_color) -> Frame {
   var frame = Frame.new((game.cellar.tiles.width * columns_per_spot, game.cellar.tiles.height))
-  draw(edit frame, 0, 0, game)
+  draw(edit frame, 0, 0, game, palette)
   frame
 }
 
 fn drawing(game: Game) -> Text { frame_of(game).text() }
 
 fn shown(game: Game, palette: ColorSupport) -> List<List<Patch>> {
-  onlooker.as_shown(frame_of(game), palette)
+  onlooker.as_shown(frame_of(game, palette), palette)
 }
 
 // The color that's drawn behind a spot.
@@ -62,6 +61,15 @@ test "the lantern's light is drawn fading along the floor, and not at all once i
 test "in 16 colors, a partly lit piece has none of the colors of the key's partly lit blob" {
   row = shown(game_of("sssssssK@ssssssss"), :ansi16)[0].map(patch => patch.style.background)
   expect row[9..].all(color => not row[..8].has(color))
+}
+
+test "in 16 colors the key's blob is bright green, and the other pieces are cyan" {
+  row = shown(game_of("sssK@sss"), :ansi16)[0].map(patch => patch.style.background)
+  expect row[..3].all(color => color == :numbered(10)) and row[5..].all(color => color == :cyan)
+}
+
+test "with no color, the other pieces have faces of their own" {
+  expect frame_of(game_of("sss@Kss#sss"), :no_color).text().trim() == "░░»«░░@*o╖><▒▒┴┬░░°°░░"
 }
 
 // Moments from a restless player's game in each cellar.

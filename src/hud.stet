@@ -87,7 +87,7 @@ fn hint(app: App) -> Str {
     :dropped(_) => "The key has dropped! Snatch it!"
     :swallowed(_) if app.game.is_hooded => "Your lantern is hooded, and the slime is at ease."
     :swallowed(_) if app.game.slime.blobs().size > 1 =>
-      "It's split! Shave the bright piece again before they merge."
+      "It's split! Shave the piece with the key again before they merge."
     :swallowed(_) => "Press the slime against a grate, or into a corner."
   }
 }

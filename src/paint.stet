@@ -1,5 +1,11 @@
-// Colors that can be mixed.
+// Colors that can be mixed, and what a terminal can show of them.
+import colors { ColorSupport }
 import extra/tui { Color }
+
+pub fn has_color(palette: ColorSupport) -> Bool { palette is :ansi16 | :ansi256 | :true_color }
+
+// With fewer colors, a mix is either lost or rounded to another hue.
+pub fn has_shades(palette: ColorSupport) -> Bool { palette is :ansi256 | :true_color }
 
 pub data Rgb { red: u8, green: u8, blue: u8 }
 

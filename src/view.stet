@@ -1,4 +1,5 @@
 // What the screen shows, and what each key does.
+import colors { ColorSupport }
 import extra/term_ui as ui
 import extra/tui { Event, Frame, Key }
 import ./app { App }
@@ -9,7 +10,7 @@ import ./grid { Direction }
 import ./hud
 
 // This runs again after every key or timer, so it changes the state only inside a handler.
-pub fn show(edit app: App) {
+pub fn show(edit app: App, palette: ColorSupport) {
   var is_too_small = false
   ui.with_size((columns, rows) => {
     is_too_small = columns < hud.width or rows < rows_needed(app)
@@ -19,7 +20,7 @@ pub fn show(edit app: App) {
       // Nobody should drown in a cellar that they can't see.
       app.pause()
     } else {
-      ui.canvas((edit frame) => draw(edit frame, app))
+      ui.canvas((edit frame) => draw(edit frame, app, palette))
     }
   })
 
@@ -31,11 +32,11 @@ fn rows_needed(app: App) -> Int {
   hud.rows_above + app.game.cellar.tiles.height + hud.rows_below
 }
 
-fn draw(edit frame: Frame, app: App) {
+fn draw(edit frame: Frame, app: App, palette: ColorSupport) {
   tiles = app.game.cellar.tiles
   top = (frame.rows - rows_needed(app)) / 2
   board_left = (frame.columns - tiles.width * board.columns_per_spot) / 2
-  board.draw(edit frame, board_left, top + hud.rows_above, app.game)
+  board.draw(edit frame, board_left, top + hud.rows_above, app.game, palette)
   hud.draw(edit frame, (frame.columns - hud.width) / 2, top, tiles.height, app)
   cards.draw(edit frame, app)
 }

@@ -10,7 +10,7 @@ fn Screen.new(number: CellarNumber = 1, seed: Int = 1) -> Screen {
 }
 
 fn Screen.frame(edit self) -> Frame {
-  @session.render((edit provider) => with ui.View = edit provider { show(edit @app) })
+  @session.render((edit provider) => with ui.View = edit provider { show(edit @app, :true_color) })
 }
 
 // Types the keys, lets a tick pass, and returns what's then on the screen.
