@@ -2,6 +2,7 @@
 import sockets { FakeSignals }
 import system { FakeEnv, FakeLog, FakeStdin, FakeStdout }
 import unix { FakeTerminal }
+import extra/tui
 
 with Env = FakeEnv.new(),
   Log = FakeLog.new(),
@@ -9,6 +10,19 @@ with Env = FakeEnv.new(),
   Stdin = FakeStdin { input: [], stays_open: true },
   Stdout, Console = FakeStdout.new(),
   Terminal = FakeTerminal.new()
+
+// Runs the program for this long, and returns what's then on the screen.
+fn screen_after(time: Duration) -> Text {
+  Stdout.out = []
+  Stdin.after(time, "\x03")
+  expect main() == 130
+
+  // Leaving the alternate screen would wipe it.
+  (drawn, _) = Stdout.out.cut_bytes("\x1b[?1049l")
+  var screen = tui.Pane.new(80, 24, 0)
+  _ = screen.push(drawn)
+  screen.frame(0).text()
+}
 
 test "Q and then Y quits, and the terminal is put back" {
   // If a key were lost, the program would rightly keep running.
@@ -59,4 +73,17 @@ test "--cellar chooses where to start" {
 test "a cellar that doesn't exist is refused" {
   Env.arguments = ["--cellar", each("0", "6")]
   expect main() == 2 and Log.lines.any(line => line.contains("no such cellar"))
+}
+
+test "with NO_COLOR, the floor above the player is marked as lit until the lantern is hooded" {
+  run_as_written()
+  Env.vars = Map.of_pairs([("TERM", "xterm-256color"), ("NO_COLOR", "1")])
+  is_hooded = each(false, true)
+  Stdin.after(1s, if is_hooded { "\r " } else { "\r" })
+  screen = screen_after(2s)
+  rows = screen.lines()
+  row = rows.find_where(line => line.contains("@")) else panic("no player in {screen}")
+  column = rows[row].char_list().find('@') else panic("no player in {screen}")
+  expect (rows[row - 1].char_list()[column] == '·') == not is_hooded
+  expect screen.contains("·") == not is_hooded and rows[row].ends_with("  []")
 }
