@@ -116,3 +116,22 @@ test "on any terminal, no other piece ever looks like the key's blob" {
   // Both kinds of piece were seen lit and unlit, on a grate and off one.
   expect kinds.size == 8
 }
+
+test "where shades can't show the light, a dot marks the lit bare floor and nothing else" {
+  set_time_limit(120s)
+  palette = each(ColorSupport.plain, :no_color, :ansi16)
+  var kinds = Set<(Bool, Bool)>()
+  for game in moments() {
+    (patches, light) = (shown(game, palette), game.light())
+    for spot in game.cellar.tiles.spots() {
+      is_covered = game.slime.has(spot) or game.player == spot or game.key.spot() == spot
+      is_bare = game.cellar.tile(spot) is :floor and not is_covered
+      is_lit = light.glare(spot) >= 0.15
+      expect patches[spot.y][spot.x].glyph.contains("·") == (is_bare and is_lit)
+      if is_bare { kinds.add((is_lit, water_depth(game, spot) > 0.0)) }
+    }
+  }
+
+  // The floor was seen lit and unlit, wet and dry.
+  expect kinds.size == 4
+}
