@@ -11,8 +11,6 @@
   the edge of the light if that's in the way. So a player who stands still with the lantern open
   keeps them apart for over 15 seconds about a third of the time. If they looked for a dark way
   round, the game would be harder, and the cellars would need tuning again.
-- **Do terminals with 16 colors, or none, matter?** The game can be played on them. But with none,
-  the light doesn't show.
 
 ## Rules that must always hold
 1. However the slime splits and merges, it has as many cells as it started with.
@@ -34,6 +32,8 @@
   to a thread beside the lantern. Two blobs don't join at a lit spot. A spot is lit if it gets 15%
   of the lantern's glare, so the faintest edge of the light doesn't count.
 - On their way to merge, pieces go around a hooded player, and let go of any post that they've ringed.
+- With 16 colors or none, each spot of bare floor that's lit has a `·`, wet or dry, and nothing else
+  has one. With more colors, only its shade shows the light.
 - Walls block the light, and a grate halves it.
 - The slime blocks the player's way, and does no other harm.
 - The key drifts from cell to cell, and leans away from the light and toward the thick of its blob.

@@ -17,7 +17,7 @@ It needs a terminal of 80 by 24, and looks best in true color.
 | Y, N | Answer yes or no. Enter, P and Esc say no too |
 | Enter | Go on |
 
-You're `@*`, the key is `o╖`, a grate is `╫╫` and the door is `[]`. The blob with the key is the bright green one, made of `▒▒`, and the other pieces are `░░`.
+You're `@*`, the key is `o╖`, a grate is `╫╫` and the door is `[]`. The blob with the key is the bright green one, made of `▒▒`, and the other pieces are `░░`. With 16 colors or none, a `·` marks the lit floor, where pieces can't join.
 
 ## What's proved
 **The slime**
@@ -52,7 +52,7 @@ You're `@*`, the key is `o╖`, a grate is `╫╫` and the door is `[]`. The bl
 - That the slime does part, and only on or beside a grate or a wall, or as a thread by the lantern. A restless bot tries this in the five cellars and in random ones, and each cell's move is looked at.
 - That the pieces which that bot scatters merge within six seconds in the dark, wherever the key is. Slime that's strewn at random merges within ten, and has a dropped key within twenty.
 - That the screen is honest. In play, the slime that's drawn is counted, and its blobs are worked out from the screen alone. They have to match the numbers, the bright blob, and whether the key has dropped.
-- That no other piece looks like the key's blob, in true color, 256 colors, 16 or none.
+- That no other piece looks like the key's blob, in true color, 256 colors, 16 or none. That in the last two, the light's mark is on exactly the lit bare floor.
 - The rest of the drawing, and which key does what.
 - That you can get at every spot where the key could drop.
 - That a simple bot wins each cellar in time, and a player who stands still never frees the key.

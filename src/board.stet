@@ -12,6 +12,9 @@ pub const columns_per_spot = 2
 
 const key_glyph = "o╖"
 
+// This marks the lit floor where shades can't, so nothing else may be drawn with it.
+const light_mark = "·"
+
 // The water and the light are vivid, since a terminal with 256 colors would round them to gray.
 const flagstone = rgb(0x16141a)
 const brick = rgb(0x4a4048)
@@ -40,7 +43,7 @@ pub fn draw(edit frame: Frame, column: Int, row: Int, game: Game, palette: Color
   light = game.light()
   slime_looks = slime_looks(game, light, palette)
   for spot in game.cellar.tiles.spots() {
-    beneath = slime_looks.get(spot) else scenery_look(game, light, spot)
+    beneath = slime_looks.get(spot) else scenery_look(game, light, spot, palette)
     look = figure_look(game, spot, beneath.paper) else beneath
     style = Style { color: look.ink.color(), background: look.paper.color(), bold: true }
     frame.put(column + spot.x * columns_per_spot, row + spot.y, look.glyph, style)
@@ -106,10 +109,14 @@ fn face_spot(game: Game, blob: [Spot]) -> Spot? {
     .min_by(cell => (cell.distance_to(middle), cell.y, cell.x))
 }
 
-fn scenery_look(game: Game, light: Light, spot: Spot) -> Look {
+fn scenery_look(game: Game, light: Light, spot: Spot, palette: ColorSupport) -> Look {
   depth = water_depth(game, spot)
   ground = if depth > 0.0 { shallows.mix(depths, depth) } else { flagstone }
   unlit = match game.cellar.tile(spot) {
+    :floor if light.is_lit(spot) and not has_shades(palette) => {
+      beside = if depth > 0.0 and ripple(game, spot).contains("~") { "~" } else { " " }
+      Look { glyph: "{light_mark}{beside}", ink: white, paper: ground }
+    }
     :floor if depth > 0.0 => Look { glyph: ripple(game, spot), ink: foam, paper: ground }
     :floor => Look { glyph: "  ", ink: white, paper: ground }
     :grate => Look { glyph: "╫╫", ink: iron, paper: ground }

@@ -25,9 +25,6 @@ const glare_to_part_on_grate = 0.15
 const glare_to_part_at_wall = 0.55
 const glare_to_melt_thread = 0.75
 
-// The least glare that keeps two blobs from joining.
-const glare_to_keep_apart = 0.15
-
 // The key wanders, but leans toward the thick of its blob and away from the light.
 const drift_chance = 0.3
 const key_depth = 0.25
@@ -264,7 +261,7 @@ fn can_enter(around: Surroundings, slime: Slime, body: Set<Spot>, from: Spot, sp
 
   if not around.admits(spot) or slime.has(spot) { return false }
 
-  around.light.glare(spot) < glare_to_keep_apart or Direction.all.all(direction => {
+  not around.light.is_lit(spot) or Direction.all.all(direction => {
     neighbor = spot.step(direction)
     not slime.has(neighbor) or body.has(neighbor) or neighbor == from
   })

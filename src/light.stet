@@ -5,6 +5,9 @@ import ./grid { Grid, Spot }
 // The light fades evenly from 1 at the lantern to 0 at this distance.
 const reach = 7
 
+// The faint edge of the light, with less glare than this, doesn't count as lit.
+const least_glare = 0.15
+
 pub type Light { glares: Grid<F64> }
 
 pub fn Light.darkness() -> Light { Light { glares: Grid.filled(0, 0, 0.0) } }
@@ -26,6 +29,9 @@ pub fn Light.cast(cellar: Cellar, lantern: Spot) -> Light {
 
 // From 0, in the dark, to 1.
 pub fn Light.glare(self, spot: Spot) -> F64 { @glares.get(spot) else 0.0 }
+
+// Two blobs can't join at a lit spot.
+pub fn Light.is_lit(self, spot: Spot) -> Bool { @glare(spot) >= least_glare }
 
 // The share of the light that gets through the tiles between two spots.
 fn clearness(cellar: Cellar, from: Spot, to: Spot) -> F64 {

@@ -87,3 +87,13 @@ test "with NO_COLOR, the floor above the player is marked as lit until the lante
   expect (rows[row - 1].char_list()[column] == '·') == not is_hooded
   expect screen.contains("·") == not is_hooded and rows[row].ends_with("  []")
 }
+
+test "the light's mark is drawn in 16 colors too, and not where there are shades to show it" {
+  run_as_written()
+  (term, color_term, is_marked) =
+    each(("xterm", "", true), ("xterm-256color", "", false), ("xterm", "truecolor", false))
+  Env.vars["TERM"] = term
+  if not color_term.is_empty() { Env.vars["COLORTERM"] = color_term }
+  Stdin.after(1s, "\r")
+  expect screen_after(2s).contains("·") == is_marked
+}
