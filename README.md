@@ -53,6 +53,7 @@ You're `@*`, the key is `o╖`, a grate is `╫╫` and the door is `[]`. The bl
 - That the pieces which that bot scatters merge within six seconds in the dark, wherever the key is. Slime that's strewn at random merges within ten, and has a dropped key within twenty.
 - That the screen is honest. In play, the slime that's drawn is counted, and its blobs are worked out from the screen alone. They have to match the numbers, the bright blob, and whether the key has dropped.
 - That no other piece looks like the key's blob, in true color, 256 colors, 16 or none. That in the last two, the light's mark is on exactly the lit bare floor.
+- That the slime takes another course in each run, and at each try.
 - The rest of the drawing, and which key does what.
 - That you can get at every spot where the key could drop.
 - That a simple bot wins each cellar in time, and a player who stands still never frees the key.

@@ -1,4 +1,5 @@
 // These tests run the real main on a fake terminal. Time is simulated, so waiting takes no time.
+import clock { FakeRandom }
 import sockets { FakeSignals }
 import system { FakeEnv, FakeLog, FakeStdin, FakeStdout }
 import unix { FakeTerminal }
@@ -96,4 +97,19 @@ test "the light's mark is drawn in 16 colors too, and not where there are shades
   if not color_term.is_empty() { Env.vars["COLORTERM"] = color_term }
   Stdin.after(1s, "\r")
   expect screen_after(2s).contains("·") == is_marked
+}
+
+// The screen three seconds after a first step, on a machine whose randomness has this seed.
+fn screen_with_seed(seed: u64) -> Text {
+  Stdin.after(1s, "\rd")
+  with Random = FakeRandom { seed } { screen_after(4s) }
+}
+
+test "the slime takes another course in each run, though the keys are the same" {
+  run_as_written()
+  screens = List.filled_by(4, seed => screen_with_seed(u64(seed)))
+  expect Set.of(screens).size == screens.size
+
+  // Nothing but the randomness set those runs apart.
+  expect screen_with_seed(0) == screens[0]
 }
