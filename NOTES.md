@@ -1,16 +1,7 @@
 # Notes
 
 ## Open questions about the spec
-- **Can the slime take the key back?** The spec says that the player must "snatch" it. Here a
-  dropped key is swallowed again by any blob that's big enough to carry it. A key in the player's
-  hand is safe.
-- **What does the flood do?** The spec only says that there is one. Here it's the time limit, and
-  it slows nobody down.
-- **Should the pieces find a way around the light?** The spec says that they "hurry to merge again",
-  and that the slime dislikes the lantern. Here a piece heads straight for the others, and waits at
-  the edge of the light if that's in the way. So a player who stands still with the lantern open
-  keeps them apart for over 15 seconds about a third of the time. If they looked for a dark way
-  round, the game would be harder, and the cellars would need tuning again.
+None.
 
 ## Rules that must always hold
 1. However the slime splits and merges, it has as many cells as it started with.
@@ -32,6 +23,7 @@
   to a thread beside the lantern. Two blobs don't join at a lit spot. A spot is lit if it gets 15%
   of the lantern's glare, so the faintest edge of the light doesn't count.
 - On their way to merge, pieces go around a hooded player, and let go of any post that they've ringed.
+  They needn't look for a way around the light, so they may wait at its edge.
 - With 16 colors or none, each spot of bare floor that's lit has a `·`, wet or dry, and nothing else
   has one. With more colors, only its shade shows the light.
 - Walls block the light, and a grate halves it.
@@ -41,6 +33,7 @@
   has one of its glyphs. Once the key has dropped, no piece is drawn as the key's blob.
 - A dropped key stays where it fell. The pieces merge first, and the whole slime then goes back for
   it. It can be snatched from a grate, or from under a blob that's too small to lift it.
+- Any blob that's big enough swallows a dropped key again. A key in the player's hand is safe.
 - The player runs at most ten steps a second, however fast the keyboard repeats.
 - At a question, Q or R changes it to its own, and other keys that aren't answers do nothing. A no
   goes back to play, even if the game was paused. Without a question, Y and N do nothing.
@@ -50,7 +43,7 @@
 - Alt with another key pauses, since that's how a quick Esc and a key arrive. It never resumes, and
   never answers a question. But a terminal sends Alt-Esc as two presses of Esc, so that says no and
   then pauses.
-- The water waits until the first step, and during a pause.
+- The flood is the time limit, and slows nobody down. It waits until the first step, and in a pause.
 - While the terminal is too small, Q quits at once, and every other key of the game does nothing.
   When it has grown again, a game that was being played is paused, and a question is still there.
 - After drowning, the player tries the same cellar again. The slime behaves differently each time,
