@@ -23,6 +23,11 @@ fn main() {
     rows: 24,
     columns: 80,
     input_permit: exec.any_input(),
+    // What's drawn depends on the terminal's colors, so don't take those from whoever runs this.
+    settings: [
+      exec.EnvVar { name: "TERM", value: "xterm" },
+      exec.EnvVar { name: "NO_COLOR", value: "1" },
+    ],
   }
 
   // To pass arguments, write "{program} ARG" in place of `program`.
@@ -31,7 +36,7 @@ fn main() {
   var screen = tui.Pane.new(80, 24, 0)
   wait_for(terminal, edit screen, "THE SLIME HAS THE KEY")
   terminal.add("\r".bytes)
-  wait_for(terminal, edit screen, "┬┴  @*")
+  wait_for(terminal, edit screen, "┬┴· @*")
   terminal.add("a".bytes)
   wait_for(terminal, edit screen, "┬┴@*")
   wait_for(terminal, edit screen, "1:29")
