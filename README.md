@@ -38,7 +38,7 @@ You're `@*`, the key is `o╖`, a grate is `╫╫` and the door is `[]`. The bl
 - Nothing but a step starts play, and the water waits for it.
 - A paused game doesn't change. There, keys can only resume or ask a question, and no step is saved up.
 - In a cellar Q only asks, and so does R once you've taken a step. The card for that question is chosen, and nothing in the cellar changes until you answer. Y does what was asked, a no goes back to the same game, and without a question Y and N do nothing.
-- Of the keys above, only that Y quits, and Q at the title or an ending. A key with Alt or another modifier never resumes or answers a question.
+- On a terminal that's big enough, of the keys above only that Y quits, and Q at the title or an ending. A key with Alt or another modifier never resumes or answers a question.
 - Once the terminal is found to be too small, Q quits at once, and no key changes the game. Measuring the terminal, and pausing for it, are only tested.
 
 ## Where the proofs stop
@@ -52,7 +52,8 @@ You're `@*`, the key is `o╖`, a grate is `╫╫` and the door is `[]`. The bl
 - That the slime does part, and only on or beside a grate or a wall, or as a thread by the lantern. A restless bot tries this in the five cellars and in random ones, and each cell's move is looked at.
 - That the pieces which that bot scatters merge within six seconds in the dark, wherever the key is. Slime that's strewn at random merges within ten, and has a dropped key within twenty.
 - That the screen is honest. In play, the slime that's drawn is counted, and its blobs are worked out from the screen alone. They have to match the numbers, the bright blob, and whether the key has dropped.
-- That no other piece looks like the key's blob, in true color, 256 colors, 16 or none. That in the last two, the light's mark is on exactly the lit bare floor.
+- That no other piece looks like the key's blob, in true color, 256 colors, 16 or none.
+- That with 16 colors or none, the light's mark is on the lit bare floor and nowhere else.
 - That the slime takes another course in each run, and at each try.
 - The rest of the drawing, and which key does what.
 - That you can get at every spot where the key could drop.
