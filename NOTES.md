@@ -17,11 +17,21 @@ None.
 9. While a question is showing, or the terminal is too small, nothing in the cellar moves and the
    water waits.
 10. On any terminal, I can tell the key's blob from the other pieces.
+11. Nothing is ever in a shut spot of a gate, and nothing passes through one.
+12. However I work the gates, no slime cell is lost or made, and I can still get at the key and the
+    door.
+13. The deep cellars need their gates. In 20 tries at each, a player who only runs at the key and
+    then the door gets out 5 times at most. One who also works the gates gets out 15 times at least,
+    even seeing the board 0.3 seconds late.
+14. On any terminal, I can tell open, shut and marked gates from each other and from all else, and
+    can see that one is being wound.
 
 ## Other rules that a player would notice
-- The slime only splits in the light: on a grate, against a wall or a grate, or where it's stretched
-  to a thread beside the lantern. Two blobs don't join at a lit spot. A spot is lit if it gets 15%
-  of the lantern's glare, so the faintest edge of the light doesn't count.
+- Unless a gate cuts it, the slime only splits in the light: on a grate, against a wall or a grate,
+  or where it's stretched to a thread beside the lantern. In the deep cellars it's harder to part,
+  but still parts on a grate.
+- Two blobs don't join at a lit spot. A spot is lit if it gets 15% of the lantern's glare, so the
+  faintest edge of the light doesn't count.
 - On their way to merge, pieces go around a hooded player, and let go of any post that they've ringed.
   They needn't look for a way around the light, so they may wait at its edge.
 - With 16 colors or none, each spot of bare floor that's lit has a `·`, wet or dry, and nothing else
@@ -31,8 +41,10 @@ None.
 - The key drifts from cell to cell, and leans away from the light and toward the thick of its blob.
 - No other piece has a color of the key's blob, lit or not, on a grate or not. With no color, none
   has one of its glyphs. Once the key has dropped, no piece is drawn as the key's blob.
-- A dropped key stays where it fell. The pieces merge first, and the whole slime then goes back for
-  it. It can be snatched from a grate, or from under a blob that's too small to lift it.
+- A dropped key stays where it fell. Pieces merge first, by any way that's open. One that has no way
+  to any other goes back for the key, if it can reach it.
+- A dropped key can be snatched from a grate, or from under a blob that's too small to lift it.
+- The key's gauge has a mark at the size where the key drops.
 - Any blob that's big enough swallows a dropped key again. A key in the player's hand is safe.
 - The player runs at most ten steps a second, however fast the keyboard repeats.
 - At a question, Q or R changes it to its own, and other keys that aren't answers do nothing. A no
@@ -48,3 +60,21 @@ None.
   When it has grown again, a game that was being played is paused, and a question is still there.
 - After drowning, the player tries the same cellar again. The slime behaves differently each time,
   and nothing is saved between runs.
+
+### Gates
+- A gate is a straight run of three or more spots between two walls. Open, it acts as floor. Shut,
+  it acts as wall, for the player, the slime and the light. Each try starts with all of them open.
+- With all gates open, the player can walk to every spot of floor.
+- The gate that can be worked, and is marked, is the nearest within 7 spots, in a straight line to
+  its nearest spot, walls or not. A tie goes to the gate whose first spot is first in reading order.
+- E drops it. Each of its spots shuts as soon as it's empty, and no slime enters the others. The
+  player and a dropped key are never pushed, so their spot waits.
+- Slime under a dropped gate is squeezed out within a tenth of a second, lit or not. Each cell wells
+  up at a free spot beside its own blob, and waits only if there's none that the rules allow. So it
+  doesn't join another blob at a lit spot. A swallowed key slips and drops as it always does.
+- F winds a dropped gate up in two seconds of play, wherever the player goes. It counts as dropped
+  until then.
+- E does nothing to a dropped gate, and F nothing to one that's open or being wound. Both work with
+  the lantern hooded. They do nothing before the first step, under a card, or with no gate in reach.
+- In the deep cellars the line of keys names E and F, the hints speak of gates, and the screen
+  explains them before the first step.
