@@ -36,8 +36,10 @@ pub fn Spot.ring(self) -> [Spot; 8] {
 }
 
 // As the crow flies.
-pub fn Spot.distance_to(self, other: Spot) -> F64 {
-  F64((@x - other.x).pow(2) + (@y - other.y).pow(2)).sqrt()
+pub fn Spot.distance_to(self, other: Spot) -> F64 { F64(@squared_distance_to(other)).sqrt() }
+
+pub fn Spot.squared_distance_to(self, other: Spot) -> Int {
+  (@x - other.x).pow(2) + (@y - other.y).pow(2)
 }
 
 pub type Grid<T> { pub readonly width: Size, pub readonly height: Size, values: List<T> }

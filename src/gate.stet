@@ -1,0 +1,85 @@
+// The gates of a cellar: where they are, which of them are dropped, and which the player can work.
+import ./cellar { find_marks }
+import ./grid { Direction, Spot }
+
+// How far from the player a gate's nearest spot may be.
+pub const reach = 7
+
+// Two seconds of play.
+pub const winding_ticks = 20
+
+pub type WindingTicks = Int where 1 <= it <= winding_ticks
+
+// A gate that's being wound up still counts as dropped.
+pub type GateState = open | dropped | winding(ticks_left: WindingTicks)
+
+// `spots` are in reading order, which is toward `course`.
+pub data Gate { spots: List<Spot>, course: Direction, state: GateState = :open }
+  where spots.size >= 3
+
+// The walls at its two ends.
+pub fn Gate.posts(self) -> [Spot; 2] {
+  first = @spots[0]
+  [Spot { x: first.x - @course.dx, y: first.y - @course.dy }, @spots[@spots.size - 1].step(@course)]
+}
+
+// They're in the reading order of their first spots.
+pub type Gates { pub readonly all: List<Gate> = [] }
+
+// In a picture, a gate is a row of `-` or a column of `|`.
+pub fn Gates.new(picture: Str) -> Gates {
+  claim every gate in result.all { gate.state is :open }
+
+  runs = find_runs(picture, '-', :right) + find_runs(picture, '|', :down)
+  Gates { all: runs.sorted_by(gate => (gate.spots[0].y, gate.spots[0].x)) }
+}
+
+fn find_runs(picture: Str, mark: u8, course: Direction) -> List<Gate> {
+  claim every gate in result { gate.state is :open }
+
+  marks = find_marks(picture, mark)
+  marks.filter(spot => marks.all(other => other.step(course) != spot)).map(first => {
+    var spots: List<Spot> = [first], next = first.step(course)
+    while marks.has(next) {
+      spots.push(next)
+      next = next.step(course)
+    }
+
+    Gate { spots, course }
+  })
+}
+
+// Whether the spot is one of a dropped gate's. It's shut if nothing is in it.
+pub fn Gates.bar(self, spot: Spot) -> Bool {
+  @all.any(gate => gate.state is not :open and gate.spots.has(spot))
+}
+
+// The position of the gate that a player at this spot can work.
+pub fn Gates.in_reach(self, player: Spot) -> Size? {
+  gaps = @all.map(gate => squared_gap(gate, player))
+  nearest = try gaps.find_min_by(gap => gap)
+  if gaps[nearest] <= reach * reach { nearest } else { none }
+}
+
+// The square of the distance to the gate's nearest spot, so that ties are exact.
+fn squared_gap(gate: Gate, player: Spot) -> Int {
+  gate.spots.map(spot => spot.squared_distance_to(player)).min() else panic("a gate has spots")
+}
+
+pub fn Gates.drop_nearest(edit self, player: Spot) {
+  index = @in_reach(player) else return
+  if @all[index].state is :open { @all[index].state = :dropped }
+}
+
+pub fn Gates.wind_nearest(edit self, player: Spot) {
+  index = @in_reach(player) else return
+  if @all[index].state is :dropped { @all[index].state = :winding(winding_ticks) }
+}
+
+pub fn Gates.tick(edit self) {
+  for edit gate in @all {
+    if gate.state is :winding(ticks_left) {
+      gate.state = if ticks_left == 1 { :open } else { :winding(ticks_left - 1) }
+    }
+  }
+}
