@@ -99,7 +99,8 @@ pub fn App.steer(edit self, direction: Direction) {
   // A step that's due is taken, whether it moves the player, snatches the key or opens the door.
   claim if old @phase is :ready | :playing and old @question is none and not old @has_stepped {
     ahead = (old @game.player).step(direction)
-    (@game.player == ahead) == (@game.cellar.tile(ahead) is :floor and not @game.slime.has(ahead))
+    is_clear = @game.cellar.tile(ahead) is :floor and not @game.slime.has(ahead)
+    (@game.player == ahead) == (is_clear and not (old @game).is_shut(ahead))
       and (@game.key is :held) == (old @game.key is :held or old @game.key == :dropped(ahead))
       and (@game.outcome is :escaped) == (@game.key is :held and @game.cellar.tile(ahead) is :door)
   }

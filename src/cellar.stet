@@ -12,7 +12,7 @@ pub table Tile | admits_player: Bool | admits_slime: Bool | clearness: F64 {
 pub type Cellar { pub readonly tiles: Grid<Tile> }
 
 // In a picture, `#` is a wall, `=` a grate, `D` the door and `.` the floor. Any other mark is
-// something that stands on the floor.
+// something that stands on the floor, as a gate does.
 table tile_for(mark: u8) -> Tile {
   '#'  => :wall
   '='  => :grate

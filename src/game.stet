@@ -1,6 +1,7 @@
 // The rules of one attempt at one cellar. This module knows nothing about the screen or the clock.
 import random { Rng }
 import ./cellar { Cellar, find_marks }
+import ./gate { Gates }
 import ./grid { Direction, Spot, touches }
 import ./instinct { Surroundings }
 import ./key { CarrySize, DoorKey, Still, is_fair_step, is_fair_trail, settle }
@@ -14,6 +15,7 @@ pub type Outcome = undecided | escaped | drowned
 
 pub type Game {
   pub readonly cellar: Cellar,
+  pub readonly gates: Gates,
   pub readonly slime: Slime,
   pub readonly key: DoorKey,
   pub readonly carry_size: CarrySize,
@@ -60,6 +62,13 @@ pub type Game {
       and if old @outcome is not :undecided { @outcome == old @outcome }
   }
 
+  // Nothing gets into a shut spot of a gate.
+  claim every method {
+    every spot: Spot {
+      if (old self).is_shut(spot) { @is_vacant(spot) }
+    }
+  }
+
 pub fn Game.new(level: Level, seed: Int) -> Game {
   claim result.carry_size == level.carry_size
 
@@ -68,6 +77,7 @@ pub fn Game.new(level: Level, seed: Int) -> Game {
   claim result.ticks_left == result.flood_ticks
 
   claim result.outcome is :undecided and result.key is not :held and not result.is_hooded
+  claim every gate in result.gates.all { gate.state is :open }
 
   cellar = Cellar.new(level.picture)
   [player] = find_marks(level.picture, '@') else panic("a level has one player")
@@ -79,6 +89,7 @@ pub fn Game.new(level: Level, seed: Int) -> Game {
   flood_ticks = level.flood_time.ms() / tick_time.ms()
   Game {
     cellar,
+    gates: Gates.new(level.picture),
     slime,
     key,
     carry_size: level.carry_size,
@@ -89,13 +100,21 @@ pub fn Game.new(level: Level, seed: Int) -> Game {
   }
 }
 
+// Which spots are shut isn't stored, so each one shuts in the instant that it's left empty.
+pub fn Game.is_shut(self, spot: Spot) -> Bool { @gates.bar(spot) and @is_vacant(spot) }
+
+fn Game.is_vacant(self, spot: Spot) -> Bool {
+  spot != @player and not @slime.has(spot) and @key.spot() != spot
+}
+
 // Walking at a dropped key snatches it, even from a grate or a puddle.
 pub fn Game.walk(edit self, direction: Direction) {
   claim @player == old @player or touches(old @player, @player)
   claim identical(self, Game { ..old self, player: @player, key: @key, outcome: @outcome })
   claim if old @outcome is :undecided {
     ahead = (old @player).step(direction)
-    is_clear = @cellar.tile(ahead) is :floor and not @slime.has(ahead)
+    is_clear =
+      @cellar.tile(ahead) is :floor and not @slime.has(ahead) and not (old self).is_shut(ahead)
     @player == (if is_clear { ahead } else { old @player })
       and @key == (if old @key == :dropped(ahead) { :held } else { old @key })
       and (@outcome is :escaped) == (@key is :held and @cellar.tile(ahead) is :door)
@@ -105,9 +124,10 @@ pub fn Game.walk(edit self, direction: Direction) {
 
   if @outcome is not :undecided { return }
   target = @player.step(direction)
+  can_enter = @cellar.tile(target).admits_player and not @slime.has(target) and not @is_shut(target)
   if @key == :dropped(target) { @key = :held }
   if @key is :held and @cellar.tile(target) is :door { @outcome = :escaped }
-  if @cellar.tile(target).admits_player and not @slime.has(target) { @player = target }
+  if can_enter { @player = target }
 }
 
 // A hooded lantern gives no light, so the player can go around the slime without pushing it.
@@ -117,8 +137,22 @@ pub fn Game.toggle_hood(edit self) {
   @is_hooded = not @is_hooded
 }
 
+pub fn Game.drop_gate(edit self) {
+  claim identical(self, Game { ..old self, gates: @gates })
+
+  @gates.drop_nearest(@player)
+}
+
+pub fn Game.wind_gate(edit self) {
+  claim identical(self, Game { ..old self, gates: @gates })
+
+  @gates.wind_nearest(@player)
+}
+
 pub fn Game.light(self) -> Light {
-  if @is_hooded { Light.darkness() } else { Light.cast(@cellar, @player) }
+  if @is_hooded { return Light.darkness() }
+  shut = @gates.all.flat_map(gate => gate.spots.filter(spot => @is_shut(spot)))
+  Light.cast(@cellar, @player, shut)
 }
 
 // Lets `tick_time` pass.
@@ -141,6 +175,7 @@ pub fn Game.tick(edit self) {
 
   if @outcome is not :undecided { return }
   @move_slime()
+  @gates.tick()
   @ticks_left -= 1
   if @ticks_left == 0 { @outcome = :drowned }
 }
@@ -160,7 +195,7 @@ fn Game.move_slime(edit self) {
 
   light = @light()
   dropped_key = if @key is :dropped(at) { some(at) } else { none }
-  around = Surroundings { cellar: @cellar, light, player: @player, dropped_key }
+  around = Surroundings { cellar: @cellar, gates: @gates, light, player: @player, dropped_key }
   flows = instinct.plan(around, @slime, edit @rng)
   @trail = proof_only([@still()])
   for done, flow in flows {
@@ -186,11 +221,13 @@ fn Game.move_slime(edit self) {
 // Makes one of the flows that instinct.stet proposed.
 fn Game.ooze(edit self, flow: Flow) {
   require @slime.has(flow.from) and not @slime.has(flow.to)
-  require @cellar.tile(flow.to).admits_slime and flow.to != @player
+  require @cellar.tile(flow.to).admits_slime and flow.to != @player and not @gates.bar(flow.to)
 
   // No plan can fail those checks, and so stop the game.
   proved require @slime.has(flow.from) and not @slime.has(flow.to)
-  proved require @cellar.tile(flow.to).admits_slime and flow.to != @player
+  proved require @cellar.tile(flow.to).admits_slime
+    and flow.to != @player
+    and not @gates.bar(flow.to)
 
   claim @slime.follows(old @slime, flow)
 

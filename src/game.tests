@@ -142,6 +142,128 @@ test "the water can't catch a player who has escaped" {
   expect game.outcome == :escaped and game.time_left() == 100s
 }
 
+fn Game.wait(edit self, time: Duration) {
+  for _ in 0..time.ms() / tick_time.ms() { @tick() }
+}
+
+// For each spot of the first gate, whether it's shut.
+fn Game.shut_spots(self) -> List<Bool> { @gates.all[0].spots.map(spot => @is_shut(spot)) }
+
+const beside_a_gate = """
+  ..#...#K
+  ..|...##
+  .@|.....
+  ..|.....
+  ..#.....
+  """
+
+test "a shut gate stops the player and the light, until two seconds after it's first wound" {
+  var game = game_of(beside_a_gate)
+  game.drop_gate()
+  game.wind_gate()
+  game.wait(1s)
+  game.drop_gate()
+  game.wind_gate()
+  game.wait(900ms)
+  game.walk(:right)
+  expect game.shut_spots() == [true, true, true] and game.player == spot(1, 2)
+  expect game.light().glare(spot(3, 2)) == 0.0
+  game.tick()
+  expect game.shut_spots() == [false, false, false] and game.light().is_lit(spot(3, 2))
+  game.walk(:right)
+  expect game.player == spot(2, 2)
+}
+
+test "a gate is wound up wherever the player goes, and with the lantern hooded" {
+  var game = game_of("#---#@...........#K")
+  game.toggle_hood()
+  game.drop_gate()
+  game.wind_gate()
+  for _ in 0..20 {
+    expect game.is_shut(spot(2, 0))
+    game.walk(:right)
+    game.tick()
+  }
+
+  expect game.gates.in_reach(game.player) is none and not game.is_shut(spot(2, 0))
+}
+
+test "the player's spot in a gate waits, and shuts when the player steps off" {
+  var game = game_of(beside_a_gate)
+  game.walk(:right)
+  game.drop_gate()
+  expect game.shut_spots() == [true, false, true]
+  game.wait(1s)
+  game.walk(each(Direction.up, :down))
+  expect game.shut_spots() == [true, false, true] and game.player == spot(2, 2)
+  game.walk(each(Direction.left, :right))
+  expect game.shut_spots() == [true, true, true]
+}
+
+// Has the slime lie on these spots, with the key at that one. A picture can't put them in a gate.
+fn Game.lay_out(edit self, cells: [Spot], key_spot: Spot) {
+  slime = Slime.new(cells)
+  self = Game { ..self, slime, key: settle(key_spot, slime, @carry_size) }
+}
+
+test "a dropped key's spot in a gate waits, and lets no slime in, until the key is snatched" {
+  var game = game_of("..#.....\n..|.ss..\n.@|.sK..\n..|.ss..\n..#.....", seed: each(0..5))
+  game.lay_out(game.slime.cells.keys(), spot(2, 2))
+  game.toggle_hood()
+  game.drop_gate()
+  for _ in 0..100 {
+    game.tick()
+    expect game.shut_spots() == [true, false, true] and game.key == :dropped(spot(2, 2))
+    expect game.slime.cells.all(cell => cell.x > 2)
+  }
+
+  game.walk(:right)
+  expect game.key == :held and game.player == spot(2, 2)
+  expect game.shut_spots() == [true, false, true]
+  game.walk(:left)
+  expect game.shut_spots() == [true, true, true]
+}
+
+test "pieces on either side of a shut gate stay apart, and merge once it's wound up" {
+  divided = """
+    @......#.......
+    ...sss.|.sss...
+    ...sKs.|.sss...
+    ...sss.|.sss...
+    .......#.......
+    """
+  var game = game_of(divided, seed: each(0..10))
+  game.toggle_hood()
+  game.walk(:right)
+  game.drop_gate()
+  game.wait(20s)
+  expect game.slime.blobs().map(blob => blob.size) == [9, 9]
+  game.wind_gate()
+  game.wait(10s)
+  expect game.slime.blobs().size == 1
+}
+
+test "pieces go the long way round a shut gate, through one that's open" {
+  two_ways = """
+    ......@#.......
+    ...sss.|.sss...
+    ...sKs.|.sss...
+    ...sss.|.sss...
+    .......#.......
+    .......#.......
+    .......#.......
+    .......|.......
+    .......|.......
+    .......|.......
+    .......#.......
+    """
+  var game = game_of(two_ways, seed: each(0..10))
+  game.toggle_hood()
+  game.drop_gate()
+  game.wait(6s)
+  expect game.slime.blobs().size == 1 and game.shut_spots() == [true, true, true]
+}
+
 type Move = walk(Direction) | hood | wait
 
 // A cramped cellar of 7 by 7, with a random mix of walls, grates and slime.
@@ -222,7 +344,14 @@ fn may_part_at(game: Game, cells: [Spot], cell: Spot) -> Bool {
 fn watch_tick(edit game: Game, edit changes: Changes) {
   light = if game.is_hooded { Light.darkness() } else { Light.cast(game.cellar, game.player) }
   dropped_key = if game.key is :dropped(at) { some(at) } else { none }
-  around = Surroundings { cellar: game.cellar, light, player: game.player, dropped_key }
+  around = Surroundings {
+    cellar: game.cellar,
+    gates: game.gates,
+    light,
+    player: game.player,
+    dropped_key,
+  }
+
   var rng = copy game.rng, cells = game.slime.cells.keys()
   for flow in instinct.plan(around, game.slime, edit rng) {
     left = plain_blob(cells, flow.from)

@@ -7,6 +7,7 @@ part proofs/instinct
 
 import random { Rng }
 import ./cellar { Cellar }
+import ./gate { Gates }
 import ./grid { Direction, Grid, Spot, touches }
 import ./light { Light }
 import ./slime { Flow, Slime }
@@ -40,18 +41,19 @@ table Mood   | speed: F64 {
 // All that the slime can sense.
 pub data Surroundings {
   cellar: read Cellar,
+  gates: read Gates,
   light: read Light,
   player: Spot,
   dropped_key: Spot? = none,
 }
 
 fn Surroundings.admits(self, spot: Spot) -> Bool {
-  @cellar.tile(spot).admits_slime and spot != @player
+  @cellar.tile(spot).admits_slime and spot != @player and not @gates.bar(spot)
 }
 
 // What the rules ask of a spot that a cell moves to.
 pub spec fn Surroundings.has_room_at(self, spot: Spot) -> Bool {
-  @cellar.tile(spot) is :floor | :grate and spot != @player
+  @cellar.tile(spot) is :floor | :grate and spot != @player and not @gates.bar(spot)
 }
 
 // The faint edge of the light doesn't count. This number is part of the rules, and isn't a weight.
@@ -323,7 +325,8 @@ fn is_neck(body: Set<Spot>, cell: Spot) -> Bool {
 fn is_pinched(around: Surroundings, cell: Spot) -> Bool {
   glare = around.light.glare(cell)
   if around.cellar.tile(cell) is :grate { return glare >= glare_to_part_on_grate }
-  glare >= glare_to_part_at_wall and cell.ring().any(spot => around.cellar.tile(spot) != :floor)
+  glare >= glare_to_part_at_wall
+    and cell.ring().any(spot => around.cellar.tile(spot) != :floor or around.gates.bar(spot))
 }
 
 // Without this, a blob that has snagged on a corner can be left as a stiff thread, which neither

@@ -14,7 +14,7 @@ fn Scene.new(picture: Str, seed: Int, is_lit: Bool = true) -> Scene {
 fn Scene.run(edit self, ticks: Int) -> Int {
   var most = @slime.blobs().size
   for _ in 0..ticks {
-    around = Surroundings { cellar: @cellar, light: @light, player: @player }
+    around = Surroundings { cellar: @cellar, gates: Gates.new(""), light: @light, player: @player }
     for flow in plan(around, @slime, edit @rng) {
       @slime.flow(flow)
       most = max(most, @slime.blobs().size)

@@ -12,14 +12,15 @@ pub type Light { glares: Grid<F64> }
 
 pub fn Light.darkness() -> Light { Light { glares: Grid.filled(0, 0, 0.0) } }
 
-pub fn Light.cast(cellar: Cellar, lantern: Spot) -> Light {
+// The `shut` spots of the gates cast shadows, as walls do.
+pub fn Light.cast(cellar: Cellar, lantern: Spot, shut: [Spot] = []) -> Light {
   var glares = Grid.filled(cellar.tiles.width, cellar.tiles.height, 0.0)
   for y in lantern.y - reach..=lantern.y + reach {
     for x in lantern.x - reach..=lantern.x + reach {
       spot = Spot { x, y }
       fade = 1.0 - lantern.distance_to(spot) / F64(reach)
       if glares.has(spot) and fade > 0.0 {
-        glares.set(spot, fade * clearness(cellar, lantern, spot))
+        glares.set(spot, fade * clearness(cellar, shut, lantern, spot))
       }
     }
   }
@@ -34,7 +35,7 @@ pub fn Light.glare(self, spot: Spot) -> F64 { @glares.get(spot) else 0.0 }
 pub fn Light.is_lit(self, spot: Spot) -> Bool { @glare(spot) >= least_glare }
 
 // The share of the light that gets through the tiles between two spots.
-fn clearness(cellar: Cellar, from: Spot, to: Spot) -> F64 {
+fn clearness(cellar: Cellar, shut: [Spot], from: Spot, to: Spot) -> F64 {
   dx = to.x - from.x
   dy = to.y - from.y
   steps = max(dx.abs(), dy.abs())
@@ -42,6 +43,7 @@ fn clearness(cellar: Cellar, from: Spot, to: Spot) -> F64 {
   for step in 1..steps {
     x = from.x + nearest(dx * step, steps)
     y = from.y + nearest(dy * step, steps)
+    if shut.has(Spot { x, y }) { return 0.0 }
     share *= cellar.tile(Spot { x, y }).clearness
   }
 
