@@ -264,6 +264,73 @@ test "pieces go the long way round a shut gate, through one that's open" {
   expect game.slime.blobs().size == 1 and game.shut_spots() == [true, true, true]
 }
 
+// The first gate is dropped with slime in these of its spots, and a tick passes.
+fn Game.drop_gate_on(edit self, positions: [Int]) {
+  key_spot = @key.spot() else panic("nobody has taken the key")
+  @lay_out(@slime.cells.keys() + positions.map(at => @gates.all[0].spots[at]), key_spot)
+  @drop_gate()
+  @tick()
+}
+
+test "a gate cuts a blob apart in a tenth of a second, lit or not, and the key drops" {
+  straddling = """
+    .........#.......
+    ......ss.#.......
+    .....ssss|.......
+    .....ssss|ssK....
+    .....ssss|.......
+    ...@.....#.......
+    .........#.......
+    """
+  var game = game_of(straddling, carry_size: 9, seed: each(0..10))
+  if each(true, false) { game.toggle_hood() }
+  game.drop_gate_on([0, 1, 2])
+  expect game.shut_spots() == [true, true, true] and game.slime.cells.size == 20
+  expect game.key == :dropped(spot(12, 3))
+}
+
+test "a swallowed key slips out of a gate with the slime" {
+  var game = game_of("@..#...\n.Ks|...\n.ss|...\n.ss|...\n...#...", seed: each(0..10))
+  game.lay_out(game.slime.cells.keys() + [spot(3, 2)], spot(3, 2))
+  game.drop_gate_on([])
+  expect game.shut_spots() == [true, true, true] and game.key is :swallowed(_)
+}
+
+test "a gate squeezes a puddle off a dropped key, and leaves the key" {
+  var game = game_of("K.#..\n..|..\n@.|..\n..|..\n..#..")
+  game.lay_out([spot(2, 1), spot(2, 2)], spot(2, 1))
+  game.drop_gate_on([])
+  expect game.key == :dropped(spot(2, 1)) and game.shut_spots() == [false, true, true]
+  expect game.slime.cells.all(cell => cell.x != 2)
+}
+
+test "a cell with nowhere to go waits in the gate, until there's room" {
+  var game = game_of("####\n##|#\n.@|#\n##|#\n##K#")
+  game.lay_out([spot(2, 2)], spot(2, 4))
+  game.drop_gate()
+  game.wait(1s)
+  expect game.shut_spots() == [true, false, true]
+  game.walk(:left)
+  game.tick()
+  expect game.shut_spots() == [true, true, true] and game.slime.cells.keys() == [spot(1, 2)]
+}
+
+test "a cell isn't squeezed into another blob at a lit spot" {
+  var game = game_of("#####\n#K#|#\n@s.|#\n###|#\n#####")
+  is_hooded = each(true, false)
+  if is_hooded { game.toggle_hood() }
+  game.lay_out([spot(1, 1), spot(1, 2), spot(3, 2)], spot(1, 1))
+  game.drop_gate_on([])
+  expect game.is_shut(spot(3, 2)) == is_hooded
+}
+
+test "a cell whose only way out is through another in the gate isn't left behind" {
+  var game = game_of("@.####\n...#|#\n.Kss|#\n...#|#\n..####", seed: each(0..5))
+  game.toggle_hood()
+  game.drop_gate_on([1, 0, 2])
+  expect game.shut_spots() == [true, true, true]
+}
+
 type Move = walk(Direction) | hood | wait
 
 // A cramped cellar of 7 by 7, with a random mix of walls, grates and slime.

@@ -64,7 +64,8 @@ pub fn plan(around: Surroundings, take slime: Slime, edit rng: Rng) -> List<Flow
   claim (old slime).can_make(result)
   claim every flow in result { around.has_room_at(flow.to) }
 
-  var flows = List<Flow>()
+  // The gates cut first, so that a blob can't pull itself through one that has been dropped.
+  var flows = clear_gates(around, edit slime)
   for blob in slime.blobs() {
     // An earlier blob may have merged with this one, and moved its cells.
     var anchor = blob.first_where(cell => slime.has(cell)) else continue
@@ -83,6 +84,36 @@ pub fn plan(around: Surroundings, take slime: Slime, edit rng: Rng) -> List<Flow
   }
 
   flows
+}
+
+// Squeezes out every cell that's under a dropped gate and has somewhere to go.
+fn clear_gates(around: Surroundings, edit slime: Slime) -> List<Flow> {
+  var flows = List<Flow>()
+  while squeeze(around, slime) is some(flow) {
+    slime.flow(flow)
+    flows.push(flow)
+  }
+
+  flows
+}
+
+// Chooses the next cell to leave a dropped gate, and where it wells up.
+fn squeeze(around: Surroundings, slime: Slime) -> Flow? {
+  // Necks go last, or they could cut another cell off from all the room that it had.
+  caught = slime.cells.keys().filter(cell => around.gates.bar(cell))
+  for from in caught.sorted_by(cell => is_neck(slime.cells, cell)) {
+    blob = slime.blob_at(from)
+    body = Set.of(blob)
+    openings = rim_of(blob).filter(spot => can_enter(around, slime, body, from, spot))
+    to = openings.min_by(spot => {
+      company = spot.ring().count(other => body.has(other) and not around.gates.bar(other))
+      viscosity * from.distance_to(spot) - F64(company)
+    }) else continue
+
+    return Flow { from, to }
+  }
+
+  none
 }
 
 // Moves one cell of the blob that covers `anchor`, unless the blob would rather stay as it is.
