@@ -264,6 +264,23 @@ test "pieces go the long way round a shut gate, through one that's open" {
   expect game.slime.blobs().size == 1 and game.shut_spots() == [true, true, true]
 }
 
+test "a piece that's shut away from the other goes back for the key, and swallows it" {
+  penned = """
+    @.....#...............
+    .sss..|.ssss..........
+    .sss..|.ssss.........K
+    ......|.ssss..........
+    ......#...............
+    """
+  var game = game_of(penned, carry_size: 9, seed: each(0..10))
+  game.lay_out(find_marks(penned, 's'), spot(21, 2))
+  game.toggle_hood()
+  game.drop_gate()
+  game.wait(5s)
+  :swallowed(at) = game.key else panic("the key is still lying there")
+  expect game.slime.blob_at(at).size == 12
+}
+
 // The first gate is dropped with slime in these of its spots, and a tick passes.
 fn Game.drop_gate_on(edit self, positions: [Int]) {
   key_spot = @key.spot() else panic("nobody has taken the key")

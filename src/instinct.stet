@@ -70,9 +70,8 @@ pub fn plan(around: Surroundings, take slime: Slime, edit rng: Rng) -> List<Flow
     // An earlier blob may have merged with this one, and moved its cells.
     var anchor = blob.first_where(cell => slime.has(cell)) else continue
     body = slime.blob_at(anchor)
-    lures = lures_for(body, slime, around.dropped_key)
-    scent = scent_of(around, lures)
-    mood = mood_of(body, around.light, lures)
+    scent = scent_for(around, body, slime)
+    mood = mood_of(body, around.light, scent)
     effort = mood.speed * F64(body.size).sqrt()
     for _ in 0..(effort + rng.float()).to_int_clamped(0, body.size) {
       invariant every spot: Spot { slime.has(spot) == (old slime).has_after(flows, spot) }
@@ -193,20 +192,26 @@ pub fn drift(slime: Slime, light: Light, at: Spot, edit rng: Rng) -> Spot {
   best
 }
 
-// A blob wants to reach the rest of the slime. Only once it's whole does it go back for the key.
-fn lures_for(body: [Spot], slime: Slime, dropped_key: Spot?) -> List<Spot> {
-  var lures = slime.cells.keys().filter(cell => not body.has(cell))
-  if lures.is_empty() and dropped_key is some(at) and not body.has(at) { lures.push(at) }
-  lures
+// A blob wants to reach the rest of the slime. Only if it has no way to any of that does it go back
+// for the key.
+fn scent_for(around: Surroundings, body: [Spot], slime: Slime) -> Grid<Int?> {
+  of_others = scent_of(around, slime.cells.keys().filter(cell => not body.has(cell)))
+  if reaches(of_others, body) { return of_others }
+  key = around.dropped_key else return of_others
+  if around.admits(key) and not body.has(key) { scent_of(around, [key]) } else { of_others }
 }
 
-fn mood_of(body: [Spot], light: Light, lures: [Spot]) -> Mood {
+fn reaches(scent: Grid<Int?>, body: [Spot]) -> Bool {
+  body.any(cell => scent.get(cell) is some(some(_)))
+}
+
+fn mood_of(body: [Spot], light: Light, scent: Grid<Int?>) -> Mood {
   if body.any(cell => light.glare(cell) > 0.2) {
     :frightened
-  } else if lures.is_empty() {
-    :content
-  } else {
+  } else if reaches(scent, body) {
     :lonely
+  } else {
+    :content
   }
 }
 
