@@ -28,8 +28,9 @@ None.
 
 ## Other rules that a player would notice
 - Unless a gate cuts it, the slime only splits in the light: on a grate, against a wall or a grate,
-  or where it's stretched to a thread beside the lantern. In the deep cellars it's harder to part,
-  but still parts on a grate.
+  or where it's stretched to a thread beside the lantern.
+- The deep cellars' slime is tough. It shuns grates, and the light parts it only on one, with the
+  lantern within four spots. It draws a thread back from the lantern, and doesn't let it part.
 - Two blobs don't join at a lit spot. A spot is lit if it gets 15% of the lantern's glare, so the
   faintest edge of the light doesn't count.
 - On their way to merge, pieces go around a hooded player, and let go of any post that they've ringed.

@@ -3,7 +3,7 @@ import random { Rng }
 import ./cellar { Cellar, find_marks }
 import ./gate { Gates }
 import ./grid { Direction, Spot, touches }
-import ./instinct { Surroundings }
+import ./instinct { Hide, Surroundings }
 import ./key { CarrySize, DoorKey, Still, is_fair_step, is_fair_trail, settle }
 import ./levels { Level }
 import ./light { Light }
@@ -24,6 +24,7 @@ pub type Game {
   pub readonly flood_ticks: Size,
   pub readonly ticks_left: Size,
   pub readonly outcome: Outcome = :undecided,
+  hide: Hide,
   rng: Rng,
   // Every instant of the latest tick, in which the key may be dropped and swallowed several times.
   trail: ProofOnly<List<Still>> = proof_only([]),
@@ -96,6 +97,7 @@ pub fn Game.new(level: Level, seed: Int) -> Game {
     player,
     flood_ticks,
     ticks_left: flood_ticks,
+    hide: level.hide,
     rng: random.new(seed),
   }
 }
@@ -195,7 +197,15 @@ fn Game.move_slime(edit self) {
 
   light = @light()
   dropped_key = if @key is :dropped(at) { some(at) } else { none }
-  around = Surroundings { cellar: @cellar, gates: @gates, light, player: @player, dropped_key }
+  around = Surroundings {
+    cellar: @cellar,
+    gates: @gates,
+    light,
+    player: @player,
+    hide: @hide,
+    dropped_key,
+  }
+
   flows = instinct.plan(around, @slime, edit @rng)
   @trail = proof_only([@still()])
   for done, flow in flows {

@@ -433,6 +433,7 @@ fn watch_tick(edit game: Game, edit changes: Changes) {
     gates: game.gates,
     light,
     player: game.player,
+    hide: game.hide,
     dropped_key,
   }
 

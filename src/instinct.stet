@@ -15,14 +15,19 @@ import ./slime { Flow, Slime }
 // These weigh what makes a cell uneasy, against the comfort of 1 that each neighbor gives it.
 const fear_of_light = 16.0
 const sting_of_pinch = 9.0
-const dislike_of_grates = 0.8
 const longing = 2.2
 const viscosity = 0.5
 const restlessness = 1.2
 
-// The least glare that parts a neck of slime on a grate, and one that's pressed against a wall, as
-// it is in a corner. On an open floor, only a thread that's beside the lantern parts.
-const glare_to_part_on_grate = 0.15
+// How readily a slime goes onto a grate, and the least glare that parts a neck of it there. The
+// light parts a tough slime nowhere else.
+pub table Hide | dislike_of_grates: F64 | glare_to_part_on_grate: F64 {
+  soft         | 0.8                    | 0.15
+  tough        | 2.5                    | 0.4
+}
+
+// The least glare that parts a soft neck that's pressed against a wall, as it is in a corner. On an
+// open floor, only a thread that's beside the lantern parts.
 const glare_to_part_at_wall = 0.55
 const glare_to_melt_thread = 0.75
 
@@ -34,6 +39,7 @@ const key_shyness = 5.0
 // `speed` is roughly how many spots the blob travels in a tick.
 table Mood   | speed: F64 {
   frightened | 0.45
+  recoiling  | 0.45
   lonely     | 0.25
   content    | 0.08
 }
@@ -44,6 +50,7 @@ pub data Surroundings {
   gates: read Gates,
   light: read Light,
   player: Spot,
+  hide: Hide = :soft,
   dropped_key: Spot? = none,
 }
 
@@ -70,8 +77,7 @@ pub fn plan(around: Surroundings, take slime: Slime, edit rng: Rng) -> List<Flow
     // An earlier blob may have merged with this one, and moved its cells.
     var anchor = blob.first_where(cell => slime.has(cell)) else continue
     body = slime.blob_at(anchor)
-    scent = scent_for(around, body, slime)
-    mood = mood_of(body, around.light, scent)
+    (mood, scent) = urge_of(around, body, slime)
     effort = mood.speed * F64(body.size).sqrt()
     for _ in 0..(effort + rng.float()).to_int_clamped(0, body.size) {
       invariant every spot: Spot { slime.has(spot) == (old slime).has_after(flows, spot) }
@@ -174,7 +180,11 @@ fn move_blob(
 // a gentler one may not stir it at all, so a lonely blob falls back on the full pull.
 fn pulls_to_try(mood: Mood, size: Size) -> List<F64> {
   gentle = longing / F64(size).sqrt()
-  if mood is :lonely { [gentle, longing] } else { [gentle] }
+  match mood {
+    :frightened | :content => [gentle]
+    :lonely => [gentle, longing]
+    :recoiling => [longing]
+  }
 }
 
 // Returns the cell that a swallowed key drifts to next, which is `at` or one that touches it.
@@ -190,6 +200,24 @@ pub fn drift(slime: Slime, light: Light, at: Spot, edit rng: Rng) -> Spot {
   }
 
   best
+}
+
+// How a blob feels, and the scent that it follows.
+fn urge_of(around: Surroundings, body: [Spot], slime: Slime) -> (Mood, Grid<Int?>) {
+  if bulk_to_recoil_into(around, body) is some(bulk) { return (:recoiling, scent_of(around, bulk)) }
+  scent = scent_for(around, body, slime)
+  (mood_of(body, around.light, scent), scent)
+}
+
+// A tough thread doesn't melt beside the lantern, and could bar the player's way for good. So the
+// blob draws it in, toward the largest of the parts that it joins.
+fn bulk_to_recoil_into(around: Surroundings, body: [Spot]) -> List<Spot>? {
+  if around.hide is :soft { return none }
+  cells = Set.of(body)
+  parts =
+    body.filter(cell => around.light.glare(cell) < glare_to_melt_thread or not is_neck(cells, cell))
+  if parts.size == body.size { return none }
+  Slime.new(parts).blobs().max_by(part => part.size)
 }
 
 // A blob wants to reach the rest of the slime. Only if it has no way to any of that does it go back
@@ -318,7 +346,7 @@ fn rim_of(cells: [Spot]) -> List<Spot> {
 
 fn unease(around: Surroundings, body: Set<Spot>, scent: Grid<Int?>, pull: F64, spot: Spot) -> F64 {
   fear = fear_of_light * around.light.glare(spot)
-  scrape = if around.cellar.tile(spot) is :grate { dislike_of_grates } else { 0.0 }
+  scrape = if around.cellar.tile(spot) is :grate { around.hide.dislike_of_grates } else { 0.0 }
   yearning = if scent.get(spot) is some(some(steps)) { pull * F64(steps) } else { 0.0 }
   fear + scrape + yearning - F64(spot.ring().count(other => body.has(other)))
 }
@@ -360,14 +388,16 @@ fn is_neck(body: Set<Spot>, cell: Spot) -> Bool {
 
 fn is_pinched(around: Surroundings, cell: Spot) -> Bool {
   glare = around.light.glare(cell)
-  if around.cellar.tile(cell) is :grate { return glare >= glare_to_part_on_grate }
-  glare >= glare_to_part_at_wall
+  if around.cellar.tile(cell) is :grate { return glare >= around.hide.glare_to_part_on_grate }
+  around.hide is :soft
+    and glare >= glare_to_part_at_wall
     and cell.ring().any(spot => around.cellar.tile(spot) != :floor or around.gates.bar(spot))
 }
 
 // Without this, a blob that has snagged on a corner can be left as a stiff thread, which neither
 // flees nor lets the player past.
 fn is_melting(around: Surroundings, body: Set<Spot>, cell: Spot) -> Bool {
-  around.light.glare(cell) >= glare_to_melt_thread
+  around.hide is :soft
+    and around.light.glare(cell) >= glare_to_melt_thread
     and cell.ring().count(spot => body.has(spot)) <= 3
 }

@@ -1,20 +1,34 @@
 import ./cellar { find_marks }
 
 // A slime in a cellar, with a player who stands still.
-type Scene { cellar: Cellar, light: Light, player: Spot, slime: Slime, rng: Rng }
+type Scene { cellar: Cellar, light: Light, player: Spot, hide: Hide, slime: Slime, rng: Rng }
 
-fn Scene.new(picture: Str, seed: Int, is_lit: Bool = true) -> Scene {
+fn Scene.new(picture: Str, seed: Int, is_lit: Bool = true, hide: Hide = :soft) -> Scene {
   cellar = Cellar.new(picture)
   player = find_marks(picture, '@')[0]
   light = if is_lit { Light.cast(cellar, player) } else { Light.darkness() }
-  Scene { cellar, light, player, slime: Slime.new(find_marks(picture, 's')), rng: random.new(seed) }
+  Scene {
+    cellar,
+    light,
+    player,
+    hide,
+    slime: Slime.new(find_marks(picture, 's')),
+    rng: random.new(seed),
+  }
 }
 
 // Returns the most blobs that there were at any moment.
 fn Scene.run(edit self, ticks: Int) -> Int {
   var most = @slime.blobs().size
   for _ in 0..ticks {
-    around = Surroundings { cellar: @cellar, gates: Gates.new(""), light: @light, player: @player }
+    around = Surroundings {
+      cellar: @cellar,
+      gates: Gates.new(""),
+      light: @light,
+      player: @player,
+      hide: @hide,
+    }
+
     for flow in plan(around, @slime, edit @rng) {
       @slime.flow(flow)
       most = max(most, @slime.blobs().size)
@@ -87,8 +101,48 @@ test "it oozes apart when it's pressed into a corner" {
   expect scene.run(20) > 1
 }
 
+test "a tough slime stays whole in a corner" {
+  var scene = Scene.new(in_a_corner, each(0..10), hide: :tough)
+  expect scene.run(50) == 1
+}
+
+test "a tough slime still parts on a grate that it's passing through" {
+  halfway = """
+    ..............
+    ......#.......
+    ....ss=sss....
+    ...@ss=sss....
+    ....ss=sss....
+    ......#.......
+    ..............
+    """
+  var scene = Scene.new(halfway, each(0..10), hide: :tough)
+  scene.slime = Slime.new(find_marks(halfway, 's') + find_marks(halfway, '='))
+  expect scene.slime.blobs().size == 1 and scene.run(40) > 1
+}
+
+test "a tough thread that walls the player in is drawn aside, and doesn't part" {
+  walled_in = """
+    ..........sss
+    ..........sss
+    .........ssss
+    .........s@..
+    .........s...
+    .........s...
+    .........s...
+    .........s...
+    .........ssss
+    ..........sss
+    ..........sss
+    """
+  var scene = Scene.new(walled_in, each(0..10), hide: :tough)
+  expect scene.run(20) == 1
+  expect scene.player.ring().all(spot => not scene.slime.has(spot))
+}
+
 test "it never splits in the dark" {
-  var scene = Scene.new(each(against_a_grate, in_a_corner), each(0..5), is_lit: false)
+  var scene =
+    Scene.new(each(against_a_grate, in_a_corner), each(0..5), is_lit: false, hide: each(Hide.all))
   expect scene.run(200) == 1
 }
 

@@ -1,4 +1,5 @@
 // The cellars, in the order that they're played.
+import ./instinct { Hide }
 import ./key { CarrySize }
 
 // How long the water takes to reach the ceiling.
@@ -6,7 +7,13 @@ pub type FloodTime = Duration where it >= 1s
 
 // In `picture`, `@` is where the player starts, `s` is slime and `K` is slime that holds the key.
 // cellar.stet has the other marks.
-pub data Level { name: Text, carry_size: CarrySize, flood_time: FloodTime, picture: Text }
+pub data Level {
+  name: Text,
+  carry_size: CarrySize,
+  flood_time: FloodTime,
+  hide: Hide = :soft,
+  picture: Text,
+}
 
 pub const levels: List<Level> = [
   Level {
