@@ -3,6 +3,7 @@
 import colors { ColorSupport }
 import extra/tui { Frame, Style }
 import ./game { Game }
+import ./gate { Gate }
 import ./grid { Spot }
 import ./light { Light }
 import ./paint { Rgb, has_color, has_shades, rgb }
@@ -11,6 +12,12 @@ import ./paint { Rgb, has_color, has_shades, rgb }
 pub const columns_per_spot = 2
 
 const key_glyph = "o╖"
+pub const open_gate_glyph = "::"
+pub const shut_gate_glyph = "██"
+pub const winding_gate_glyph = "^^"
+
+// The gate in reach is marked on its posts, where the slime can't cover the mark.
+pub const marked_post_glyph = "◆◆"
 
 // This marks the lit floor where shades can't, so nothing else may be drawn with it.
 const light_mark = "·"
@@ -21,6 +28,7 @@ const brick = rgb(0x4a4048)
 const mortar = rgb(0x2e282f)
 const iron = rgb(0xb4bcc8)
 const oak = rgb(0x8a5220)
+const beacon = rgb(0xff70c0)
 const gold = rgb(0xffd83c)
 const lamplight = rgb(0xffa818)
 const shallows = rgb(0x041860)
@@ -42,8 +50,10 @@ data Look { glyph: Text, ink: Rgb, paper: Rgb }
 pub fn draw(edit frame: Frame, column: Int, row: Int, game: Game, palette: ColorSupport) {
   light = game.light()
   slime_looks = slime_looks(game, light, palette)
+  gate_looks = gate_looks(game, light, palette)
   for spot in game.cellar.tiles.spots() {
-    beneath = slime_looks.get(spot) else scenery_look(game, light, spot, palette)
+    beneath =
+      slime_looks.get(spot) else gate_looks.get(spot) else scenery_look(game, light, spot, palette)
     look = figure_look(game, spot, beneath.paper) else beneath
     style = Style { color: look.ink.color(), background: look.paper.color(), bold: true }
     frame.put(column + spot.x * columns_per_spot, row + spot.y, look.glyph, style)
@@ -107,6 +117,35 @@ fn face_spot(game: Game, blob: [Spot]) -> Spot? {
   blob
     .filter(cell => game.key.spot() != cell)
     .min_by(cell => (cell.distance_to(middle), cell.y, cell.x))
+}
+
+fn gate_looks(game: Game, light: Light, palette: ColorSupport) -> Map<Spot, Look> {
+  marked = game.gates.in_reach(game.player)
+  var looks = Map<Spot, Look>()
+  for index, gate in game.gates.all {
+    for spot in gate.spots {
+      looks[spot] = Look {
+        glyph: gate_glyph(game, gate, spot, light.is_lit(spot) and not has_shades(palette)),
+        ink: if marked == index { beacon } else { white },
+        paper: scenery_look(game, light, spot, palette).paper,
+      }
+    }
+
+    if marked != index { continue }
+    for post in gate.posts() {
+      looks[post] = Look { glyph: marked_post_glyph, ink: flagstone, paper: beacon }
+    }
+  }
+
+  looks
+}
+
+fn gate_glyph(game: Game, gate: Gate, spot: Spot, has_light_mark: Bool) -> Text {
+  if game.is_shut(spot) {
+    return if gate.state is :winding(_) { winding_gate_glyph } else { shut_gate_glyph }
+  }
+
+  if has_light_mark { "{light_mark}:" } else { open_gate_glyph }
 }
 
 fn scenery_look(game: Game, light: Light, spot: Spot, palette: ColorSupport) -> Look {

@@ -72,6 +72,37 @@ test "with no color, the other pieces have faces of their own" {
   expect frame_of(game_of("sss@Kss#sss"), :no_color).text().trim() == "░░»«░░@*o╖><▒▒┴┬░░°°░░"
 }
 
+test "a gate is marked, and can be dropped, from 7 spots away and not from 8" {
+  var game = game_of("K#......#\n##......|\n@.......|\n........|\n........#")
+  game.drop_gate()
+  expect drawing(game).count("::") == 3 and not drawing(game).contains("◆◆")
+  game.walk(:right)
+  expect drawing(game).count("::") == 3 and drawing(game).count("◆◆") == 2
+  for _ in 0..20 {
+    game.drop_gate()
+    expect drawing(game).count("██") == 3 and not drawing(game).contains("::")
+    game.tick()
+  }
+}
+
+test "on any terminal a gate shows as open, shut or being wound, and only the nearest is marked" {
+  palette = each(ColorSupport.all)
+  var game = game_of("@#---#---#K")
+  row = shown(game, palette)[0].map(patch => patch.glyph).join("")
+  expect row.starts_with("@*◆◆::::::◆◆::::::┴┬")
+  game.drop_gate()
+  expect shown(game, palette)[0].map(patch => patch.glyph).join("").contains("◆◆██████◆◆::::::┴┬")
+  game.wind_gate()
+  expect shown(game, palette)[0].map(patch => patch.glyph).join("").contains("◆◆^^^^^^◆◆::::::┴┬")
+}
+
+test "with no color, an open gate has the light's mark where it's lit, and a shut one doesn't" {
+  var game = game_of("#---#K\n..@..#")
+  expect frame_of(game, :no_color).text().starts_with("◆◆·:·:·:◆◆")
+  game.drop_gate()
+  expect frame_of(game, :no_color).text().starts_with("◆◆██████◆◆")
+}
+
 // Moments from a restless player's game in each cellar.
 fn moments() -> List<Game> {
   var games = List<Game>()
