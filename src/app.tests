@@ -47,9 +47,9 @@ test "of the keys that come too soon, the last is taken at the next tick" {
   expect app.game.player == Spot { x: start.x - 1, y: start.y - 1 }
 }
 
-test "each escape leads to the next cellar, and the last to the first" {
+test "each escape leads to the next cellar" {
   var app = ready_app()
-  for next in [2, 3, 4, 5, 1] {
+  for next in [2, 3, 4, 5, 6] {
     app.play_to_end()
     expect app.game.outcome == :escaped
     app.go_on()

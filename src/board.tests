@@ -156,7 +156,7 @@ test "where shades can't show the light, a dot marks the lit bare floor and noth
     (patches, light) = (shown(game, palette), game.light())
     for spot in game.cellar.tiles.spots() {
       is_covered = game.slime.has(spot) or game.player == spot or game.key.spot() == spot
-      is_bare = game.cellar.tile(spot) is :floor and not is_covered
+      is_bare = game.cellar.tile(spot) is :floor and not is_covered and not game.is_shut(spot)
       is_lit = light.glare(spot) >= 0.15
       expect patches[spot.y][spot.x].glyph.contains("·") == (is_bare and is_lit)
       if is_bare { kinds.add((is_lit, water_depth(game, spot) > 0.0)) }

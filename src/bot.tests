@@ -2,23 +2,30 @@
 import random { Rng }
 import ./game { Game }
 import ./grid { Direction, Spot }
+import ./slime { Slime }
 
-// Returns the first step of a shortest way to the goal, around the slime if there's one.
+// Returns the first step of a shortest way to the goal, around the slime and the shut gates if
+// there's one.
 pub fn next_step(game: Game) -> Direction? {
   door = game.cellar.tiles.spots().first_where(spot => game.cellar.tile(spot) is :door)
   goal = try (game.key.spot() else door)
-  step_toward(game, goal, avoids_slime: true) else step_toward(game, goal, avoids_slime: false)
+  clear_step_toward(game, goal)
+    else step_toward(game, goal, spot => game.is_shut(spot))
+    else step_toward(game, goal, _ => false)
 }
 
-fn step_toward(game: Game, goal: Spot, avoids_slime: Bool) -> Direction? {
+fn clear_step_toward(game: Game, goal: Spot) -> Direction? {
+  step_toward(game, goal, spot => game.slime.has(spot) or game.is_shut(spot))
+}
+
+fn step_toward(game: Game, goal: Spot, is_blocked: fn(Spot) -> Bool) -> Direction? {
   var seen = Set.of([goal]), done = 0
   while done < seen.size {
     spot = seen.key_at(done)
     for direction in Direction.all {
       if game.player.step(direction) == spot { return direction }
       next = spot.step(direction)
-      is_blocked = avoids_slime and game.slime.has(next)
-      if game.cellar.tile(next) is :floor and not is_blocked { seen.add(next) }
+      if game.cellar.tile(next) is :floor and not is_blocked(next) { seen.add(next) }
     }
 
     done += 1
@@ -27,16 +34,57 @@ fn step_toward(game: Game, goal: Spot, avoids_slime: Bool) -> Direction? {
   none
 }
 
-// A player who harries the slime, but also dashes off, stands about and fiddles with the hood. It
-// never takes the key, so the slime keeps dropping and swallowing it until the water wins.
+pub type GateKey = drop | wind
+
+// What a player does between two ticks, in this order.
+pub data Turn { toggles_hood: Bool = false, gate_key: GateKey? = none, step: Direction? = none }
+
+pub fn Turn.play(self, edit game: Game) {
+  if @toggles_hood { game.toggle_hood() }
+  if @gate_key == :drop { game.drop_gate() }
+  if @gate_key == :wind { game.wind_gate() }
+  if @step is some(direction) { game.walk(direction) }
+}
+
+// A player who runs as the plain one does, and also works the gates. It sees the board 0.3 seconds
+// late, and knows only what it has pressed since.
+pub type Gatekeeper { sights: Deque<Game> }
+
+const ticks_late = 3
+
+pub fn Gatekeeper.new() -> Gatekeeper { Gatekeeper { sights: Deque() } }
+
+pub fn Gatekeeper.next_turn(edit self, game: Game) -> Turn {
+  @sights.push_back(game)
+  if @sights.size > ticks_late + 1 { _ = @sights.pop_front() }
+  turn = Turn { gate_key: gate_key_for(@sights[0]), step: next_step(@sights[0]) }
+  for i in 0..@sights.size { turn.play(edit @sights[i]) }
+  turn
+}
+
+// It drops the gate when that would leave the key in a piece that's about small enough. It winds it
+// up again unless there's a dropped key to run for.
+fn gate_key_for(game: Game) -> GateKey? {
+  gate = game.gates.all[try game.gates.in_reach(game.player)]
+  if gate.state is not :open {
+    can_snatch = game.key is :dropped(at) and clear_step_toward(game, at) is not none
+    return if can_snatch { none } else { :wind }
+  }
+
+  :swallowed(at) = game.key else return none
+  cut = Slime.new(game.slime.cells.keys().filter(cell => not gate.spots.has(cell)))
+  is_straddled = cut.cells.size < game.slime.cells.size
+  if is_straddled and 0 < cut.blob_at(at).size < game.carry_size + 4 { :drop } else { none }
+}
+
+// A player who harries the slime, but also dashes off, stands about and fiddles with the hood and
+// the gates. It never takes the key, so the slime keeps dropping and swallowing it until the water
+// wins.
 pub type Fidget { rng: Rng, whim: Whim = :chase }
 
 type Whim = chase | dash(Direction) | stand
 
 pub fn Fidget.new(seed: Int) -> Fidget { Fidget { rng: random.stream(seed, 2) } }
-
-// What a player does between two ticks.
-pub data Turn { toggles_hood: Bool, step: Direction? }
 
 pub fn Fidget.next_turn(edit self, game: Game) -> Turn {
   if @rng.chance(0.15) {
@@ -55,11 +103,17 @@ pub fn Fidget.next_turn(edit self, game: Game) -> Turn {
   }
 
   would_snatch = step is some(way) and game.key == :dropped(game.player.step(way))
-  Turn { toggles_hood, step: if would_snatch { none } else { step } }
+  Turn { toggles_hood, gate_key: @gate_key(game), step: if would_snatch { none } else { step } }
 }
 
-pub fn Fidget.act(edit self, edit game: Game) {
-  turn = @next_turn(game)
-  if turn.toggles_hood { game.toggle_hood() }
-  if turn.step is some(direction) { game.walk(direction) }
+fn Fidget.gate_key(edit self, game: Game) -> GateKey? {
+  gate = game.gates.all[try game.gates.in_reach(game.player)]
+  is_straddled = gate.spots.any(spot => game.slime.has(spot))
+  if gate_key_for(game) == :drop or @rng.chance(if is_straddled { 0.05 } else { 0.01 }) {
+    return :drop
+  }
+
+  if @rng.chance(0.1) { :wind } else { none }
 }
+
+pub fn Fidget.act(edit self, edit game: Game) { @next_turn(game).play(edit game) }

@@ -394,11 +394,16 @@ test "the slime's cells and the key follow the spec in any cellar, whatever the 
   }
 }
 
+// A tough slime parts less often, so it takes this many times the play to see as much of that.
+fn rounds_for(level: Level) -> Int {
+  if level.hide is :tough { 3 } else { 1 }
+}
+
 test "they follow it in the real cellars too, until the water wins" {
   set_time_limit(120s)
   level = levels[each(0..levels.size)]
   var has_dropped = false
-  for seed in 0..2 {
+  for seed in 0..2 * rounds_for(level) {
     var game = Game.new(level, seed), player = Fidget.new(seed)
     while game.outcome is :undecided {
       player.act(edit game)
@@ -416,9 +421,11 @@ test "they follow it in the real cellars too, until the water wins" {
 // How often the slime has split and merged, so that a test can tell that it saw both.
 data Changes { splits: Int = 0, merges: Int = 0 }
 
-// The three places where NOTES.md lets the slime part.
+// The places where NOTES.md lets the light part the slime.
 fn may_part_at(game: Game, cells: [Spot], cell: Spot) -> Bool {
-  is_pressed = (cell.ring()[..] + [cell]).any(spot => game.cellar.tile(spot) != :floor)
+  if game.hide is :tough { return game.cellar.tile(cell) is :grate }
+  is_pressed =
+    (cell.ring()[..] + [cell]).any(spot => game.cellar.tile(spot) != :floor or game.gates.bar(spot))
   is_thread = cell.ring().count(spot => cells.has(spot)) <= 3
   is_pressed or (is_thread and cell.distance_to(game.player) < 2.0)
 }
@@ -426,7 +433,8 @@ fn may_part_at(game: Game, cells: [Spot], cell: Spot) -> Bool {
 // Lets a tick pass, and looks at each cell's move within it. To see those, it plans them again from
 // the same random numbers, by the light that the player should be giving.
 fn watch_tick(edit game: Game, edit changes: Changes) {
-  light = if game.is_hooded { Light.darkness() } else { Light.cast(game.cellar, game.player) }
+  shut = game.cellar.tiles.spots().filter(spot => game.is_shut(spot))
+  light = if game.is_hooded { Light.darkness() } else { Light.cast(game.cellar, game.player, shut) }
   dropped_key = if game.key is :dropped(at) { some(at) } else { none }
   around = Surroundings {
     cellar: game.cellar,
@@ -443,7 +451,8 @@ fn watch_tick(edit game: Game, edit changes: Changes) {
     cells = cells.map(cell => if cell == flow.from { flow.to } else { cell })
     joined = plain_blob(cells, flow.to)
     if left.any(cell => cell != flow.from and not joined.has(cell)) {
-      expect light.glare(flow.from) >= 0.15 and may_part_at(game, left.keys(), flow.from)
+      expect game.gates.bar(flow.from)
+        or (light.glare(flow.from) >= 0.15 and may_part_at(game, left.keys(), flow.from))
       changes.splits += 1
     }
 
@@ -457,14 +466,18 @@ fn watch_tick(edit game: Game, edit changes: Changes) {
   expect game.slime.cells == Set.of(cells)
 }
 
-test "under a moving lantern, the slime parts only where it's lit and pressed, and joins only in the dark" {
+test "under a moving lantern, the slime parts only at a gate or where it's lit and pressed, and joins only in the dark" {
   set_time_limit(120s)
-  seed = each(2..4)
-  var game = Game.new(levels[each(0..levels.size)], seed), player = Fidget.new(seed)
+  first_seed = each(2..4)
+  level = levels[each(0..levels.size)]
   var changes = Changes {}
-  while game.outcome is :undecided {
-    player.act(edit game)
-    watch_tick(edit game, edit changes)
+  for round in 0..rounds_for(level) {
+    seed = first_seed + 2 * round
+    var game = Game.new(level, seed), player = Fidget.new(seed)
+    while game.outcome is :undecided {
+      player.act(edit game)
+      watch_tick(edit game, edit changes)
+    }
   }
 
   expect changes.splits >= 10 and changes.merges >= 10
@@ -478,9 +491,10 @@ test "it parts and joins by those rules in any cellar" (seed: Int) {
   }
 }
 
-// Hoods the lantern, and waits.
-fn time_to_merge(take game: Game) -> Duration {
+// Hoods the lantern, opens the level's gates, and waits.
+fn time_to_merge(level: Level, take game: Game) -> Duration {
   if not game.is_hooded { game.toggle_hood() }
+  game = Game { ..game, gates: Gates.new(level.picture) }
   start = game.time_left()
   while game.slime.blobs().size > 1 and game.outcome is :undecided { game.tick() }
   start - game.time_left()
@@ -491,7 +505,8 @@ test "wherever the player has scattered the pieces, they merge within seconds in
 
   // 160 and 177 once left pieces hooked around posts, and 29 left them pressing on the player.
   seed = each(29, 160, 177)
-  var game = Game.new(levels[each(0..levels.size)], seed), player = Fidget.new(seed)
+  level = levels[each(0..levels.size)]
+  var game = Game.new(level, seed), player = Fidget.new(seed)
   var waits = List<Duration>()
   for _ in 0..30 {
     for _ in 0..10 {
@@ -499,7 +514,7 @@ test "wherever the player has scattered the pieces, they merge within seconds in
       game.tick()
     }
 
-    if game.slime.blobs().size > 1 { waits.push(time_to_merge(game)) }
+    if game.slime.blobs().size > 1 { waits.push(time_to_merge(level, game)) }
   }
 
   expect waits.size >= 3 and waits.all(wait => wait <= 6s)
@@ -510,14 +525,14 @@ test "they merge within seconds wherever the key has dropped, whether it's left 
   set_time_limit(120s)
   level = levels[each(0..levels.size)]
   var waits = List<Duration>()
-  for seed in 0..12 {
+  for seed in 0..12 * rounds_for(level) {
     var game = Game.new(level, seed), player = Fidget.new(seed)
     for tick in 0..300 {
       player.act(edit game)
       game.tick()
       if tick % 5 == 0 and game.key is :dropped(_) {
-        waits.push(time_to_merge(game))
-        waits.push(time_to_merge(Game { ..game, key: :held }))
+        waits.push(time_to_merge(level, game))
+        waits.push(time_to_merge(level, Game { ..game, key: :held }))
       }
     }
   }
@@ -555,7 +570,7 @@ test "however the slime lies in the dark, it soon merges, and then fetches the k
   level = levels[each(0..levels.size)]
   for seed in 0..30 {
     var game = strewn_game(level, 2 + seed % 3, seed)
-    expect time_to_merge(game) <= 10s
+    expect time_to_merge(level, game) <= 10s
     while game.key is :dropped(_) and game.outcome is :undecided { game.tick() }
     expect level.flood_time - game.time_left() <= 20s
   }

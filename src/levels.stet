@@ -6,7 +6,7 @@ import ./key { CarrySize }
 pub type FloodTime = Duration where it >= 1s
 
 // In `picture`, `@` is where the player starts, `s` is slime and `K` is slime that holds the key.
-// cellar.stet has the other marks.
+// cellar.stet and gate.stet have the other marks.
 pub data Level {
   name: Text,
   carry_size: CarrySize,
@@ -134,6 +134,83 @@ pub const levels: List<Level> = [
       #..................@..................#
       #.....................................#
       ###################D###################
+      """,
+  },
+  Level {
+    name: "The Sluice",
+    carry_size: 10,
+    flood_time: 90s,
+    hide: :tough,
+    picture: """
+      ###################################
+      ###..............#..............###
+      #.....#===#......#................#
+      #................#................#
+      #................#................#
+      #................#................#
+      #......sssss.....|................#
+      #.....sssssss....|................#
+      #.@...sssKsss....|................D
+      #.....sssssss....|................#
+      #......sssss.....|................#
+      #................#................#
+      #................#................#
+      #................#................#
+      #................#......#===#.....#
+      ###..............#..............###
+      ###################################
+      """,
+  },
+  Level {
+    name: "The Three Vaults",
+    carry_size: 8,
+    flood_time: 100s,
+    hide: :tough,
+    picture: """
+      #######################################
+      #............#...........#............#
+      #............|...........#....#===#...#
+      #............|...........#............#
+      #............|...........#............#
+      #............|...........#............#
+      #............#...sssss...#............#
+      #............#..sssssss..#............#
+      D............#..sssKsss..#............#
+      #............#..sssssss..#............#
+      #............#..sssssss..#............#
+      #............#...sssss...#............#
+      #............#...........|............#
+      #............#...........|............#
+      #............#.....@.....|............#
+      #...#===#....#...........|............#
+      #............#...........#............#
+      #######################################
+      """,
+  },
+  Level {
+    name: "The Oubliette",
+    carry_size: 7,
+    flood_time: 110s,
+    hide: :tough,
+    picture: """
+      #######################################
+      ###................#................###
+      #.......sssss......|..........#==#....#
+      #.@...sssssssss....|..................#
+      #....sssssKsssss...|..................#
+      #....sssssssssss...|..................#
+      #.....sssssssss....#..................#
+      #.......sss......#####................#
+      #######-----###############-----#######
+      #................#####................#
+      #..................#..................#
+      #..................#..................#
+      #..................|..................#
+      #..................|..................#
+      #..................|..................#
+      #....#==#..........|..................#
+      ###................#................###
+      ############################D##########
       """,
   },
 ]

@@ -1,5 +1,5 @@
 import graph
-import ./bot
+import ./bot { Gatekeeper }
 import ./game { Game }
 import ./grid { Direction }
 
@@ -22,15 +22,63 @@ test "the player can get at the door, and at every spot where the key could drop
   }
 }
 
-test "a player who chases the key gets out of every cellar in time" {
-  set_time_limit(120s)
-  var game = Game.new(levels[each(0..levels.size)], each(0..4))
+test "the first five cellars have no gate, the sixth has one, and the others have several" {
+  expect levels.map(level => Game.new(level, 1).gates.all.size) == [0, 0, 0, 0, 0, 1, 2, 4]
+  expect Set.of(levels.map(level => level.name)).size == 8
+  expect levels.all(level => level.picture.contains("="))
+}
+
+// So whichever gates are shut, the player can walk up to the one that's in the way and wind it.
+test "each gate runs between two walls, and is the one in reach from every spot beside it" {
+  game = Game.new(levels[each(5..8)], 1)
+  for index, gate in game.gates.all {
+    expect gate.posts().all(post => game.cellar.tile(post) is :wall)
+    for spot in gate.spots {
+      expect spot.ring().all(near => game.gates.in_reach(near) == index)
+      expect Direction.all.count(way => game.cellar.tile(spot.step(way)) is :floor) >= 3
+    }
+  }
+}
+
+fn chaser_escapes(level: Level, seed: Int) -> Bool {
+  var game = Game.new(level, seed)
   while game.outcome is :undecided {
     if bot.next_step(game) is some(direction) { game.walk(direction) }
     game.tick()
   }
 
-  expect game.outcome == :escaped
+  game.outcome is :escaped
+}
+
+fn gatekeeper_escapes(level: Level, seed: Int) -> Bool {
+  var game = Game.new(level, seed), player = Gatekeeper.new()
+  while game.outcome is :undecided {
+    player.next_turn(game).play(edit game)
+    game.tick()
+  }
+
+  game.outcome is :escaped
+}
+
+test "a player who chases the key gets out of each of the first five cellars in time" {
+  set_time_limit(120s)
+  expect chaser_escapes(levels[each(0..5)], each(0..4))
+}
+
+// README.md gives these counts. The rule is 5 at most for the chaser, and 15 at least with gates.
+test "in 20 tries, a player who only chases the key seldom gets out of a deep cellar" {
+  set_time_limit(300s)
+  (number, count) = each((6, 0), (7, 2), (8, 1))
+  escapes = List.filled_by(20, seed => seed).count(seed => chaser_escapes(levels[number - 1], seed))
+  expect escapes == count and escapes <= 5
+}
+
+test "in 20 tries, a player who also works the gates, 0.3 seconds late, nearly always does" {
+  set_time_limit(300s)
+  (number, count) = each((6, 19), (7, 20), (8, 20))
+  escapes =
+    List.filled_by(20, seed => seed).count(seed => gatekeeper_escapes(levels[number - 1], seed))
+  expect escapes == count and escapes >= 15
 }
 
 test "the key never drops for a player who stands still" {

@@ -11,7 +11,7 @@ import ./view
 
 // The Slime Has the Key: herd a slime through grates with a lantern, until it drops the door key.
 data Options {
-  cellar: CellarNumber = 1,  // start in cellar N, from 1 to 5
+  cellar: CellarNumber = 1,  // start in cellar N, from 1 to 8
 }
 
 Options is cli.Cli { cellar as "--cellar N" }

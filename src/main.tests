@@ -72,7 +72,7 @@ test "--cellar chooses where to start" {
 }
 
 test "a cellar that doesn't exist is refused" {
-  Env.arguments = ["--cellar", each("0", "6")]
+  Env.arguments = ["--cellar", each("0", "9")]
   expect main() == 2 and Log.lines.any(line => line.contains("no such cellar"))
 }
 

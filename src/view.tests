@@ -284,7 +284,7 @@ test "a key that repeats every 10 ms gives ten steps a second, and pausing gives
 }
 
 test "a cellar can be won from the keyboard" {
-  (number, ending) = each((1, "THE DOOR SWINGS OPEN"), (5, "DAYLIGHT AT LAST"))
+  (number, ending) = each((1, "THE DOOR SWINGS OPEN"), (5, "THE DOOR SWINGS OPEN"))
   var screen = Screen.new(number), text = screen.type_keys("\r")
   while screen.app.phase is not :over { text = screen.take_bots_turn() }
   expect text.contains(ending)
@@ -463,7 +463,7 @@ test "a cellar is shown whole on the smallest terminal that takes it, and not on
   var screen = Screen.new(number)
   screen.session.resize((78, rows))
   text = screen.type_keys("\r")
-  expect text.contains("Cellar {number} of 5") and text.contains("P pause   Q quit")
+  expect text.contains("Cellar {number} of 8") and text.contains("P pause   Q quit")
   screen.session.resize(each((77, rows), (78, rows - 1)))
   expect screen.type_keys("").contains("at least 78 by {rows}")
 }
