@@ -131,6 +131,19 @@ pub fn App.toggle_hood(edit self) {
   if @has_control() { @game.toggle_hood() }
 }
 
+// The gates wait for the first step, as the water does.
+pub fn App.drop_gate(edit self) {
+  claim if old @phase is not :playing { identical(self, old self) }
+
+  if @phase is :playing { @game.drop_gate() }
+}
+
+pub fn App.wind_gate(edit self) {
+  claim if old @phase is not :playing { identical(self, old self) }
+
+  if @phase is :playing { @game.wind_gate() }
+}
+
 pub fn App.tick(edit self) {
   claim @game.is_hooded == old @game.is_hooded
 

@@ -142,6 +142,18 @@ fn press(edit app: App, key: Key) {
     app.game.is_hooded == old app.game.is_hooded
   }
 
+  // E and F do nothing before the first step, under a card, or with no gate in reach.
+  claim if key is :char('e' | 'f')
+      and (old app.phase is not :playing
+        or (old app.game.gates).in_reach(old app.game.player) is none) {
+    identical(app, old app)
+  }
+
+  // Within a game, no other key works a gate.
+  claim if key is not :char('e' | 'f' | 'r' | 'y') and old app.phase is not :over {
+    identical(app.game.gates, old app.game.gates)
+  }
+
   match key {
     :char('q') if app.phase is :title | :over => ui.quit()
     :char('q') => app.ask(:quit)
@@ -153,6 +165,8 @@ fn press(edit app: App, key: Key) {
     :char('p') | :escape if app.phase is :playing => app.pause()
     :char('p') | :escape if app.phase is :paused => app.go_on()
     :char(' ') => app.toggle_hood()
+    :char('e') => app.drop_gate()
+    :char('f') => app.wind_gate()
     :enter => app.go_on()
     else => if direction_for(key) is some(direction) { app.steer(direction) }
   }

@@ -1,6 +1,7 @@
 // A Session runs the view with no terminal.
 import ./app { CellarNumber, Phase }
-import ./bot { Fidget }
+import ./bot { Fidget, Gatekeeper, Turn }
+import ./gate { GateState }
 import ./onlooker
 
 type Screen { app: App, session: ui.Session }
@@ -40,7 +41,7 @@ fn Screen.wait(edit self, time: Duration) -> Text {
 // Every key of the game but Esc, as a terminal sends it.
 fn game_keys() -> List<Text> {
   ["\x1b[A", "\x1b[B", "\x1b[C", "\x1b[D"].map(key => "{key}")
-    + "wasdhjklpqrynWASDHJKLPQRYN \r".char_list().map(key => "{key}")
+    + "wasdhjklefpqrynWASDHJKLEFPQRYN \r".char_list().map(key => "{key}")
 }
 
 table letter_for(direction: Direction) -> Str {
@@ -54,10 +55,10 @@ fn Screen.take_bots_turn(edit self) -> Text {
   @type_keys(bot.next_step(@app.game).map(direction => letter_for(direction)) else "")
 }
 
-fn Screen.take_fidgets_turn(edit self, edit player: Fidget) {
-  turn = player.next_turn(@app.game)
+fn Screen.take_turn(edit self, turn: Turn) -> Text {
   hood = if turn.toggles_hood { " " } else { "" }
-  _ = @type_keys("{hood}{turn.step.map(direction => letter_for(direction)) else ""}")
+  gate_key = if turn.gate_key == :drop { "e" } else if turn.gate_key == :wind { "f" } else { "" }
+  @type_keys("{hood}{gate_key}{turn.step.map(direction => letter_for(direction)) else ""}")
 }
 
 test "it opens with the instructions, and Enter shows the cellar" {
@@ -245,7 +246,7 @@ test "Alt-Tab leaves a paused game paused" {
 
 test "no shortcut that's meant for another program changes a paused game, or answers a question" {
   keys = [Key.enter, :escape, :tab, :left, :function(4)][..]
-    + "pqrynd 1".char_list().map(letter => Key.char(letter))
+    + "pqryndef 1".char_list().map(letter => Key.char(letter))
   var screen = Screen.new()
   paused = screen.type_keys(each("\rwp", "\rwq", "\rwr"))
   for mods in tui.Mods.all.filter(mods => mods.has_alt or mods.has_ctrl or mods.has_super) {
@@ -289,6 +290,72 @@ test "a cellar can be won from the keyboard" {
   while screen.app.phase is not :over { text = screen.take_bots_turn() }
   expect text.contains(ending)
   expect text.contains("You got out with {screen.app.game.time_left()} to spare.")
+}
+
+test "a deep cellar can be won from the keyboard, and the last one leads to daylight" {
+  (number, ending) =
+    each((6, "THE DOOR SWINGS OPEN"), (7, "THE DOOR SWINGS OPEN"), (8, "DAYLIGHT AT LAST"))
+  var screen = Screen.new(number), text = screen.type_keys("\r"), player = Gatekeeper.new()
+  while screen.app.phase is not :over { text = screen.take_turn(player.next_turn(screen.app.game)) }
+  expect text.contains(ending)
+}
+
+fn Screen.gate_states(self) -> List<GateState> { @app.game.gates.all.map(gate => gate.state) }
+
+// Cellar 7 after one step, which is in reach of its second gate.
+fn Screen.by_a_gate() -> Screen {
+  var screen = Screen.new(7)
+  _ = screen.type_keys("\rd")
+  screen
+}
+
+test "holding E drops the gate once, and holding F winds it up once" {
+  var screen = Screen.by_a_gate()
+  _ = screen.type_keys(each("", " "))
+  (drop, wind) = each(("e", "f"), ("E", "F"))
+  for _ in 0..2 { _ = screen.hold(drop) }
+  expect screen.gate_states() == [:open, :dropped]
+  for _ in 0..3 { _ = screen.hold(wind) }
+  expect screen.gate_states() == [:open, :open]
+}
+
+test "winding takes two seconds of play, whatever is pressed meanwhile, and waits in a pause" {
+  var screen = Screen.by_a_gate()
+  _ = screen.type_keys("e")
+  _ = screen.type_keys("f")
+  _ = screen.wait(900ms)
+  _ = screen.type_keys("efp")
+  _ = screen.wait(5s)
+  _ = screen.type_keys("p")
+  expect screen.wait(800ms).contains("^^")
+  expect not screen.wait(100ms).contains("^^") and screen.gate_states() == [:open, :open]
+}
+
+test "E does nothing before the first step, and neither E nor F does under a card" {
+  var screen = Screen.new(7)
+  waiting = screen.type_keys("e\r")
+  _ = screen.type_keys("e")
+  expect screen.wait(5s) == waiting and screen.gate_states() == [:open, :open]
+
+  card = each("p", "q", "r")
+  _ = screen.type_keys("d{card}e\r")
+  expect screen.gate_states() == [:open, :open]
+  _ = screen.type_keys("e{card}f\r")
+  expect screen.gate_states() == [:open, :dropped]
+}
+
+test "a restart opens every gate" {
+  var screen = Screen.by_a_gate()
+  _ = screen.type_keys("e")
+  _ = screen.type_keys("ry")
+  expect screen.gate_states() == [:open, :open]
+}
+
+test "in a cellar without gates, E and F change nothing" {
+  var pressed = Screen.new(3), untouched = Screen.new(3)
+  for keys in ["\r", "a", "", "a"] {
+    expect pressed.type_keys("{keys}ef") == untouched.type_keys(keys)
+  }
 }
 
 test "a player who waits too long is told so" {
@@ -357,7 +424,7 @@ test "the slime that's drawn never gains or loses a cell, and the key drops by i
     if seen.key is not none and not seen.is_key_swallowed { has_dropped = true }
     if seen.is_key_swallowed and seen.bright != seen.slime { has_split = true }
     if ticks < 150 {
-      screen.take_fidgets_turn(edit player)
+      _ = screen.take_turn(player.next_turn(screen.app.game))
     } else if screen.app.game.is_hooded {
       _ = screen.type_keys(" ")  // The plain bot never touches the hood.
     } else {
@@ -371,8 +438,8 @@ test "the slime that's drawn never gains or loses a cell, and the key drops by i
 }
 
 test "every cellar fits a terminal of 80 by 24" {
-  var screen = Screen.new(each(1, 2, 3, 4, 5))
-  expect screen.type_keys("\r").contains("Q quit")
+  var screen = Screen.new(each(1, 2, 3, 4, 5, 6, 7, 8))
+  expect screen.type_keys("\r").contains("P pause   Q quit")
   expect screen.app.game.cellar.tiles.width * board.columns_per_spot <= hud.width
 }
 
@@ -469,9 +536,11 @@ test "a cellar is shown whole on the smallest terminal that takes it, and not on
 }
 
 test "any keys can be typed on a screen of any size" (keys: List<u8>, columns: u8, rows: u8) {
-  var screen = Screen.new()
+  var screen = Screen.new(each(1, 7))
   screen.session.resize((Int(columns), Int(rows)))
   for key in keys.first_items(40) {
-    _ = screen.type_keys(["w", "a", "s", "d", " ", "\r", "p", "r", "\x1b", "x", "y", "n"][key % 12])
+    _ = screen.type_keys(
+      ["w", "a", "s", "d", " ", "\r", "p", "r", "\x1b", "x", "y", "n", "e", "f"][key % 14]
+    )
   }
 }
