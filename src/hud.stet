@@ -1,16 +1,24 @@
 // The lines above and below the board.
 import extra/tui { Frame, Run, Style }
 import ./app { App }
-import ./game { Game }
+import ./board { marked_post_glyph, open_gate_glyph }
+import ./game { Game, tick_time }
+import ./gate
 import ./levels { levels }
 
 pub const width = 78
 pub const rows_above = 2
-pub const rows_below = 2
 
 const faint = Style { dim: true }
 const gauge_width = 16
 const hurry_time = 15s
+
+fn has_gates(game: Game) -> Bool { not game.gates.all.is_empty() }
+
+// Gates have two lines of their own, above the hint and the keys.
+pub fn rows_below(game: Game) -> Int {
+  if has_gates(game) { 4 } else { 2 }
+}
 
 // Draws around a space of `board_rows`, with the top left corner at this column and row.
 pub fn draw(edit frame: Frame, left: Int, top: Int, board_rows: Int, app: App) {
@@ -23,14 +31,11 @@ pub fn draw(edit frame: Frame, left: Int, top: Int, board_rows: Int, app: App) {
   frame.put_row(left, top + 1, key_gauge(app.game))
   put_right(edit frame, left + width, top + 1, census(app.game))
 
-  bottom = top + rows_above + board_rows
-  put_centered(edit frame, bottom, hint(app), Style { color: :yellow })
-  put_centered(
-    edit frame,
-    bottom + 1,
-    "Arrows or WASD run   Space lantern hood   P pause   Q quit",
-    faint,
-  )
+  below = top + rows_above + board_rows
+  for index, line in gate_lines(app) { put_centered(edit frame, below + index, line, Style {}) }
+  last = below + rows_below(app.game) - 1
+  put_centered(edit frame, last - 1, hint(app), Style { color: :yellow })
+  put_centered(edit frame, last, keys(app.game), faint)
 }
 
 fn put_right(edit frame: Frame, right: Int, row: Int, runs: [Run]) {
@@ -79,6 +84,36 @@ fn census(game: Game) -> List<Run> {
   [Run { text: "{game.slime.cells.size} cells in {blobs}", style: faint }]
 }
 
+fn keys(game: Game) -> Str {
+  if has_gates(game) {
+    "Arrows or WASD run   Space hood   E drop gate   F wind up   P pause   Q quit"
+  } else {
+    "Arrows or WASD run   Space lantern hood   P pause   Q quit"
+  }
+}
+
+fn gate_lines(app: App) -> List<Text> {
+  if not has_gates(app.game) { return [] }
+  match app.phase {
+    :ready => [
+      "This slime is tough, but a gate {open_gate_glyph} cuts it, and keeps the pieces apart.",
+      "The nearest within {gate.reach} spots is marked {marked_post_glyph}. E drops it, and F slowly winds it up.",
+    ]
+    :playing => [gate_status(app.game)]
+    :title | :paused | :over => []
+  }
+}
+
+fn gate_status(game: Game) -> Text {
+  marked = game.gates.in_reach(game.player) else return "No gate is in reach."
+  match game.gates.all[marked].state {
+    :open => "The marked gate is open. E drops it."
+    :dropped => "The marked gate is down. F winds it up."
+    :winding(ticks_left) =>
+      "The marked gate is being wound up: {(tick_time * ticks_left).float_seconds().to_fixed(1)}s"
+  }
+}
+
 fn hint(app: App) -> Str {
   if app.phase is :ready { return "The water starts to rise at your first step." }
   if app.phase is not :playing { return "" }
@@ -86,6 +121,11 @@ fn hint(app: App) -> Str {
     :held => "Run to the door!"
     :dropped(_) => "The key has dropped! Snatch it!"
     :swallowed(_) if app.game.is_hooded => "Your lantern is hooded, and the slime is at ease."
+    :swallowed(_) if has_gates(app.game) => if app.game.slime.blobs().size > 1 {
+      "It's split! Keep the pieces apart with gates, and cut the key's piece again."
+    } else {
+      "Herd the slime through a gate, and drop it to cut off the end with the key."
+    }
     :swallowed(_) if app.game.slime.blobs().size > 1 =>
       "It's split! Shave the piece with the key again before they merge."
     :swallowed(_) => "Press the slime against a grate, or into a corner."

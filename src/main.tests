@@ -71,6 +71,28 @@ test "--cellar chooses where to start" {
   expect main() == 0 and Stdout.out.contains("Undercroft")
 }
 
+test "the sixth cellar explains its gate, and E does nothing there before the first step" {
+  run_as_written()
+  Env.arguments = ["--cellar", "6"]
+  Stdin.after(1s, "\r")
+  Stdin.after(2s, "e")
+  screen = screen_after(7s)
+  expect screen.contains("Cellar 6 of 8") and screen.contains("E drops it")
+  expect screen.contains("1:30") and screen.lines()[2..19].count(row => row.contains("::")) == 5
+}
+
+test "with NO_COLOR, a dropped gate looks like nothing else, and a restart opens it" {
+  run_as_written()
+  Env.arguments = ["--cellar", "7"]
+  Env.vars = Map.of_pairs([("TERM", "xterm-256color"), ("NO_COLOR", "1")])
+  restarts = each(false, true)
+  Stdin.after(1s, "\rde")
+  if restarts { Stdin.after(1.5s, "ry") }
+  board = screen_after(2s).lines()[2..20].join("\n")
+  expect board.count("██") == if restarts { 0 } else { 4 }
+  expect board.lines().count(row => row.contains(":")) == if restarts { 8 } else { 4 }
+}
+
 test "a cellar that doesn't exist is refused" {
   Env.arguments = ["--cellar", each("0", "9")]
   expect main() == 2 and Log.lines.any(line => line.contains("no such cellar"))

@@ -29,7 +29,7 @@ pub fn show(edit app: App, palette: ColorSupport) {
 }
 
 fn rows_needed(app: App) -> Int {
-  hud.rows_above + app.game.cellar.tiles.height + hud.rows_below
+  hud.rows_above + app.game.cellar.tiles.height + hud.rows_below(app.game)
 }
 
 fn draw(edit frame: Frame, app: App, palette: ColorSupport) {

@@ -309,6 +309,29 @@ fn Screen.by_a_gate() -> Screen {
   screen
 }
 
+test "a deep cellar explains its gates before the first step, and names their keys" {
+  number = each(6, 7, 8)
+  text = Screen.new(number).type_keys("\r")
+  for part in [
+    "Cellar {number} of 8",
+    "a gate :: cuts it, and keeps the pieces apart.",
+    "The nearest within 7 spots is marked ◆◆. E drops it, and F slowly winds it up.",
+    "The water starts to rise at your first step.",
+    "E drop gate   F wind up",
+  ] {
+    expect text.contains(part)
+  }
+}
+
+test "in play, the hint speaks of gates, and a line says what the marked one is doing" {
+  var screen = Screen.by_a_gate()
+  expect screen.type_keys("").contains("Herd the slime through a gate")
+  expect screen.type_keys("").contains("The marked gate is open.")
+  expect screen.type_keys("e").contains("The marked gate is down.")
+  expect screen.type_keys("f").contains("The marked gate is being wound up: 1.9s")
+  expect Screen.new(6).type_keys("\rd").contains("No gate is in reach.")
+}
+
 test "holding E drops the gate once, and holding F winds it up once" {
   var screen = Screen.by_a_gate()
   _ = screen.type_keys(each("", " "))
@@ -351,10 +374,12 @@ test "a restart opens every gate" {
   expect screen.gate_states() == [:open, :open]
 }
 
-test "in a cellar without gates, E and F change nothing" {
+test "in a cellar without gates, E and F change nothing, and the screen doesn't name them" {
   var pressed = Screen.new(3), untouched = Screen.new(3)
   for keys in ["\r", "a", "", "a"] {
-    expect pressed.type_keys("{keys}ef") == untouched.type_keys(keys)
+    text = pressed.type_keys("{keys}ef")
+    expect text == untouched.type_keys(keys)
+    expect not text.contains("gate") and not text.contains(" E ") and not text.contains(" F ")
   }
 }
 
@@ -435,6 +460,20 @@ test "the slime that's drawn never gains or loses a cell, and the key drops by i
   }
 
   expect has_dropped and has_split
+}
+
+test "the screen is as honest in the deep cellars, while gates cut the slime" {
+  set_time_limit(120s)
+  (number, total, limit) = each((6, 31, 10), (7, 38, 8), (8, 48, 7))
+  var screen = Screen.new(number, each(2..4)), player = Gatekeeper.new(), has_dropped = false
+  _ = screen.type_keys("\r")
+  while screen.app.phase is not :over {
+    seen = expect_honest(screen.frame(), total, limit)
+    if seen.key is not none and not seen.is_key_swallowed { has_dropped = true }
+    _ = screen.take_turn(player.next_turn(screen.app.game))
+  }
+
+  expect has_dropped
 }
 
 test "every cellar fits a terminal of 80 by 24" {
@@ -526,7 +565,7 @@ test "on a terminal that's too small, Q quits at once and no other key does anyt
 }
 
 test "a cellar is shown whole on the smallest terminal that takes it, and not on a smaller one" {
-  (number, rows) = each((1, 19), (2, 21), (3, 21), (4, 22), (5, 22))
+  (number, rows) = each((1, 19), (2, 21), (3, 21), (4, 22), (5, 22), (6, 23), (7, 24), (8, 24))
   var screen = Screen.new(number)
   screen.session.resize((78, rows))
   text = screen.type_keys("\r")
