@@ -11,7 +11,10 @@ import ./paint { Rgb, has_color, has_shades, rgb }
 // Two columns make a spot about square.
 pub const columns_per_spot = 2
 
-const key_glyph = "o╖"
+pub const player_glyph = "@*"
+pub const key_glyph = "o╖"
+pub const grate_glyph = "╫╫"
+pub const door_glyph = "[]"
 pub const open_gate_glyph = "::"
 pub const shut_gate_glyph = "██"
 pub const winding_gate_glyph = "^^"
@@ -64,7 +67,7 @@ pub fn draw(edit frame: Frame, column: Int, row: Int, game: Game, palette: Color
 fn figure_look(game: Game, spot: Spot, ground: Rgb) -> Look? {
   if spot == game.player {
     if game.is_hooded { return Look { glyph: "@.", ink: white, paper: ground } }
-    return Look { glyph: "@*", ink: flagstone, paper: lamplight.mix(white, 0.6) }
+    return Look { glyph: player_glyph, ink: flagstone, paper: lamplight.mix(white, 0.6) }
   }
 
   if game.key == :swallowed(spot) {
@@ -158,10 +161,14 @@ fn scenery_look(game: Game, light: Light, spot: Spot, palette: ColorSupport) -> 
     }
     :floor if depth > 0.0 => Look { glyph: ripple(game, spot), ink: foam, paper: ground }
     :floor => Look { glyph: "  ", ink: white, paper: ground }
-    :grate => Look { glyph: "╫╫", ink: iron, paper: ground }
+    :grate => Look { glyph: grate_glyph, ink: iron, paper: ground }
     :wall => Look { glyph: if spot.y % 2 == 0 { "┴┬" } else { "┬┴" }, ink: mortar, paper: brick }
-    :door if game.key is :held and is_flashing(game) => Look { glyph: "[]", ink: oak, paper: gold }
-    :door => Look { glyph: "[]", ink: gold, paper: oak }
+    :door if game.key is :held and is_flashing(game) => Look {
+      glyph: door_glyph,
+      ink: oak,
+      paper: gold,
+    }
+    :door => Look { glyph: door_glyph, ink: gold, paper: oak }
   }
 
   glare = light.glare(spot)

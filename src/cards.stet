@@ -1,6 +1,7 @@
 // The cards that cover the middle of the board while nobody is playing.
 import extra/tui { Frame, Style }
 import ./app { App, Question }
+import ./board { door_glyph, grate_glyph, key_glyph, player_glyph }
 import ./levels { levels }
 
 data Card { title: Text, lines: List<Text>, keys: Text }
@@ -16,6 +17,8 @@ const instructions: List<Text> = [
   "Run into it before it's swallowed again, then run into the door.",
   "",
   "Hood the lantern to get around the slime without pushing it.",
+  "",
+  "{player_glyph} you     {key_glyph} the key     {grate_glyph} a grate     {door_glyph} the door",
 ]
 
 table wording(question: Question) -> Str {

@@ -72,6 +72,15 @@ test "it opens with the instructions, and Enter shows the cellar" {
   }
 }
 
+test "the title card shows the glyphs, and is whole on the smallest terminal" {
+  var screen = Screen.new()
+  screen.session.resize((78, 19))
+  text = screen.type_keys("")
+  for part in ["@* you", "o╖ the key", "╫╫ a grate", "[] the door", "╭─", "─╯"] {
+    expect text.contains(part)
+  }
+}
+
 test "arrows, WASD and HJKL all move the player" {
   (direction, keys) = each(
     (Direction.up, ["\x1b[A", "w", "W", "k"]),
