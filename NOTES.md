@@ -45,7 +45,8 @@ None.
 - A dropped key stays where it fell. Pieces merge first, by any way that's open. One that has no way
   to any other goes back for the key, if it can reach it.
 - A dropped key can be snatched from a grate, or from under a blob that's too small to lift it.
-- The key's gauge has a mark at the size where the key drops.
+- The key's gauge has a mark at the size where the key drops. Its bar goes past the mark exactly when
+  the key is carried, even if that takes rounding up.
 - Any blob that's big enough swallows a dropped key again. A key in the player's hand is safe.
 - The player runs at most ten steps a second, however fast the keyboard repeats.
 - At a question, Q or R changes it to its own, and other keys that aren't answers do nothing. A no

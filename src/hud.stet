@@ -46,12 +46,13 @@ fn put_centered(edit frame: Frame, row: Int, text: Str, style: Style) {
   frame.put((frame.columns - text.char_count()) / 2, row, text, style)
 }
 
-fn gauge(share: F64, style: Style) -> List<Run> {
-  filled = (share * F64(gauge_width)).round().to_int_clamped(0, gauge_width)
-  [
-    Run { text: "█".repeat(filled), style },
-    Run { text: "░".repeat(gauge_width - filled), style: faint },
-  ]
+// How much of a gauge this share fills.
+fn length_of(share: F64) -> Int {
+  (share * F64(gauge_width)).round().to_int_clamped(0, gauge_width)
+}
+
+fn gauge(filled: Int, length: Int, style: Style) -> List<Run> {
+  [Run { text: "█".repeat(filled), style }, Run { text: "░".repeat(length - filled), style: faint }]
 }
 
 fn water_gauge(game: Game) -> List<Run> {
@@ -60,7 +61,7 @@ fn water_gauge(game: Game) -> List<Run> {
   // This rounds up, so that 0:00 means that it's over.
   seconds = game.time_left().ms().ceil_div(1000)
   var runs: List<Run> = [Run { text: "Water " }]
-  runs.append(gauge(game.water_level(), style))
+  runs.append(gauge(length_of(game.water_level()), gauge_width, style))
   runs.push(Run { text: " {seconds / 60}:{(seconds % 60).zero_pad(2)}", style })
   runs
 }
@@ -72,11 +73,24 @@ fn key_gauge(game: Game) -> List<Run> {
   size = game.slime.blob_at(at).size
   style = if game.key is :dropped(_) { gold } else { green }
   var runs: List<Run> = [Run { text: "Key's blob " }]
-  runs.append(gauge(F64(size) / F64(game.slime.cells.size), style))
+  (filled, mark) = key_gauge_lengths(size, game.carry_size, game.slime.cells.size)
+  runs.append(gauge(min(filled, mark), mark, style))
+  runs.push(Run { text: "│", style: gold })
+  runs.append(gauge(max(filled - mark, 0), gauge_width - mark, style))
   runs.push(Run { text: " {"{size}".pad_start(2)}", style })
   runs.push(Run { text: "  drops below " })
   runs.push(Run { text: "{game.carry_size}", style: gold })
   runs
+}
+
+// How much of the key's gauge is filled, and how much of it comes before the mark.
+fn key_gauge_lengths(size: Int, carry_size: Int, total: Int) -> (Int, Int) {
+  // However the shares are rounded, the bar goes past the mark exactly when the key is carried.
+  claim (result.0 > result.1) == (size >= carry_size)
+
+  filled = length_of(F64(size) / F64(total))
+  mark = min(length_of(F64(carry_size - 1) / F64(total)), gauge_width - 1)
+  (if size >= carry_size { max(filled, mark + 1) } else { min(filled, mark) }, mark)
 }
 
 fn census(game: Game) -> List<Run> {

@@ -66,7 +66,14 @@ test "it opens with the instructions, and Enter shows the cellar" {
   expect screen.type_keys("").contains("THE SLIME HAS THE KEY")
   text = screen.type_keys("\r")
   for part in [
-    "The Coal Hole", "@*", "o╖", "╫╫", "[]", "1:30", "21  drops below 9", "21 cells in 1 blob",
+    "The Coal Hole",
+    "@*",
+    "o╖",
+    "╫╫",
+    "[]",
+    "1:30",
+    "██████│██████████ 21  drops below 9",
+    "21 cells in 1 blob",
   ] {
     expect text.contains(part)
   }
@@ -398,7 +405,7 @@ test "a player who waits too long is told so" {
   expect text.contains("THE WATER CLOSES OVER YOU") and text.contains("0:00")
 }
 
-// Reads the numbers from "Key's blob ███░░░ 21  drops below 9".
+// Reads the numbers from "Key's blob ██│█░░░ 21  drops below 9".
 fn shown_sizes(text: Str) -> (Int, Int)? {
   (before, after) = text.cut_text("  drops below ")
   blob_size = try (try before.words().last()).to_int()
@@ -436,8 +443,14 @@ fn expect_honest(frame: Frame, total: Int, limit: Int) -> onlooker.Sighting {
   if seen.key is some(at) {
     own = blobs.first_where(blob => blob.has(at)) else Set()
     expect shown_sizes(text) == (own.size, limit)
-    filled = (32 * own.size + total) / (2 * total)  // Its share of 16, to the nearest.
-    expect text.contains("Key's blob {"█".repeat(filled)}{"░".repeat(16 - filled)} ")
+    share = (32 * own.size + total) / (2 * total)  // Its share of 16, to the nearest.
+    mark = (32 * (limit - 1) + total) / (2 * total)
+    filled = if own.size >= limit { max(share, mark + 1) } else { share }
+    bar = List.filled_by(
+      16,
+      i => "{if i == mark { "│" } else { "" }}{if i < filled { "█" } else { "░" }}",
+    )
+    expect text.contains("Key's blob {bar.join("")} ")
     expect seen.is_key_swallowed == (own.size >= limit)
     if own.size >= limit { carrier = own.filter(place => place != at) }
   }
