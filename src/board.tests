@@ -166,3 +166,38 @@ test "where shades can't show the light, a dot marks the lit bare floor and noth
   // The floor was seen lit and unlit, wet and dry.
   expect kinds.size == 4
 }
+
+// What's at a spot, if it's a part of a gate that's showing.
+fn gate_part_at(game: Game, spot: Spot) -> Str? {
+  if game.slime.has(spot) or game.player == spot or game.key.spot() == spot { return none }
+  for index, gate in game.gates.all {
+    if gate.posts().has(spot) and game.gates.in_reach(game.player) == index { return "mark" }
+    if not gate.spots.has(spot) { continue }
+    return match gate.state {
+      :open => "open"
+      :dropped => "shut"
+      :winding(_) => "winding"
+    }
+  }
+
+  none
+}
+
+test "on any terminal, open, shut, winding and marked gates look like nothing else" {
+  set_time_limit(120s)
+  palette = each(ColorSupport.all)
+  var meanings = Map<Text, Text>()
+  for game in moments() {
+    patches = shown(game, palette)
+    for spot in game.cellar.tiles.spots() {
+      (patch, part) = (patches[spot.y][spot.x], gate_part_at(game, spot))
+      meaning = part else "other"
+      expect meanings.get_or_insert(patch.glyph, meaning) == meaning
+      if part is not none and has_color(palette) {
+        expect patch.style.color != patch.style.background
+      }
+    }
+  }
+
+  expect Set.of(meanings.values()).size == 5
+}

@@ -1,5 +1,5 @@
 import graph
-import ./bot { Fidget }
+import ./bot { Fidget, Gatekeeper }
 import ./levels { levels }
 
 fn game_of(picture: Str, carry_size: CarrySize = 3, seed: Int = 1) -> Game {
@@ -450,6 +450,7 @@ fn watch_tick(edit game: Game, edit changes: Changes) {
     left = plain_blob(cells, flow.from)
     cells = cells.map(cell => if cell == flow.from { flow.to } else { cell })
     joined = plain_blob(cells, flow.to)
+    expect not game.gates.bar(flow.to) and left.any(cell => cell.distance_to(flow.to) == 1.0)
     if left.any(cell => cell != flow.from and not joined.has(cell)) {
       expect game.gates.bar(flow.from)
         or (light.glare(flow.from) >= 0.15 and may_part_at(game, left.keys(), flow.from))
@@ -573,5 +574,120 @@ test "however the slime lies in the dark, it soon merges, and then fetches the k
     expect time_to_merge(level, game) <= 10s
     while game.key is :dropped(_) and game.outcome is :undecided { game.tick() }
     expect level.flood_time - game.time_left() <= 20s
+  }
+}
+
+// A jumble with two gates across it.
+fn gated_jumble(seed: Int) -> Text {
+  rows = jumble(seed).lines().map(row => "{row}")
+  (rows[..2] + ["#-----#"] + rows[2..5] + [".#---#s"] + rows[5..]).join("\n")
+}
+
+// The gates as the ticket words them, which keeps the spots that have shut.
+type PlainGate {
+  spots: List<Spot>,
+  is_dropped: Bool = false,
+  wound: Int? = none,
+  shut: Set<Spot> = Set(),
+}
+
+fn plain_reach(gates: [PlainGate], player: Spot) -> Int? {
+  for square in 0..=49 {
+    for index, gate in gates {
+      if gate.spots.any(at => (at.x - player.x).pow(2) + (at.y - player.y).pow(2) == square) {
+        return index
+      }
+    }
+  }
+
+  none
+}
+
+fn is_in_use(game: Game, at: Spot) -> Bool {
+  game.player == at or game.slime.has(at) or game.key == :dropped(at)
+}
+
+test "the gates follow a plain model in any cellar, and no cell is lost or gets into a shut spot" (
+  seed: Int,
+) {
+  picture = gated_jumble(seed)
+  var game = game_of(picture, seed: seed), rng = random.stream(seed, 4), changes = Changes {}
+  if rng.chance(0.5) { game = Game { ..game, hide: :tough } }
+  var gates = game.gates.all.map(gate => PlainGate { spots: gate.spots })
+  for _ in 0..200 {
+    reach = plain_reach(gates, game.player)
+    match rng.below(16) {
+      0 => game.toggle_hood()
+      1 => {
+        game.drop_gate()
+        if reach is some(index) { gates[index].is_dropped = true }
+      }
+      2 | 3 => {
+        game.wind_gate()
+        if reach is some(index) and gates[index].is_dropped {
+          gates[index].wound = gates[index].wound else 0
+        }
+      }
+      4..=7 => game.walk(Direction.all[rng.below(4)])
+      else => {
+        watch_tick(edit game, edit changes)
+        for edit gate in gates { gate.wound = gate.wound.map(ticks => ticks + 1) }
+      }
+    }
+
+    expect_spec_is_kept(game, picture, 3)
+    for edit gate in gates {
+      expect gate.shut.all(at => not is_in_use(game, at))
+      if gate.wound == 20 { gate = PlainGate { spots: gate.spots } }
+      if gate.is_dropped {
+        gate.shut.extend(gate.spots.filter(at => not is_in_use(game, at)))
+      }
+
+      expect gate.spots.all(at => game.is_shut(at) == gate.shut.has(at))
+    }
+  }
+}
+
+test "in the deep cellars, no slime is under a dropped gate a tenth of a second later" {
+  set_time_limit(120s)
+  level = levels[each(5..8)]
+  var cuts = 0
+  for seed in 0..4 {
+    var game = Game.new(level, seed), player = Fidget.new(seed)
+    while game.outcome is :undecided {
+      player.act(edit game)
+      if game.slime.cells.any(cell => game.gates.bar(cell)) { cuts += 1 }
+      game.tick()
+      expect game.slime.cells.all(cell => not game.gates.bar(cell))
+    }
+  }
+
+  expect cuts >= 10
+}
+
+// The game with every gate dropped, and the key in the player's hand.
+fn shut_in(take game: Game) -> Game {
+  var gates = copy game.gates
+  for gate in game.gates.all { gates.drop_nearest(gate.spots[0]) }
+  Game { ..game, gates, key: :held, is_hooded: false }
+}
+
+test "wherever the slime lies, a player who has dropped every gate can still get to the door" {
+  set_time_limit(120s)
+  level = levels[each(5..8)]
+  for seed in 0..3 {
+    var game = Game.new(level, seed), player = Fidget.new(seed)
+    for tick in 0..500 {
+      player.act(edit game)
+      game.tick()
+      if tick % 25 != 0 { continue }
+      var run = shut_in(game), runner = Gatekeeper.new()
+      while run.outcome is :undecided {
+        runner.next_turn(run).play(edit run)
+        run.tick()
+      }
+
+      expect run.outcome == :escaped and game.time_left() - run.time_left() <= 20s
+    }
   }
 }
