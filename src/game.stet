@@ -175,6 +175,11 @@ pub fn Game.tick(edit self) {
     @key == :dropped(at) or any still in @trail { still.slime.blob_at(at).size >= @carry_size }
   }
 
+  // No slime enters a dropped gate even for an instant, so none passes through a shut one.
+  claim if old @outcome is :undecided {
+    every still in @trail { (old self).keeps_out(still.slime) }
+  }
+
   if @outcome is not :undecided { return }
   @move_slime()
   @gates.tick()
@@ -189,7 +194,16 @@ pub fn Game.water_level(self) -> F64 { 1.0 - F64(@ticks_left) / F64(@flood_ticks
 
 spec fn Game.still(self) -> Still { Still { slime: @slime, key: @key } }
 
+// Whether a later slime is in a dropped gate only where this game's is.
+spec fn Game.keeps_out(self, later: Slime) -> Bool {
+  every cell in later.cells {
+    if @gates.bar(cell) { @slime.has(cell) }
+  }
+}
+
 fn Game.move_slime(edit self) {
+  claim identical(@gates, old @gates)
+  claim every still in @trail { (old self).keeps_out(still.slime) }
   claim is_fair_trail(@trail, (old self).still(), @still())
   claim if old @key is :dropped(at) {
     @key == :dropped(at) or any still in @trail { still.slime.blob_at(at).size >= @carry_size }
@@ -213,6 +227,7 @@ fn Game.move_slime(edit self) {
       @slime.has(spot) == (old @slime).has_after(flows[..done], spot)
     }
 
+    invariant every still in @trail { (old self).keeps_out(still.slime) }
     invariant is_fair_trail(@trail, (old self).still(), @still())
     invariant if old @key is :dropped(at) {
       @key == :dropped(at) or any still in @trail { still.slime.blob_at(at).size >= @carry_size }

@@ -24,7 +24,11 @@ pub fn Gate.posts(self) -> [Spot; 2] {
 }
 
 // They're in the reading order of their first spots.
-pub type Gates { pub readonly all: List<Gate> = [] }
+pub type Gates { pub readonly all: List<Gate> }
+  // No gate comes, goes or moves.
+  claim every method {
+    @all.size == old @all.size and every i, gate in @all { gate.spots == (old @all)[i].spots }
+  }
 
 // In a picture, a gate is a row of `-` or a column of `|`.
 pub fn Gates.new(picture: Str) -> Gates {
@@ -56,6 +60,25 @@ pub fn Gates.bar(self, spot: Spot) -> Bool {
 
 // The position of the gate that a player at this spot can work.
 pub fn Gates.in_reach(self, player: Spot) -> Size? {
+  claim (result is none)
+    == @all.all(gate => gate.spots.all(spot => spot.squared_distance_to(player) > 49))
+
+  // One of its spots is nearer than any of an earlier gate's, and as near as any of a later one's.
+  claim if result is some(index) {
+    index < @all.size and any spot in @all[index].spots {
+      every i, gate in @all {
+        every other in gate.spots {
+          gap = spot.squared_distance_to(player)
+          if i < index {
+            gap < other.squared_distance_to(player)
+          } else {
+            gap <= other.squared_distance_to(player)
+          }
+        }
+      }
+    }
+  }
+
   gaps = @all.map(gate => squared_gap(gate, player))
   nearest = try gaps.find_min_by(gap => gap)
   if gaps[nearest] <= reach * reach { nearest } else { none }
@@ -63,20 +86,41 @@ pub fn Gates.in_reach(self, player: Spot) -> Size? {
 
 // The square of the distance to the gate's nearest spot, so that ties are exact.
 fn squared_gap(gate: Gate, player: Spot) -> Int {
+  claim any spot in gate.spots { result == spot.squared_distance_to(player) }
+  claim every spot in gate.spots { result <= spot.squared_distance_to(player) }
+
   gate.spots.map(spot => spot.squared_distance_to(player)).min() else panic("a gate has spots")
 }
 
 pub fn Gates.drop_nearest(edit self, player: Spot) {
+  claim every i, was in old @all {
+    is_worked = (old self).in_reach(player) == i and was.state is :open
+    @all[i].state == if is_worked { :dropped } else { was.state }
+  }
+
   index = @in_reach(player) else return
   if @all[index].state is :open { @all[index].state = :dropped }
 }
 
 pub fn Gates.wind_nearest(edit self, player: Spot) {
+  claim every i, was in old @all {
+    is_worked = (old self).in_reach(player) == i and was.state is :dropped
+    @all[i].state == if is_worked { :winding(20) } else { was.state }
+  }
+
   index = @in_reach(player) else return
   if @all[index].state is :dropped { @all[index].state = :winding(winding_ticks) }
 }
 
 pub fn Gates.tick(edit self) {
+  claim every i, was in old @all {
+    match was.state {
+      :winding(1) => @all[i].state is :open
+      :winding(before) => @all[i].state is :winding(after) and after == before - 1
+      else => @all[i].state == was.state
+    }
+  }
+
   for edit gate in @all {
     if gate.state is :winding(ticks_left) {
       gate.state = if ticks_left == 1 { :open } else { :winding(ticks_left - 1) }

@@ -66,6 +66,26 @@ pub spec fn Surroundings.has_room_at(self, spot: Spot) -> Bool {
 // The faint edge of the light doesn't count. This number is part of the rules, and isn't a weight.
 spec fn Surroundings.is_lit(self, spot: Spot) -> Bool { @light.glare(spot) >= 0.15 }
 
+// Whether the rules let a cell of this blob well up at a spot: it's free, and it doesn't join the
+// blob to another in the light.
+spec fn Surroundings.lets_in(self, slime: Slime, blob: [Spot], spot: Spot) -> Bool {
+  @has_room_at(spot)
+    and not slime.has(spot)
+    and if @is_lit(spot) {
+      every cell in slime.cells {
+        if touches(spot, cell) { blob.has(cell) }
+      }
+    }
+}
+
+spec fn Surroundings.is_hemmed_in(self, slime: Slime, blob: [Spot]) -> Bool {
+  every cell in blob {
+    every spot: Spot {
+      if touches(cell, spot) { not @lets_in(slime, blob, spot) }
+    }
+  }
+}
+
 // Returns one tick's flows, in the order that they have to be made.
 pub fn plan(around: Surroundings, take slime: Slime, edit rng: Rng) -> List<Flow> {
   claim (old slime).can_make(result)
@@ -93,8 +113,17 @@ pub fn plan(around: Surroundings, take slime: Slime, edit rng: Rng) -> List<Flow
 
 // Squeezes out every cell that's under a dropped gate and has somewhere to go.
 fn clear_gates(around: Surroundings, edit slime: Slime) -> List<Flow> {
+  claim (old slime).can_make(result)
+  claim every flow in result { around.gates.bar(flow.from) and around.has_room_at(flow.to) }
+  claim every spot: Spot { slime.has(spot) == (old slime).has_after(result, spot) }
+  claim every cell in slime.cells {
+    if around.gates.bar(cell) { around.is_hemmed_in(slime, slime.blob_at(cell)) }
+  }
+
   var flows = List<Flow>()
   while squeeze(around, slime) is some(flow) {
+    invariant every spot: Spot { slime.has(spot) == (old slime).has_after(flows, spot) }
+
     slime.flow(flow)
     flows.push(flow)
   }
@@ -104,21 +133,44 @@ fn clear_gates(around: Surroundings, edit slime: Slime) -> List<Flow> {
 
 // Chooses the next cell to leave a dropped gate, and where it wells up.
 fn squeeze(around: Surroundings, slime: Slime) -> Flow? {
+  claim if result is some(flow) {
+    slime.has(flow.from)
+      and around.gates.bar(flow.from)
+      and slime.blob_at(flow.from).any(cell => touches(cell, flow.to))
+      and around.lets_in(slime, slime.blob_at(flow.from), flow.to)
+  } else {
+    every cell in slime.cells {
+      if around.gates.bar(cell) { around.is_hemmed_in(slime, slime.blob_at(cell)) }
+    }
+  }
+
   // Necks go last, or they could cut another cell off from all the room that it had.
   caught = slime.cells.keys().filter(cell => around.gates.bar(cell))
   for from in caught.sorted_by(cell => is_neck(slime.cells, cell)) {
-    blob = slime.blob_at(from)
-    body = Set.of(blob)
-    openings = rim_of(blob).filter(spot => can_enter(around, slime, body, from, spot))
-    to = openings.min_by(spot => {
-      company = spot.ring().count(other => body.has(other) and not around.gates.bar(other))
-      viscosity * from.distance_to(spot) - F64(company)
-    }) else continue
-
-    return Flow { from, to }
+    if outlet_for(around, slime, from) is some(to) { return Flow { from, to } }
   }
 
   none
+}
+
+// The nearest and snuggest of the spots where a squeezed cell may well up, if there's any.
+fn outlet_for(around: Surroundings, slime: Slime, from: Spot) -> Spot? {
+  proved require slime.has(from)
+
+  claim if result is some(to) {
+    slime.blob_at(from).any(cell => touches(cell, to))
+      and around.lets_in(slime, slime.blob_at(from), to)
+  } else {
+    around.is_hemmed_in(slime, slime.blob_at(from))
+  }
+
+  blob = slime.blob_at(from)
+  body = Set.of(blob)
+  openings = rim_of(blob).filter(spot => can_enter(around, slime, body, from, spot))
+  openings.min_by(spot => {
+    company = spot.ring().count(other => body.has(other) and not around.gates.bar(other))
+    viscosity * from.distance_to(spot) - F64(company)
+  })
 }
 
 // Moves one cell of the blob that covers `anchor`, unless the blob would rather stay as it is.
@@ -319,6 +371,7 @@ fn itch(around: Surroundings, cell: Spot) -> F64 {
 
 fn can_enter(around: Surroundings, slime: Slime, body: Set<Spot>, from: Spot, spot: Spot) -> Bool {
   claim if result { not slime.has(spot) and around.has_room_at(spot) }
+  claim if around.lets_in(slime, body.keys(), spot) { result }
   claim if result and around.is_lit(spot) {
     every cell in slime.cells {
       if touches(spot, cell) { body.has(cell) or cell == from }
@@ -335,10 +388,21 @@ fn can_enter(around: Surroundings, slime: Slime, body: Set<Spot>, from: Spot, sp
 
 fn rim_of(cells: [Spot]) -> List<Spot> {
   claim every spot in result { cells.any(cell => touches(cell, spot)) }
+  claim every cell in cells {
+    every spot: Spot {
+      if touches(cell, spot) { result.has(spot) }
+    }
+  }
 
   var rim = Set<Spot>()
-  for cell in cells {
-    for direction in Direction.all { rim.add(cell.step(direction)) }
+  for done, cell in cells {
+    invariant every earlier in cells[..done] {
+      every spot: Spot {
+        if touches(earlier, spot) { rim.has(spot) }
+      }
+    }
+
+    rim.extend([cell.step(:up), cell.step(:down), cell.step(:left), cell.step(:right)])
   }
 
   rim.into_list()
