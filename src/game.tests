@@ -691,3 +691,38 @@ test "wherever the slime lies, a player who has dropped every gate can still get
     }
   }
 }
+
+// The spots that the slime could flow to from this one.
+fn room_of(game: Game, start: Spot) -> Set<Spot> {
+  graph.reachable([start], at => {
+    Direction.all.map(way => at.step(way)).filter(next => {
+      game.cellar.tile(next).admits_slime and not game.gates.bar(next) and next != game.player
+    })
+  })
+}
+
+// Each piece has all the slime that it could reach, and none that could lift the key leaves it.
+fn has_gathered(game: Game) -> Bool {
+  game.slime.blobs().all(blob => {
+    room = room_of(game, blob[0])
+    could_fetch = game.key is :dropped(at) and room.has(at) and blob.size >= game.carry_size
+    game.slime.cells.count(cell => room.has(cell)) == blob.size and not could_fetch
+  })
+}
+
+test "whichever gates are dropped, pieces take any open way to merge, and then fetch the key" {
+  set_time_limit(120s)
+  level = levels[each(5..8)]
+  for seed in 0..30 {
+    var game = strewn_game(level, 2 + seed % 3, seed), rng = random.new(seed)
+    var gates = copy game.gates
+    for gate in game.gates.all {
+      if rng.chance(0.4) { gates.drop_nearest(gate.spots[0]) }
+    }
+
+    game = Game { ..game, gates }
+    game.wait(1s)
+    while not has_gathered(game) and game.outcome is :undecided { game.wait(1s) }
+    expect level.flood_time - game.time_left() <= 20s
+  }
+}

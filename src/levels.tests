@@ -65,6 +65,20 @@ test "a player who chases the key gets out of each of the first five cellars in 
   expect chaser_escapes(levels[each(0..5)], each(0..4))
 }
 
+test "the slime of each deep cellar parts on its grates, with no gate dropped" {
+  set_time_limit(120s)
+  level = levels[each(5..8)]
+  expect List.filled_by(20, seed => seed).any(seed => {
+    var game = Game.new(level, seed)
+    while game.outcome is :undecided and game.slime.blobs().size == 1 {
+      if bot.next_step(game) is some(direction) { game.walk(direction) }
+      game.tick()
+    }
+
+    game.slime.blobs().size > 1
+  })
+}
+
 // README.md gives these counts. The rule is 5 at most for the chaser, and 15 at least with gates.
 test "in 20 tries, a player who only chases the key seldom gets out of a deep cellar" {
   set_time_limit(300s)
