@@ -615,6 +615,7 @@ test "the gates follow a plain model in any cellar, and no cell is lost or gets 
   if rng.chance(0.5) { game = Game { ..game, hide: :tough } }
   var gates = game.gates.all.map(gate => PlainGate { spots: gate.spots })
   for _ in 0..200 {
+    if game.outcome is :escaped { break }
     reach = plain_reach(gates, game.player)
     match rng.below(16) {
       0 => game.toggle_hood()
