@@ -134,12 +134,16 @@ pub fn App.toggle_hood(edit self) {
 // The gates wait for the first step, as the water does.
 pub fn App.drop_gate(edit self) {
   claim if old @phase is not :playing { identical(self, old self) }
+  claim @game.ticks_left == old @game.ticks_left and @game.player == old @game.player
+  claim identical(@game.slime, old @game.slime) and @game.key == old @game.key
 
   if @phase is :playing { @game.drop_gate() }
 }
 
 pub fn App.wind_gate(edit self) {
   claim if old @phase is not :playing { identical(self, old self) }
+  claim @game.ticks_left == old @game.ticks_left and @game.player == old @game.player
+  claim identical(@game.slime, old @game.slime) and @game.key == old @game.key
 
   if @phase is :playing { @game.wind_gate() }
 }

@@ -246,13 +246,14 @@ fn Game.move_slime(edit self) {
 // Makes one of the flows that instinct.stet proposed.
 fn Game.ooze(edit self, flow: Flow) {
   require @slime.has(flow.from) and not @slime.has(flow.to)
-  require @cellar.tile(flow.to).admits_slime and flow.to != @player and not @gates.bar(flow.to)
+  require @cellar.tile(flow.to).admits_slime and flow.to != @player
 
   // No plan can fail those checks, and so stop the game.
   proved require @slime.has(flow.from) and not @slime.has(flow.to)
-  proved require @cellar.tile(flow.to).admits_slime
-    and flow.to != @player
-    and not @gates.bar(flow.to)
+  proved require @cellar.tile(flow.to).admits_slime and flow.to != @player
+
+  // This one would search the gates for each cell that moves, so it's only proved.
+  proved require not @gates.bar(flow.to)
 
   claim @slime.follows(old @slime, flow)
 
