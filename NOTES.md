@@ -1,7 +1,8 @@
 # Notes
 
 ## Open questions about the spec
-None.
+- Between two gates that are equally near, "the first in reading order" is taken to mean the gate
+  whose first spot comes first, and not the one whose nearest spot does. Is that what was meant?
 
 ## Rules that must always hold
 1. However the slime splits and merges, it has as many cells as it started with.

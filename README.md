@@ -1,6 +1,6 @@
 # The Slime Has the Key
 
-The cellar is flooding, and a slime has eaten the only key. It hates your lantern, so herd it through grates and into corners until it oozes apart. When the key's blob falls below the size on the screen, the key drops. Snatch it before the pieces merge again, and run to the door. There are five cellars, each with a bigger slime.
+The cellar is flooding, and a slime has eaten the only key. It hates your lantern, so herd it through grates and into corners until it oozes apart. When the key's blob falls below the size on the screen, the key drops. Snatch it before the pieces merge again, and run to the door. There are eight cellars, and the last three have gates.
 
     stet build
     tmp/main               # starts in the first cellar
@@ -12,26 +12,48 @@ It needs a terminal of 80 by 24, and looks best in true color.
 |-|-|
 | Arrows, WASD or HJKL | Run. Run into a dropped key to snatch it, and into the door to open it |
 | Space | Hood or open the lantern. Hooded, you can get around the slime without pushing it |
+| E, F | Drop the marked gate, wind it up |
 | P or Esc | Pause and resume |
 | R, Q | Restart the cellar, quit. In the middle of a cellar, they pause and ask first |
 | Y, N | Answer yes or no. Enter, P and Esc say no too |
 | Enter | Go on |
 
-You're `@*`, the key is `o╖`, a grate is `╫╫` and the door is `[]`. The blob with the key is the bright green one, made of `▒▒`, and the other pieces are `░░`. With 16 colors or none, a `·` marks the lit floor, where pieces can't join.
+You're `@*`, the key is `o╖`, a grate is `╫╫` and the door is `[]`. The blob with the key is the bright green one, made of `▒▒`, and the other pieces are `░░`. With 16 colors or none, a `·` marks the lit floor, where pieces can't join. The key drops when its gauge shrinks to the `│`.
+
+## The deep cellars
+In cellars 6 to 8 the slime is tough. The light only parts it on a grate, and it keeps off those, so you'll need the gates. A gate is `::` when it's open, `██` when it's shut and `^^` while it's being wound up, which takes two seconds. The one that you can work is the nearest within 7 spots, and has `◆◆` at its ends. Dropping it cuts any slime that's under it, and keeps the pieces apart.
+
+**A tip:** the key tends to trail behind a fleeing slime. Drive the slime through a gate, and press E when most of it is through and the key is still on your side. If you miss, press F, let the pieces merge, and drive it back.
+
+These are the escapes of the tests' two bots, in 20 tries at each cellar:
+
+| Cellar | Only runs at the key and the door | Also works the gates, seeing the board 0.3 seconds late |
+|-|-|-|
+| 6, The Sluice | 0 | 19 |
+| 7, The Three Vaults | 2 | 20 |
+| 8, The Oubliette | 1 | 20 |
 
 ## What's proved
 **The slime**
-- Within a cellar, the number of slime cells never changes.
+- Within a cellar, the number of slime cells never changes, however the gates are worked.
 - The blob at a spot is exactly the cells that are joined to it along edges, each counted once. The list of blobs, which the screen counts and colors, has each such blob once and leaves no cell out.
-- Every move that the slime plans takes a real cell to a free spot, outside the walls and not under you. So an illegal move can't stop the game.
-- A cell that moves wells up beside its own blob. When a blob moves a cell away from an unlit spot, it stays whole, and when it moves one to a lit spot, it gains no other blob's cells. That's about one move, in the light that it's given. That the game gives it your lantern's light is only tested.
+- Every move that the slime plans takes a real cell to a free spot, outside the walls and the dropped gates, and not under you. So an illegal move can't stop the game.
+- A cell that moves wells up beside its own blob. When a blob moves a cell away from an unlit spot, it stays whole, unless a gate squeezed that cell out. When it moves one to a lit spot, it gains no other blob's cells. That's about one move, in the light that it's given. That the game gives it your lantern's light is only tested.
 
 **The key**
 - Until you take it, the key is carried exactly when its own blob has at least the carrying size. That holds after each single cell moves.
 - All through a tick, as cells move and the key drifts, a swallowed key only goes to a cell that touches its own, so it never jumps to another blob. A dropped key stays where it fell until a big enough blob swallows it there. A key in your hand stays there.
 
+**The gates**
+- A spot is shut when its gate is dropped and nothing is in it. Neither you, the slime nor the key ever gets into a shut spot, and no slime enters a dropped gate even for an instant within a tick.
+- Each try starts with every gate open. Working a gate moves neither you, the slime nor the key, and costs no time.
+- The gate in reach is the nearest within 7 spots, and a tie goes to the first in the cellar's list. That the list is in reading order is only tested.
+- Dropping changes only the gate in reach, and only if it's open. Winding starts only on the one in reach, if it's dropped and not yet being wound, and counts down 20 ticks. That E, F and the game's ticks set those off is only tested.
+- The squeeze takes each cell under a dropped gate to a free spot beside its own blob, and leaves one there only if the rules allow no such spot. That each tick begins with it is only tested.
+- E and F do nothing before your first step, under a card or with no gate in reach, and within a try no other key works a gate.
+
 **You**
-- You only stand on bare floor, and neither the slime nor a dropped key is ever in a wall.
+- You only stand on bare floor or in a gate that hasn't shut there, and neither the slime nor a dropped key is ever in a wall.
 - Each try has its cellar's carrying size and time. You escape exactly when you run into the door with the key, and drown exactly when the time runs out. Hooding the lantern costs no time and moves nothing, and within a try only Space hoods or opens it. That it darkens the cellar is only tested.
 - An ending's card is chosen exactly when the game is decided, and it's the right one. It stays until you press Enter, or R for the same cellar, or quit. Only an escape leads to another cellar.
 - You take at most one step in a tick. If you haven't had that step yet, steering moves you onto free floor, snatches a dropped key or opens the door at once. That a further key waits for the next tick is only tested.
@@ -43,23 +65,24 @@ You're `@*`, the key is `o╖`, a grate is `╫╫` and the door is `[]`. The bl
 
 ## Where the proofs stop
 - They're about calls that return. Nothing proves that the game never panics or hangs.
-- Each cellar's starting position is checked at run time. Reading its picture, and looking up a tile or the glare at a spot, are only tested, and the claims take those answers as given.
+- Each cellar's starting position is checked at run time. Reading its picture, and looking up a tile, the glare at a spot or whether it's in a dropped gate, are only tested, and the claims take those answers as given.
 - They say what the slime may not do, and one that never moved would pass.
 - They count ticks, and stop short of the drawing. That a tick comes ten times a second, that the screen shows the game, and how a terminal's bytes become keys, are only tested.
 
 ## What's only tested
-- How the light falls, how the slime flees it, and which way the key leans.
-- That the slime does part, and only on or beside a grate or a wall, or as a thread by the lantern. A restless bot tries this in the five cellars and in random ones, and each cell's move is looked at.
-- That the pieces which that bot scatters merge within six seconds in the dark, wherever the key is. Slime that's strewn at random merges within ten, and has a dropped key within twenty.
+- That the gates' spots shut and open as a plain model's do, in random cellars.
+- How the light falls, and that a shut gate blocks it. How the slime flees it, and which way the key leans.
+- That the slime does part, and only on or beside a grate or a wall, as a thread by the lantern, or at a dropped gate, and that the light parts a tough slime only on a grate. A restless bot tries this in the eight cellars and in random ones, and each cell's move is looked at.
+- That the pieces which that bot scatters merge within six seconds in the dark with the gates open, wherever the key is. Slime that's strewn at random merges within ten, and has a dropped key within twenty. With any gates dropped, each piece takes an open way to another, or else to the key, within twenty.
 - That the screen is honest. In play, the slime that's drawn is counted, and its blobs are worked out from the screen alone. They have to match the numbers, the bright blob, and whether the key has dropped.
-- That no other piece looks like the key's blob, in true color, 256 colors, 16 or none.
-- That with 16 colors or none, the light's mark is on the lit bare floor and nowhere else.
+- That no other piece looks like the key's blob, and that open, shut, winding and marked gates look like nothing else, in true color, 256 colors, 16 or none.
+- That with 16 colors or none, the light's mark is on the lit bare floor and open gates, and nowhere else.
 - That the slime takes another course in each run, and at each try.
 - The rest of the drawing, and which key does what.
-- That you can get at every spot where the key could drop.
-- That a simple bot wins each cellar in time, and a player who stands still never frees the key.
+- That you can get at every spot where the key could drop, and can wind any gate from beside it. With every gate dropped, a bot still gets to the door.
+- That a simple bot wins each of the first five cellars in time, the counts for the deep ones, and that a player who stands still never frees the key.
 
-All that's played in the five cellars is tried on a few seeds.
+All that's played in the eight cellars is tried on a few seeds.
 
 ## The code
-src/game.stet has the rules, on top of slime.stet and key.stet. instinct.stet chooses the slime's moves, with its lemmas in src/proofs/, and levels.stet has the cellars. app.stet leads from one cellar to the next, and view.stet reads the keys and draws with board.stet, hud.stet and cards.stet. The tests' players are in bot.tests, and onlooker.tests reads the screen.
+src/game.stet has the rules, on top of slime.stet, key.stet and gate.stet. instinct.stet chooses the slime's moves, with its lemmas in src/proofs/, and levels.stet has the cellars. app.stet leads from one cellar to the next, and view.stet reads the keys and draws with board.stet, hud.stet and cards.stet. The tests' players are in bot.tests, and onlooker.tests reads the screen.
