@@ -1,8 +1,8 @@
 # Notes
 
 ## Open questions about the spec
-- Between two gates that are equally near, "the first in reading order" is taken to mean the gate
-  whose first spot comes first, and not the one whose nearest spot does. Is that what was meant?
+- The ticket doesn't say what stops the boathook. Rules 5 and 11 let nothing into a wall or through a
+  shut spot of a gate, so those and the door stop it, even if the key is near enough. Is that right?
 
 ## Rules that must always hold
 1. However the slime splits and merges, it has as many cells as it started with.
@@ -26,6 +26,8 @@
     even seeing the board 0.3 seconds late.
 14. On any terminal, I can tell open, shut and marked gates from each other and from all else, and
     can see that one is being wound.
+15. G never takes the key from a blob that's big enough to carry it.
+16. In play, the hint names G exactly when G would get the key.
 
 ## Other rules that a player would notice
 - Unless a gate cuts it, the slime only splits in the light: on a grate, against a wall or a grate,
@@ -81,3 +83,16 @@
   the lantern hooded. They do nothing before the first step, under a card, or with no gate in reach.
 - In the deep cellars the line of keys names E and F, the hints speak of gates, and the screen
   explains them before the first step.
+
+### The boathook
+- In every cellar, G drags a dropped key into the player's hand at once, from 3 spots away at most in
+  a straight line. It gets it off a grate, or from under a blob that's too small to lift it.
+- The key comes along the line from the middle of its spot to the middle of the player's. A wall, the
+  door or a shut spot of a gate on that line stops the hook. The line may graze the corner of one,
+  but can't squeeze between two that meet at a corner.
+- Slime and grates don't stop it, and nor does a spot of a dropped gate that hasn't shut yet. It works
+  with the lantern hooded.
+- Casting costs no time and no step, and moves neither the player nor the slime. G does nothing when
+  it can't get the key, before the first step, or under a card.
+- While G would get the key, the hint is "The key is in reach! Hook it with G!" The line of keys names
+  G in every cellar, within 78 columns.
