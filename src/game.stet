@@ -3,6 +3,7 @@ import random { Rng }
 import ./cellar { Cellar, find_marks }
 import ./gate { Gates }
 import ./grid { Direction, Spot, touches }
+import ./hook
 import ./instinct { Hide, Surroundings }
 import ./key { CarrySize, DoorKey, Still, is_fair_step, is_fair_trail, settle }
 import ./levels { Level }
@@ -130,6 +131,21 @@ pub fn Game.walk(edit self, direction: Direction) {
   if @key == :dropped(target) { @key = :held }
   if @key is :held and @cellar.tile(target) is :door { @outcome = :escaped }
   if can_enter { @player = target }
+}
+
+// Whether casting the boathook would get the key.
+pub fn Game.can_hook(self) -> Bool {
+  :dropped(at) = @key else return false
+  @outcome is :undecided and hook.reaches(@player, at, spot => @admits_key(spot))
+}
+
+// The key can be dragged under slime, and between a grate's bars.
+fn Game.admits_key(self, spot: Spot) -> Bool {
+  @cellar.tile(spot) is :floor | :grate and not @is_shut(spot)
+}
+
+pub fn Game.cast_hook(edit self) {
+  if @can_hook() { @key = :held }
 }
 
 // A hooded lantern gives no light, so the player can go around the slime without pushing it.
