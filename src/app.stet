@@ -148,6 +148,11 @@ pub fn App.wind_gate(edit self) {
   if @phase is :playing { @game.wind_gate() }
 }
 
+// The hook waits for the first step too.
+pub fn App.cast_hook(edit self) {
+  if @phase is :playing { @game.cast_hook() }
+}
+
 pub fn App.tick(edit self) {
   claim @game.is_hooded == old @game.is_hooded
 

@@ -7,6 +7,9 @@ fn ready_app(number: CellarNumber = 1) -> App {
   app
 }
 
+// Puts a game in the first cellar's place, so it must have that cellar's carrying size and time.
+pub fn app_with(game: Game, phase: Phase) -> App { App { ..App.new(1, 1), game, phase } }
+
 fn App.play_to_end(edit self) {
   var player = Gatekeeper.new()
   while @phase is not :over {

@@ -206,6 +206,11 @@ fn Game.lay_out(edit self, cells: [Spot], key_spot: Spot) {
   self = Game { ..self, slime, key: settle(key_spot, slime, @carry_size) }
 }
 
+pub fn with_key_at(take game: Game, key_spot: Spot) -> Game {
+  game.lay_out(game.slime.cells.keys(), key_spot)
+  game
+}
+
 test "a dropped key's spot in a gate waits, and lets no slime in, until the key is snatched" {
   var game = game_of("..#.....\n..|.ss..\n.@|.sK..\n..|.ss..\n..#.....", seed: each(0..5))
   game.lay_out(game.slime.cells.keys(), spot(2, 2))

@@ -167,6 +167,7 @@ fn press(edit app: App, key: Key) {
     :char(' ') => app.toggle_hood()
     :char('e') => app.drop_gate()
     :char('f') => app.wind_gate()
+    :char('g') => app.cast_hook()
     :enter => app.go_on()
     else => if direction_for(key) is some(direction) { app.steer(direction) }
   }

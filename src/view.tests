@@ -1,7 +1,10 @@
 // A Session runs the view with no terminal.
-import ./app { CellarNumber, Phase }
+import ./app { CellarNumber, Phase, app_with }
 import ./bot { Fidget, Gatekeeper, Turn }
+import ./game { Game, with_key_at }
 import ./gate { GateState }
+import ./grid { Spot }
+import ./levels { Level, levels }
 import ./onlooker
 
 type Screen { app: App, session: ui.Session }
@@ -41,7 +44,7 @@ fn Screen.wait(edit self, time: Duration) -> Text {
 // Every key of the game but Esc, as a terminal sends it.
 fn game_keys() -> List<Text> {
   ["\x1b[A", "\x1b[B", "\x1b[C", "\x1b[D"].map(key => "{key}")
-    + "wasdhjklefpqrynWASDHJKLEFPQRYN \r".char_list().map(key => "{key}")
+    + "wasdhjklefgpqrynWASDHJKLEFGPQRYN \r".char_list().map(key => "{key}")
 }
 
 table letter_for(direction: Direction) -> Str {
@@ -262,7 +265,7 @@ test "Alt-Tab leaves a paused game paused" {
 
 test "no shortcut that's meant for another program changes a paused game, or answers a question" {
   keys = [Key.enter, :escape, :tab, :left, :function(4)][..]
-    + "pqryndef 1".char_list().map(letter => Key.char(letter))
+    + "pqryndefg 1".char_list().map(letter => Key.char(letter))
   var screen = Screen.new()
   paused = screen.type_keys(each("\rwp", "\rwq", "\rwr"))
   for mods in tui.Mods.all.filter(mods => mods.has_alt or mods.has_ctrl or mods.has_super) {
@@ -397,6 +400,94 @@ test "in a cellar without gates, E and F change nothing, and the screen doesn't 
     expect text == untouched.type_keys(keys)
     expect not text.contains("gate") and not text.contains(" E ") and not text.contains(" F ")
   }
+}
+
+// A small cellar whose key drops below 9. The key is this far east and south of the player, and the
+// picture's `K` is only slime.
+fn Screen.with_key(picture: Str, east: Int, south: Int, phase: Phase = :playing) -> Screen {
+  start = Game.new(Level { ..levels[0], picture }, 1)
+  key_spot = Spot { x: start.player.x + east, y: start.player.y + south }
+  Screen { ..Screen.new(), app: app_with(with_key_at(start, key_spot), phase) }
+}
+
+const open_floor = """
+  D@.....#K
+  .......##
+  .........
+  """
+
+// Types the keys with no time passing, and returns what's then on the screen.
+fn Screen.type_at_once(edit self, keys: Str) -> Text {
+  @session.send_keys(keys)
+  @frame().text()
+}
+
+// Presses G, and returns whether that got the key. It must change nothing else.
+fn Screen.hooks(edit self, key: Str = "g") -> Bool {
+  (before, shown) = (copy @app.game, @frame().text())
+  text = @type_at_once(key)
+  expect @app.game.player == before.player and @app.game.slime.cells == before.slime.cells
+  expect @app.game.time_left() == before.time_left()
+  if @app.game.key == before.key {
+    expect text == shown
+    return false
+  }
+
+  expect @app.game.key == :held and text.contains("You have the key")
+  true
+}
+
+test "G gets a key that's 3 spots east but not 4, and the door then opens" {
+  var screen = Screen.with_key(open_floor, 4, 0)
+  expect screen.frame().text().contains("The key has dropped! Snatch it!") and not screen.hooks()
+  _ = screen.type_keys("d")
+  expect screen.hooks()
+  _ = screen.type_keys("a")
+  expect screen.type_keys("a").contains("THE DOOR SWINGS OPEN")
+}
+
+test "G gets a key that's 2 east and 2 south, but not one that's 3 east and 1 south" {
+  expect Screen.with_key(open_floor, 2, 2).hooks()
+  expect not Screen.with_key(open_floor, 3, 1).hooks()
+}
+
+test "G leaves the key in a blob of 9, and takes it from a blob of 8" {
+  expect not Screen.with_key("..sss\n@.Kss\n..sss", 2, 0).hooks()
+  var screen = Screen.with_key("..sss\n@.Kss\n..ss.", 2, 0)
+  expect screen.hooks() and screen.frame().text().contains("8 cells in 1 blob")
+}
+
+test "with the lantern hooded, G gets a key off a grate, or from beyond one" {
+  var screen = each(Screen.with_key("=#K\n.##\n...\n@..", 0, -3), Screen.with_key("@=.#K", 2, 0))
+  expect screen.type_at_once(" ").contains("@.") and screen.hooks()
+}
+
+test "G gets a key from beyond a piece of slime" { expect Screen.with_key(".sK@", -3, 0).hooks() }
+
+test "G does nothing in a pause or at a question, and a capital G gets the key after a no" {
+  (card, title, answer) =
+    each(("p", "PAUSED", "p"), ("q", "Quit the game?", "n"), ("r", "Restart this cellar?", "n"))
+  var screen = Screen.with_key(open_floor, 2, 0)
+  expect screen.type_keys(card).contains(title) and not screen.hooks()
+  _ = screen.type_keys(answer)
+  expect screen.hooks("G")
+}
+
+test "G does nothing under the title or before the first step, even with the key in reach" {
+  var screen = Screen.with_key(open_floor, 2, 0, :title)
+  expect not screen.hooks()
+  _ = screen.type_keys("\r")
+  expect not screen.hooks() and screen.app.phase == :ready
+  _ = screen.type_keys("s")
+  expect screen.hooks()
+}
+
+test "G neither uses up a step nor loses one that's waiting" {
+  var screen = Screen.with_key(open_floor, 2, 0)
+  _ = screen.type_at_once(each("gss", "sgs", "ssg"))
+  expect screen.app.game.key == :held and screen.app.game.player == Spot { x: 1, y: 1 }
+  _ = screen.type_keys("")
+  expect screen.app.game.player == Spot { x: 1, y: 2 }
 }
 
 test "a player who waits too long is told so" {
@@ -601,7 +692,7 @@ test "any keys can be typed on a screen of any size" (keys: List<u8>, columns: u
   screen.session.resize((Int(columns), Int(rows)))
   for key in keys.first_items(40) {
     _ = screen.type_keys(
-      ["w", "a", "s", "d", " ", "\r", "p", "r", "\x1b", "x", "y", "n", "e", "f"][key % 14]
+      ["w", "a", "s", "d", " ", "\r", "p", "r", "\x1b", "x", "y", "n", "e", "f", "g"][key % 15]
     )
   }
 }
