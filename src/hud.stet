@@ -100,9 +100,9 @@ fn census(game: Game) -> List<Run> {
 
 fn keys(game: Game) -> Str {
   if has_gates(game) {
-    "Arrows or WASD run   Space hood   E drop gate   F wind up   P pause   Q quit"
+    "Arrows/WASD   Space hood   G hook   E drop gate   F wind up   P pause   Q quit"
   } else {
-    "Arrows or WASD run   Space lantern hood   P pause   Q quit"
+    "Arrows or WASD run   Space lantern hood   G boathook   P pause   Q quit"
   }
 }
 
@@ -133,6 +133,7 @@ fn hint(app: App) -> Str {
   if app.phase is not :playing { return "" }
   match app.game.key {
     :held => "Run to the door!"
+    :dropped(_) if app.game.can_hook() => "The key is in reach! Hook it with G!"
     :dropped(_) => "The key has dropped! Snatch it!"
     :swallowed(_) if app.game.is_hooded => "Your lantern is hooded, and the slime is at ease."
     :swallowed(_) if has_gates(app.game) => if app.game.slime.blobs().size > 1 {

@@ -422,12 +422,16 @@ fn Screen.type_at_once(edit self, keys: Str) -> Text {
   @frame().text()
 }
 
-// Presses G, and returns whether that got the key. It must change nothing else.
+const hook_hint = "The key is in reach! Hook it with G!"
+
+// Presses G, and returns whether that got the key. It must change nothing else, and the hint must
+// have foretold it.
 fn Screen.hooks(edit self, key: Str = "g") -> Bool {
   (before, shown) = (copy @app.game, @frame().text())
   text = @type_at_once(key)
   expect @app.game.player == before.player and @app.game.slime.cells == before.slime.cells
   expect @app.game.time_left() == before.time_left()
+  expect shown.contains(hook_hint) == (@app.game.key != before.key)
   if @app.game.key == before.key {
     expect text == shown
     return false
@@ -490,6 +494,36 @@ test "G neither uses up a step nor loses one that's waiting" {
   expect screen.app.game.player == Spot { x: 1, y: 2 }
 }
 
+test "a key behind a wall or a shut gate is left there, and the hint doesn't name G" {
+  var screen =
+    each(Screen.with_key("@#.#K", 2, 0), Screen.with_key(".#.#K\n.|.##\n@|...\n.|...\n.#...", 2, 0))
+  expect screen.type_at_once("e").contains("The key has dropped! Snatch it!") and not screen.hooks()
+}
+
+test "in every cellar, a player who holds G gets the key just when the hint says so" {
+  set_time_limit(120s)
+  number = each(1..=8)
+  var screen = Screen.new(number), player = Gatekeeper.new()
+  _ = screen.type_keys("\r")
+  while not screen.hooks() {
+    expect screen.app.game.key is not :held and screen.app.phase is not :over
+    _ = screen.take_turn(player.next_turn(screen.app.game))
+  }
+}
+
+test "the line of keys names G within 78 columns, and G doesn't start the clock" {
+  (number, keys) = each(
+    (1, "Arrows or WASD run   Space lantern hood   G boathook   P pause   Q quit"),
+    (8, "Arrows/WASD   Space hood   G hook   E drop gate   F wind up   P pause   Q quit"),
+  )
+  var screen = Screen.new(number)
+  screen.session.resize((78, 24))
+  waiting = screen.type_keys("\r")
+  expect waiting.lines().any(line => line.trim() == keys)
+  _ = screen.type_keys("g")
+  expect screen.wait(5s) == waiting and screen.app.game.time_left() == levels[number - 1].flood_time
+}
+
 test "a player who waits too long is told so" {
   var screen = Screen.new(), text = screen.type_keys("\rw")
   while screen.app.phase is not :over { text = screen.type_keys("") }
@@ -508,7 +542,8 @@ test "the key is loose exactly when the size on the screen is below the limit on
   while screen.app.game.key is not :held and screen.app.phase is not :over {
     (size, limit) = shown_sizes(text) else panic("no sizes in {text}")
     expect (screen.app.game.key is :dropped(_)) == (size < limit)
-    expect text.contains("Snatch it!") == (size < limit)
+    expect text.contains("Snatch it!") == (size < limit and not screen.app.game.can_hook())
+    expect text.contains(hook_hint) == (size < limit and screen.app.game.can_hook())
     expect text.contains("o╖")
     if size < limit { has_dropped = true }
     text = screen.take_bots_turn()
