@@ -3,6 +3,9 @@
 ## Open questions about the spec
 - The ticket doesn't say what stops the boathook. Rules 5 and 11 let nothing into a wall or through a
   shut spot of a gate, so those and the door stop it, even if the key is near enough. Is that right?
+- Does rule 13's "5 times at most" also bind a player who runs at the key and holds G? That player
+  gets out of cellar 6 in 5 of the tests' 20 tries, and in 24 of 100, so some runs of 20 have 6. The
+  cellars are left as they were. Should cellar 6 be made harder?
 
 ## Rules that must always hold
 1. However the slime splits and merges, it has as many cells as it started with.

@@ -40,10 +40,12 @@ test "each gate runs between two walls, and is the one in reach from every spot 
   }
 }
 
-fn chaser_escapes(level: Level, seed: Int) -> Bool {
+fn chaser_escapes(level: Level, seed: Int, uses_hook: Bool = false) -> Bool {
   var game = Game.new(level, seed)
   while game.outcome is :undecided {
+    if uses_hook { game.cast_hook() }
     if bot.next_step(game) is some(direction) { game.walk(direction) }
+    if uses_hook { game.cast_hook() }
     game.tick()
   }
 
@@ -84,6 +86,15 @@ test "in 20 tries, a player who only chases the key seldom gets out of a deep ce
   set_time_limit(300s)
   (number, count) = each((6, 0), (7, 2), (8, 1))
   escapes = List.filled_by(20, seed => seed).count(seed => chaser_escapes(levels[number - 1], seed))
+  expect escapes == count and escapes <= 5
+}
+
+test "in 20 tries, a chaser who hooks the key whenever it's in reach still seldom does" {
+  set_time_limit(300s)
+  (number, count) = each((6, 5), (7, 3), (8, 2))
+  escapes = List
+    .filled_by(20, seed => seed)
+    .count(seed => chaser_escapes(levels[number - 1], seed, uses_hook: true))
   expect escapes == count and escapes <= 5
 }
 
