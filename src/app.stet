@@ -150,6 +150,17 @@ pub fn App.wind_gate(edit self) {
 
 // The hook waits for the first step too.
 pub fn App.cast_hook(edit self) {
+  claim if old @phase is :playing and (old @game).can_hook() {
+    @game.key is :held
+  } else {
+    identical(self, old self)
+  }
+
+  // It costs no time and no step, and moves nothing but the key.
+  claim identical(self, App { ..old self, game: @game })
+  claim @game.ticks_left == old @game.ticks_left and @game.player == old @game.player
+  claim identical(@game.slime, old @game.slime)
+
   if @phase is :playing { @game.cast_hook() }
 }
 

@@ -135,6 +135,14 @@ pub fn Game.walk(edit self, direction: Direction) {
 
 // Whether casting the boathook would get the key.
 pub fn Game.can_hook(self) -> Bool {
+  claim result
+    == (@outcome is :undecided
+      and @key is :dropped(at)
+      and @player.squared_distance_to(at) <= 9
+      and hook.is_clear_line(@player, at, spot => {
+        @cellar.tile(spot) is not :wall | :door and not @is_shut(spot)
+      }))
+
   :dropped(at) = @key else return false
   @outcome is :undecided and hook.reaches(@player, at, spot => @admits_key(spot))
 }
@@ -145,6 +153,16 @@ fn Game.admits_key(self, spot: Spot) -> Bool {
 }
 
 pub fn Game.cast_hook(edit self) {
+  claim identical(self, Game {
+    ..old self,
+    key: if (old self).can_hook() { :held } else { old @key },
+  })
+
+  // It never takes the key from a blob that's big enough to carry it.
+  claim if (old @key).spot() is some(at) and @slime.blob_at(at).size >= @carry_size {
+    @key == old @key
+  }
+
   if @can_hook() { @key = :held }
 }
 

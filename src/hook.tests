@@ -1,4 +1,6 @@
+import graph
 import ./cellar { find_marks }
+import ./grid { Direction }
 
 // Draws a `K` on each spot of bare floor that the hook reaches from `@`.
 fn reach_in(picture: Str) -> Text {
@@ -52,4 +54,26 @@ test "the hook can't squeeze between two walls that meet at a corner" {
     """
   expect reach_in(picture) == picture
   expect reach_in("@..\n..#\n.#.") == "@KK\nKK#\nK#."
+}
+
+test "however the walls stand, the hook never gets a key that they fence off from the player" {
+  player = Spot { x: 0, y: 0 }
+  key = Spot { x: each(-3..=3), y: each(-3..=3) }
+  if not reaches(player, key, _ => true) { return }
+
+  // Every choice of open spots in the rectangle that the two span.
+  var layouts: List<List<Spot>> = [[]]
+  for x in min(0, key.x)..=max(0, key.x) {
+    for y in min(0, key.y)..=max(0, key.y) {
+      layouts += layouts.map(open => open + [Spot { x, y }])
+    }
+  }
+
+  for open in layouts {
+    joined = graph.reachable([player], spot => {
+      Direction.all.map(way => spot.step(way)).filter(next => next == key or open.has(next))
+    })
+
+    expect joined.has(key) or not reaches(player, key, spot => open.has(spot))
+  }
 }

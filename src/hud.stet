@@ -129,6 +129,9 @@ fn gate_status(game: Game) -> Text {
 }
 
 fn hint(app: App) -> Str {
+  // It names G exactly when G would get the key.
+  claim result.has('G') == (app.phase is :playing and app.game.can_hook())
+
   if app.phase is :ready { return "The water starts to rise at your first step." }
   if app.phase is not :playing { return "" }
   match app.game.key {

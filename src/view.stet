@@ -154,6 +154,15 @@ fn press(edit app: App, key: Key) {
     identical(app.game.gates, old app.game.gates)
   }
 
+  // G gets the key exactly when the hook can in play, and otherwise does nothing.
+  claim if key == :char('g') {
+    if old app.phase is :playing and (old app.game).can_hook() {
+      old app.game.key is :dropped(_) and app.game.key is :held
+    } else {
+      identical(app, old app)
+    }
+  }
+
   match key {
     :char('q') if app.phase is :title | :over => ui.quit()
     :char('q') => app.ask(:quit)
