@@ -44,16 +44,12 @@ fn spots_at(from: Spot, to: Spot, step: Int) -> (Spot, Spot) {
     flank_a_corner(from, to, result.0, result.1)
   } by {
     cases (to.x - from.x).abs()
-    cases (to.y - from.y).abs()
   }
 
   claim every spot: Spot {
     if is_crossed(from, to, spot) and steps_between(from, spot) == step {
       result.0 == spot and result.1 == spot
     }
-  } by {
-    cases (to.x - from.x).abs()
-    cases (to.y - from.y).abs()
   }
 
   claim every one: Spot {
@@ -62,9 +58,6 @@ fn spots_at(from: Spot, to: Spot, step: Int) -> (Spot, Spot) {
         result.0 == one and result.1 == other
       }
     }
-  } by {
-    cases (to.x - from.x).abs()
-    cases (to.y - from.y).abs()
   }
 
   dx = to.x - from.x
