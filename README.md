@@ -1,6 +1,6 @@
 # The Slime Has the Key
 
-The cellar is flooding, and a slime has eaten the only key. It hates your lantern, so herd it through grates and into corners until it oozes apart. When the key's blob falls below the size on the screen, the key drops. Snatch it before the pieces merge again, and run to the door. There are eight cellars, and the last three have gates.
+The cellar is flooding, and a slime has eaten the only key. It hates your lantern, so herd it through grates and into corners until it oozes apart. When the key's blob falls below the size on the screen, the key drops. Snatch it or hook it before the pieces merge again, and run to the door. There are eight cellars, and the last three have gates.
 
     stet build
     tmp/main               # starts in the first cellar
@@ -12,6 +12,7 @@ It needs a terminal of 80 by 24, and looks best in true color.
 |-|-|
 | Arrows, WASD or HJKL | Run. Run into a dropped key to snatch it, and into the door to open it |
 | Space | Hood or open the lantern. Hooded, you can get around the slime without pushing it |
+| G | Cast the boathook at a dropped key |
 | E, F | Drop the marked gate, wind it up |
 | P or Esc | Pause and resume |
 | R, Q | Restart the cellar, quit. In the middle of a cellar, they pause and ask first |
@@ -20,18 +21,21 @@ It needs a terminal of 80 by 24, and looks best in true color.
 
 You're `@*`, the key is `o╖`, a grate is `╫╫` and the door is `[]`. The blob with the key is the bright green one, made of `▒▒`, and the other pieces are `░░`. With 16 colors or none, a `·` marks the lit floor, where pieces can't join. The key drops when its gauge shrinks to the `│`.
 
+## The boathook
+In every cellar, G drags a dropped key into your hand at once, from up to 3 spots away in a straight line. It gets the key off a grate or from under a piece that's too small to lift it, past any slime or grate in between, and with the lantern hooded. A wall, the door or a shut gate in the way stops it. The hint tells you when the key is in reach. Casting costs no time and no step, and a miss does nothing, so you can hold G.
+
 ## The deep cellars
 In cellars 6 to 8 the slime is tough. The light only parts it on a grate, and it keeps off those, so you'll need the gates. A gate is `::` when it's open, `██` when it's shut and `^^` while it's being wound up, which takes two seconds. The one that you can work is the nearest within 7 spots, and has `◆◆` at its ends. Dropping it cuts any slime that's under it, and keeps the pieces apart.
 
 **A tip:** the key tends to trail behind a fleeing slime. Drive the slime through a gate, and press E when most of it is through and the key is still on your side. If you miss, press F, let the pieces merge, and drive it back.
 
-These are the escapes of the tests' two bots, in 20 tries at each cellar:
+These are the escapes of the tests' bots, in 20 tries at each cellar:
 
-| Cellar | Only runs at the key and the door | Also works the gates, seeing the board 0.3 seconds late |
-|-|-|-|
-| 6, The Sluice | 0 | 19 |
-| 7, The Three Vaults | 2 | 20 |
-| 8, The Oubliette | 1 | 20 |
+| Cellar | Only runs at the key and the door | Runs, and hooks the key as soon as it can | Runs and works the gates, seeing the board 0.3 seconds late |
+|-|-|-|-|
+| 6, The Sluice | 0 | 5 | 19 |
+| 7, The Three Vaults | 2 | 3 | 20 |
+| 8, The Oubliette | 1 | 2 | 20 |
 
 ## What's proved
 **The slime**
@@ -43,6 +47,12 @@ These are the escapes of the tests' two bots, in 20 tries at each cellar:
 **The key**
 - Until you take it, the key is carried exactly when its own blob has at least the carrying size. That holds after each single cell moves.
 - All through a tick, as cells move and the key drifts, a swallowed key only goes to a cell that touches its own, so it never jumps to another blob. A dropped key stays where it fell until a big enough blob swallows it there. A key in your hand stays there.
+
+**The boathook**
+- In play, G gets the key exactly when it has dropped within 3 spots, and the straight line to it crosses no wall, door or shut spot, and doesn't squeeze between two of those at a corner. At any other time G does nothing.
+- The hook never takes the key from a blob that's big enough to carry it.
+- Casting moves neither you nor the slime, and costs no time and no step.
+- The hint that's chosen names G exactly when G would get the key.
 
 **The gates**
 - A spot is shut when its gate is dropped and nothing is in it. Neither you, the slime nor the key ever gets into a shut spot, and no slime enters a dropped gate even for an instant within a tick.
@@ -71,6 +81,7 @@ These are the escapes of the tests' two bots, in 20 tries at each cellar:
 
 ## What's only tested
 - That the gates' spots shut and open as a plain model's do, in random cellars.
+- That the hook never gets a key that walls fence off from you, with every layout of walls in between.
 - How the light falls, and that a shut gate blocks it. How the slime flees it, and which way the key leans.
 - That the slime does part, and only on or beside a grate or a wall, as a thread by the lantern, or at a dropped gate, and that the light parts a tough slime only on a grate. A restless bot tries this in the eight cellars and in random ones, and each cell's move is looked at.
 - That the pieces which that bot scatters merge within six seconds in the dark with the gates open, wherever the key is. Slime that's strewn at random merges within ten, and has a dropped key within twenty. With any gates dropped, each piece takes an open way to another, or else to the key, within twenty.
@@ -85,4 +96,4 @@ These are the escapes of the tests' two bots, in 20 tries at each cellar:
 All that's played in the eight cellars is tried on a few seeds.
 
 ## The code
-src/game.stet has the rules, on top of slime.stet, key.stet and gate.stet. instinct.stet chooses the slime's moves, with its lemmas in src/proofs/, and levels.stet has the cellars. app.stet leads from one cellar to the next, and view.stet reads the keys and draws with board.stet, hud.stet and cards.stet. The tests' players are in bot.tests, and onlooker.tests reads the screen.
+src/game.stet has the rules, on top of slime.stet, key.stet, gate.stet and hook.stet. instinct.stet chooses the slime's moves, with its lemmas in src/proofs/, and levels.stet has the cellars. app.stet leads from one cellar to the next, and view.stet reads the keys and draws with board.stet, hud.stet and cards.stet. The tests' players are in bot.tests, and onlooker.tests reads the screen.
