@@ -38,11 +38,13 @@ These are the escapes of the tests' bots, in 20 tries at each cellar:
 | 8, The Oubliette | 1 | 2 | 20 |
 
 ## What's proved
+A tick is a tenth of a second of play.
+
 **The slime**
 - Within a cellar, the number of slime cells never changes, however the gates are worked.
 - The blob at a spot is exactly the cells that are joined to it along edges, each counted once. The list of blobs, which the screen counts and colors, has each such blob once and leaves no cell out.
 - Every move that the slime plans takes a real cell to a free spot, outside the walls and the dropped gates, and not under you. So an illegal move can't stop the game.
-- A cell that moves wells up beside its own blob. When a blob moves a cell away from an unlit spot, it stays whole, unless a gate squeezed that cell out. When it moves one to a lit spot, it gains no other blob's cells. That's about one move, in the light that it's given. That the game gives it your lantern's light is only tested.
+- A blob moves one cell at a time, to a spot beside itself. It can only split if that cell leaves a lit spot or a dropped gate, and can't join another blob if the cell goes to a lit spot. This is proved of each move by itself. That a tick has only such moves, and goes by your lantern's light, is only tested.
 
 **The key**
 - Until you take it, the key is carried exactly when its own blob has at least the carrying size. That holds after each single cell moves.
@@ -52,32 +54,33 @@ These are the escapes of the tests' bots, in 20 tries at each cellar:
 - In play, G gets the key exactly when it has dropped within 3 spots, and the straight line to it crosses no wall, door or shut spot, and doesn't squeeze between two of those at a corner. At any other time G does nothing.
 - The hook never takes the key from a blob that's big enough to carry it.
 - Casting moves neither you nor the slime, and costs no time and no step.
-- The hint that's chosen names G exactly when G would get the key.
+- The hint names G exactly when G would get the key.
 
 **The gates**
-- A spot is shut when its gate is dropped and nothing is in it. Neither you, the slime nor the key ever gets into a shut spot, and no slime enters a dropped gate even for an instant within a tick.
+- Neither you, the slime nor the key ever gets into a shut spot, and no slime enters a dropped gate even for an instant. That each spot of a dropped gate shuts as soon as it's empty is only tested.
 - Each try starts with every gate open. Working a gate moves neither you, the slime nor the key, and costs no time.
 - The gate in reach is the nearest within 7 spots, and a tie goes to the first in the cellar's list. That the list is in reading order is only tested.
-- Dropping changes only the gate in reach, and only if it's open. Winding starts only on the one in reach, if it's dropped and not yet being wound, and counts down 20 ticks. That E, F and the game's ticks set those off is only tested.
-- The squeeze takes each cell under a dropped gate to a free spot beside its own blob, and leaves one there only if the rules allow no such spot. That each tick begins with it is only tested.
+- Dropping changes only the gate in reach, and only if it's open. Winding starts only on the one in reach, if it's dropped and not yet being wound, and counts down 20 ticks. That E does drop a gate, that F does wind it, and that the count runs as you play, are only tested.
+- A dropped gate squeezes each cell under it out to a free spot beside its own blob. A cell stays only if the rules allow no such spot. That this happens at the start of each tick is only tested.
 - E and F do nothing before your first step, under a card or with no gate in reach, and within a try no other key works a gate.
 
 **You**
 - You only stand on bare floor or in a gate that hasn't shut there, and neither the slime nor a dropped key is ever in a wall.
 - Each try has its cellar's carrying size and time. You escape exactly when you run into the door with the key, and drown exactly when the time runs out. Hooding the lantern costs no time and moves nothing, and within a try only Space hoods or opens it. That it darkens the cellar is only tested.
-- An ending's card is chosen exactly when the game is decided, and it's the right one. It stays until you press Enter, or R for the same cellar, or quit. Only an escape leads to another cellar.
-- You take at most one step in a tick. If you haven't had that step yet, steering moves you onto free floor, snatches a dropped key or opens the door at once. That a further key waits for the next tick is only tested.
+- There's an ending's card exactly when you've escaped or drowned, and it's the right one. It stays until you press Enter, or R for the same cellar, or quit. Only an escape leads to another cellar.
+- You take at most one step in a tick. The first one that you ask for is taken at once: onto free floor, to snatch a dropped key or to open the door. That a second one waits for the next tick, and that each key steers the right way, are only tested.
 - Nothing but a step starts play, and the water waits for it.
 - A paused game doesn't change. There, keys can only resume or ask a question, and no step is saved up.
-- In a cellar Q only asks, and so does R once you've taken a step. The card for that question is chosen, and nothing in the cellar changes until you answer. Y does what was asked, a no goes back to the same game, and without a question Y and N do nothing.
-- On a terminal that's big enough, of the keys above only that Y quits, and Q at the title or an ending. A key with Alt or another modifier never resumes or answers a question.
+- In a cellar Q only asks, and so does R once you've taken a step. The card has that question, and nothing in the cellar changes until you answer. Y does what was asked, a no goes back to the same game, and without a question Y and N do nothing.
+- On a terminal that's big enough, only two of the game's keys quit: Y at "Quit the game?", and Q at the title or an ending. A key with Alt or another modifier never resumes or answers a question.
 - Once the terminal is found to be too small, Q quits at once, and no key changes the game. Measuring the terminal, and pausing for it, are only tested.
 
 ## Where the proofs stop
 - They're about calls that return. Nothing proves that the game never panics or hangs.
 - Each cellar's starting position is checked at run time. Reading its picture, and looking up a tile, the glare at a spot or whether it's in a dropped gate, are only tested, and the claims take those answers as given.
 - They say what the slime may not do, and one that never moved would pass.
-- They count ticks, and stop short of the drawing. That a tick comes ten times a second, that the screen shows the game, and how a terminal's bytes become keys, are only tested.
+- They don't cover reading the keyboard. That each press reaches the game as the right key, with Caps Lock on or off, is only tested.
+- They stop short of the screen and the clock. They say which hint or card is due, but that it's drawn, that the board shows the game, and that a tick comes ten times a second, are only tested.
 
 ## What's only tested
 - That the gates' spots shut and open as a plain model's do, in random cellars.
@@ -89,7 +92,7 @@ These are the escapes of the tests' bots, in 20 tries at each cellar:
 - That no other piece looks like the key's blob, and that open, shut, winding and marked gates look like nothing else, in true color, 256 colors, 16 or none.
 - That with 16 colors or none, the light's mark is on the lit bare floor and open gates, and nowhere else.
 - That the slime takes another course in each run, and at each try.
-- The rest of the drawing, and which key does what.
+- The rest of the drawing, and of what each key does.
 - That you can get at every spot where the key could drop, and can wind any gate from beside it. With every gate dropped, a bot still gets to the door.
 - That a simple bot wins each of the first five cellars in time, the counts for the deep ones, and that a player who stands still never frees the key.
 
