@@ -1,4 +1,5 @@
 import ./bot { Fidget }
+import ./grid { Direction }
 import ./levels { Level, levels }
 import ./onlooker { Patch }
 
@@ -101,6 +102,69 @@ test "with no color, an open gate has the light's mark where it's lit, and a shu
   expect frame_of(game, :no_color).text().starts_with("◆◆·:·:·:◆◆")
   game.drop_gate()
   expect frame_of(game, :no_color).text().starts_with("◆◆██████◆◆")
+}
+
+// What could tell a player that a spot is lit: its shade, and a dot that shows against that.
+// Ripples and the mark on a gate don't count.
+fn light_signs(patch: Patch, palette: ColorSupport) -> (tui.Color, Bool) {
+  is_legible = not has_color(palette) or patch.style.color != patch.style.background
+  (patch.style.background, patch.glyph.contains("·") and is_legible)
+}
+
+fn signs_in_256(game: Game, spot: Spot) -> (tui.Color, Bool) {
+  light_signs(shown(game, :ansi256)[spot.y][spot.x], :ansi256)
+}
+
+// Whether it's floor or an open gate, with nothing on it.
+fn is_bare(game: Game, spot: Spot) -> Bool {
+  is_covered = game.slime.has(spot) or game.player == spot or game.key.spot() == spot
+  game.cellar.tile(spot) is :floor and not is_covered and not game.is_shut(spot)
+}
+
+// A cellar in which the player has run this way to that spot, and then waited.
+fn after_running(number: Int, direction: Direction, goal: Spot, time_left: Duration) -> Game {
+  var game = Game.new(levels[number - 1], 1)
+  while game.time_left() > time_left {
+    if game.player != goal { game.walk(direction) }
+    game.tick()
+  }
+
+  expect game.player == goal
+  game
+}
+
+test "in 256 colors, the rim of the light shows on flooded floor, until the lantern is hooded" {
+  var game = after_running(1, :down, Spot { x: 2, y: 12 }, 70s)
+  (rim, dark) = (Spot { x: 7, y: 12 }, Spot { x: 11, y: 12 })
+  expect [rim, dark].all(spot => is_bare(game, spot) and water_depth(game, spot) > 0.0)
+  lit = signs_in_256(game, rim)
+  expect lit != signs_in_256(game, dark)
+  game.toggle_hood()
+  expect lit != signs_in_256(game, rim)
+}
+
+test "in 256 colors, no lit floor looks like floor that's out of the light, as the water rises" {
+  game = after_running(1, :down, Spot { x: 2, y: 12 }, each(50s, 30s, 10s))
+  (patches, light) = (shown(game, :ansi256), game.light())
+  var of_lit = Set<(tui.Color, Bool)>(), of_far = Set<(tui.Color, Bool)>()
+  for spot in game.cellar.tiles.spots().filter(spot => is_bare(game, spot)) {
+    signs = light_signs(patches[spot.y][spot.x], :ansi256)
+    if light.is_lit(spot) { of_lit.add(signs) }
+    if spot.distance_to(game.player) >= 7.0 { of_far.add(signs) }
+  }
+
+  expect of_lit.size > 0 and of_far.size > 0 and not of_lit.has_any(of_far)
+}
+
+test "in 256 colors, a flooded gate at the rim of the light shows it, and is still open and marked" {
+  var game = after_running(6, :right, Spot { x: 12, y: 8 }, each(45s, 30s, 15s))
+  middle = Spot { x: 17, y: 8 }
+  expect is_bare(game, middle) and [game.player, middle].all(spot => water_depth(game, spot) > 0.0)
+  column = shown(game, :ansi256).map(row => row[middle.x].glyph)
+  expect column[middle.y].ends_with(":") and column[5] == "◆◆" and column[11] == "◆◆"
+  lit = signs_in_256(game, middle)
+  game.toggle_hood()
+  expect lit != signs_in_256(game, middle)
 }
 
 // Moments from a restless player's game in each cellar.
