@@ -31,6 +31,7 @@
     can see that one is being wound.
 15. G never takes the key from a blob that's big enough to carry it.
 16. In play, the hint names G exactly when G would get the key.
+17. On any terminal, wet or dry, I can tell lit floor from floor that gets no light.
 
 ## Other rules that a player would notice
 - Unless a gate cuts it, the slime only splits in the light: on a grate, against a wall or a grate,

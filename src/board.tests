@@ -212,6 +212,36 @@ test "on any terminal, no other piece ever looks like the key's blob" {
   expect kinds.size == 8
 }
 
+test "on any terminal, lit floor never looks like floor with no light, however high the water is" {
+  set_time_limit(120s)
+  number = each(1..=8)
+  var game = Game.new(levels[number - 1], number), player = Fidget.new(number)
+  var was_lit = Map<(ColorSupport, tui.Color, Bool), Bool>(), kinds = Set<(Bool, Bool)>()
+  while game.outcome is :undecided {
+    player.act(edit game)
+    game.tick()
+    if game.ticks_left % 25 != 0 { continue }
+
+    // The faint edge of the light may look like either.
+    light = game.light()
+    spots = game.cellar.tiles.spots()
+      .filter(spot => { is_bare(game, spot) and not (0.0 < light.glare(spot) < 0.15) })
+
+    for palette in ColorSupport.all {
+      patches = shown(game, palette)
+      for spot in spots {
+        (shade, has_dot) = light_signs(patches[spot.y][spot.x], palette)
+        is_lit = light.glare(spot) > 0.0
+        expect was_lit.get_or_insert((palette, shade, has_dot), is_lit) == is_lit
+        kinds.add((is_lit, water_depth(game, spot) > 0.0))
+      }
+    }
+  }
+
+  // The floor was seen lit and unlit, wet and dry.
+  expect kinds.size == 4
+}
+
 test "where shades can't show the light, a dot marks the lit bare floor and nothing else" {
   set_time_limit(120s)
   palette = each(ColorSupport.plain, :no_color, :ansi16)
@@ -219,11 +249,9 @@ test "where shades can't show the light, a dot marks the lit bare floor and noth
   for game in moments() {
     (patches, light) = (shown(game, palette), game.light())
     for spot in game.cellar.tiles.spots() {
-      is_covered = game.slime.has(spot) or game.player == spot or game.key.spot() == spot
-      is_bare = game.cellar.tile(spot) is :floor and not is_covered and not game.is_shut(spot)
       is_lit = light.glare(spot) >= 0.15
-      expect patches[spot.y][spot.x].glyph.contains("·") == (is_bare and is_lit)
-      if is_bare { kinds.add((is_lit, water_depth(game, spot) > 0.0)) }
+      expect patches[spot.y][spot.x].glyph.contains("·") == (is_bare(game, spot) and is_lit)
+      if is_bare(game, spot) { kinds.add((is_lit, water_depth(game, spot) > 0.0)) }
     }
   }
 
