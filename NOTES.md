@@ -42,8 +42,8 @@
   faintest edge of the light doesn't count.
 - On their way to merge, pieces go around a hooded player, and let go of any post that they've ringed.
   They needn't look for a way around the light, so they may wait at its edge.
-- With 16 colors or none, each spot of bare floor or open gate that's lit has a `·`, wet or dry, and
-  nothing else has one. With more colors, only its shade shows the light.
+- With 256 colors, 16 or none, each spot of bare floor or open gate that's lit has a `·`, wet or dry,
+  and nothing else has one. In true color, only its shade shows the light.
 - Walls block the light, and a grate halves it.
 - The slime blocks the player's way, and does no other harm.
 - The key drifts from cell to cell, and leans away from the light and toward the thick of its blob.

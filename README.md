@@ -19,7 +19,7 @@ It needs a terminal of 80 by 24, and looks best in true color.
 | Y, N | Answer yes or no. Enter, P and Esc say no too |
 | Enter | Go on |
 
-You're `@*`, the key is `o╖`, a grate is `╫╫` and the door is `[]`. The blob with the key is the bright green one, made of `▒▒`, and the other pieces are `░░`. With 16 colors or none, a `·` marks the lit floor, where pieces can't join. The key drops when its gauge shrinks to the `│`.
+You're `@*`, the key is `o╖`, a grate is `╫╫` and the door is `[]`. The blob with the key is the bright green one, made of `▒▒`, and the other pieces are `░░`. Without true color, a `·` marks the lit floor, where pieces can't join. The key drops when its gauge shrinks to the `│`.
 
 ## The boathook
 In every cellar, G drags a dropped key into your hand at once, from up to 3 spots away in a straight line. It gets the key off a grate or from under a piece that's too small to lift it, past any slime or grate in between, and with the lantern hooded. A wall, the door or a shut gate in the way stops it. The hint tells you when the key is in reach. Casting costs no time and no step, and a miss does nothing, so you can hold G.
@@ -90,7 +90,7 @@ A tick is a tenth of a second of play.
 - That the pieces which that bot scatters merge within six seconds in the dark with the gates open, wherever the key is. Slime that's strewn at random merges within ten, and has a dropped key within twenty. With any gates dropped, each piece takes an open way to another, or else to the key, within twenty.
 - That the screen is honest. In play, the slime that's drawn is counted, and its blobs are worked out from the screen alone. They have to match the numbers, the bright blob, and whether the key has dropped.
 - That no other piece looks like the key's blob, and that open, shut, winding and marked gates look like nothing else, in true color, 256 colors, 16 or none.
-- That with 16 colors or none, the light's mark is on the lit bare floor and open gates, and nowhere else.
+- That on any terminal, however high the water is, lit floor and open gates never look like those that get no light. With 256 colors, 16 or none, the light's mark is on the lit bare floor and open gates, and nowhere else.
 - That the slime takes another course in each run, and at each try.
 - The rest of the drawing, and of what each key does.
 - That you can get at every spot where the key could drop, and can wind any gate from beside it. With every gate dropped, a bot still gets to the door.

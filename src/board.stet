@@ -6,7 +6,7 @@ import ./game { Game }
 import ./gate { Gate }
 import ./grid { Spot }
 import ./light { Light }
-import ./paint { Rgb, has_color, has_shades, rgb }
+import ./paint { Rgb, has_color, has_faint_shades, has_shades, rgb }
 
 // Two columns make a spot about square.
 pub const columns_per_spot = 2
@@ -22,7 +22,7 @@ pub const winding_gate_glyph = "^^"
 // The gate in reach is marked on its posts, where the slime can't cover the mark.
 pub const marked_post_glyph = "◆◆"
 
-// This marks the lit floor where shades can't, so nothing else may be drawn with it.
+// This marks the lit floor where shades can't show all of it, so nothing else may be drawn with it.
 const light_mark = "·"
 
 // The water and the light are vivid, since a terminal with 256 colors would round them to gray.
@@ -128,7 +128,7 @@ fn gate_looks(game: Game, light: Light, palette: ColorSupport) -> Map<Spot, Look
   for index, gate in game.gates.all {
     for spot in gate.spots {
       looks[spot] = Look {
-        glyph: gate_glyph(game, gate, spot, light.is_lit(spot) and not has_shades(palette)),
+        glyph: gate_glyph(game, gate, spot, light.is_lit(spot) and not has_faint_shades(palette)),
         ink: if marked == index { beacon } else { white },
         paper: scenery_look(game, light, spot, palette).paper,
       }
@@ -155,7 +155,7 @@ fn scenery_look(game: Game, light: Light, spot: Spot, palette: ColorSupport) -> 
   depth = water_depth(game, spot)
   ground = if depth > 0.0 { shallows.mix(depths, depth) } else { flagstone }
   unlit = match game.cellar.tile(spot) {
-    :floor if light.is_lit(spot) and not has_shades(palette) => {
+    :floor if light.is_lit(spot) and not has_faint_shades(palette) => {
       beside = if depth > 0.0 and ripple(game, spot).contains("~") { "~" } else { " " }
       Look { glyph: "{light_mark}{beside}", ink: white, paper: ground }
     }

@@ -51,6 +51,25 @@ test "the water is drawn in blue, from the bottom up" {
   expect paper_at(game, 0, 1) == flagstone and bottom.blue / 4 > bottom.red
 }
 
+test "in 256 colors, flooded floor is blue in the dark, and keeps its ripples under the dots" {
+  var game = game_of("#########\n#########\n@......#K"), has_rippled = false
+  for _ in 0..50 { game.tick() }
+  while game.outcome is :undecided {
+    var hooded = copy game
+    hooded.toggle_hood()
+    (lit, dark) = (shown(game, :ansi256)[2], shown(hooded, :ansi256)[2])
+    for x in 1..=5 {
+      expect dark[x].style.background is :numbered(17 | 18 | 24)  // These are all blue.
+      expect lit[x].glyph == if dark[x].glyph.contains("~") { "·~" } else { "· " }
+      if lit[x].glyph == "·~" { has_rippled = true }
+    }
+
+    game.tick()
+  }
+
+  expect has_rippled
+}
+
 test "the lantern's light is drawn fading along the floor, and not at all once it's hooded" {
   var game = game_of("@.......#K\n##########\n##########")
   reds = List.filled_by(7, i => paper_at(game, i + 1, 0).red)
@@ -242,9 +261,9 @@ test "on any terminal, lit floor never looks like floor with no light, however h
   expect kinds.size == 4
 }
 
-test "where shades can't show the light, a dot marks the lit bare floor and nothing else" {
+test "without true color, a dot marks the lit bare floor and nothing else" {
   set_time_limit(120s)
-  palette = each(ColorSupport.plain, :no_color, :ansi16)
+  palette = each(ColorSupport.plain, :no_color, :ansi16, :ansi256)
   var kinds = Set<(Bool, Bool)>()
   for game in moments() {
     (patches, light) = (shown(game, palette), game.light())

@@ -111,10 +111,10 @@ test "with NO_COLOR, the floor above the player is marked as lit until the lante
   expect screen.contains("·") == not is_hooded and rows[row].ends_with("  []")
 }
 
-test "the light's mark is drawn in 16 colors too, and not where there are shades to show it" {
+test "the light's mark is drawn in 16 and 256 colors too, and not in true color" {
   run_as_written()
   (term, color_term, is_marked) =
-    each(("xterm", "", true), ("xterm-256color", "", false), ("xterm", "truecolor", false))
+    each(("xterm", "", true), ("xterm-256color", "", true), ("xterm", "truecolor", false))
   Env.vars["TERM"] = term
   if not color_term.is_empty() { Env.vars["COLORTERM"] = color_term }
   Stdin.after(1s, "\r")

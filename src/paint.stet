@@ -7,6 +7,9 @@ pub fn has_color(palette: ColorSupport) -> Bool { palette is :ansi16 | :ansi256 
 // With fewer colors, a mix is either lost or rounded to another hue.
 pub fn has_shades(palette: ColorSupport) -> Bool { palette is :ansi256 | :true_color }
 
+// With 256 colors, a faint mix may be rounded back to the color that it began as.
+pub fn has_faint_shades(palette: ColorSupport) -> Bool { palette is :true_color }
+
 pub data Rgb { red: u8, green: u8, blue: u8 }
 
 // From a number such as 0xffb450.
