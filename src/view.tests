@@ -511,6 +511,96 @@ test "in every cellar, a player who holds G gets the key just when the hint says
   }
 }
 
+const run_hint = "Run to the door!"
+const blocked_hint = "Slime in the way? Hood the lantern with Space, or go around it."
+
+// The line above the line of keys.
+fn hint_in(text: Str) -> Text {
+  lines = text.lines()
+  keys = lines.find_where(line => line.contains("P pause")) else panic("no keys in {text}")
+  "{lines[keys - 1].trim()}"
+}
+
+// The slime is in niches off a passage, and won't come out toward the lantern.
+const niches = """
+  ###K####
+  #@.....D
+  ####s###
+  """
+
+// The player has hooked the key, and just stepped up to the first niche, at a tick.
+fn Screen.by_a_niche() -> Screen {
+  var screen = Screen.with_key(niches, 1, 0)
+  screen.session.resize((78, 24))
+  _ = screen.type_keys("gd")
+  expect hint_in(screen.type_at_once("d")) == run_hint
+  screen
+}
+
+// Presses the keys at each tick for this long, in which the hint must only say to run.
+fn Screen.is_told_to_run(edit self, keys: Str, time: Duration) -> Bool {
+  for _ in 0..time.ms() / tick_time.ms() {
+    if hint_in(@type_keys(keys)) != run_hint { return false }
+  }
+
+  true
+}
+
+test "after a second of pressing against slime with the key, the hint says what to do" {
+  var screen = Screen.by_a_niche()
+  expect screen.is_told_to_run("w", 900ms)
+  expect hint_in(screen.type_keys("w")) == blocked_hint
+}
+
+test "that hint goes while the lantern is hooded, and for a second after a step" {
+  var screen = Screen.by_a_niche()
+  expect hint_in(screen.wait(1s)) == blocked_hint
+  expect hint_in(screen.type_at_once(" ")) == run_hint
+  expect hint_in(screen.type_at_once(" ")) == blocked_hint
+  expect hint_in(screen.type_at_once("d")) == run_hint and screen.is_told_to_run("", 900ms)
+  expect hint_in(screen.type_keys("")) == blocked_hint
+}
+
+test "time under a card doesn't count toward that hint" {
+  var screen = Screen.by_a_niche()
+  expect screen.is_told_to_run("w", 500ms)
+  _ = screen.type_at_once(each("p", "q", "r"))
+  expect not screen.wait(5s).contains(blocked_hint)
+  expect hint_in(screen.type_at_once("\r")) == run_hint and screen.is_told_to_run("w", 400ms)
+  screen.session.advance(99ms)
+  expect hint_in(screen.frame().text()) == run_hint
+  screen.session.advance(1ms)
+  expect hint_in(screen.frame().text()) == blocked_hint
+}
+
+test "slime at a corner isn't in the way" {
+  var screen = Screen.with_key("###K\n#.@#\n####", -1, 0)
+  expect screen.is_told_to_run("g", 3s)
+}
+
+test "without the key, slime beside the player doesn't change the hint, until it's hooked" {
+  var screen = Screen.with_key("####K##\nD...@..\n#######", 2, 0)
+  for _ in 0..30 { expect hint_in(screen.type_keys("")) == hook_hint }
+  expect hint_in(screen.type_at_once("g")) == blocked_hint
+}
+
+test "a player who does as the hint says gets past a cell that plugs the way in cellar 5" {
+  set_time_limit(120s)
+  var screen = Screen.new(5, each(1150, 1185)), text = screen.type_keys("\r"), was_told = false
+  while screen.app.phase is not :over {
+    if hint_in(text) == blocked_hint {
+      was_told = true
+      _ = screen.type_at_once(" ")
+      _ = screen.wait(1s)
+      _ = screen.type_at_once(" ")
+    }
+
+    text = screen.take_bots_turn()
+  }
+
+  expect text.contains("THE DOOR SWINGS OPEN") and was_told
+}
+
 test "the line of keys names G within 78 columns, and G doesn't start the clock" {
   (number, keys) = each(
     (1, "Arrows or WASD run   Space lantern hood   G boathook   P pause   Q quit"),
