@@ -32,6 +32,9 @@
 15. G never takes the key from a blob that's big enough to carry it.
 16. In play, the hint names G exactly when G would get the key.
 17. On any terminal, wet or dry, I can tell lit floor from floor that gets no light.
+18. The hint is "Slime in the way? Hood the lantern with Space, or go around it." exactly when I'm in
+    play with the key in my hand and the lantern open, I've been on the same spot for a second of play
+    or more, and slime touches that spot along an edge.
 
 ## Other rules that a player would notice
 - Unless a gate cuts it, the slime only splits in the light: on a grate, against a wall or a grate,

@@ -211,6 +211,8 @@ pub fn with_key_at(take game: Game, key_spot: Spot) -> Game {
   game
 }
 
+pub fn with_key_in_hand(take game: Game) -> Game { Game { ..game, key: :held } }
+
 test "a dropped key's spot in a gate waits, and lets no slime in, until the key is snatched" {
   var game = game_of("..#.....\n..|.ss..\n.@|.sK..\n..|.ss..\n..#.....", seed: each(0..5))
   game.lay_out(game.slime.cells.keys(), spot(2, 2))
@@ -417,7 +419,7 @@ test "a player who has drowned can't hook the key" {
 type Move = walk(Direction) | hood | wait
 
 // A cramped cellar of 7 by 7, with a random mix of walls, grates and slime.
-fn jumble(seed: Int) -> Text {
+pub fn jumble(seed: Int) -> Text {
   var rng = random.new(seed)
   var marks = List.filled_by(46, _ => ".....ssss=#".bytes[rng.below(11)])
   marks.extend("@KD")

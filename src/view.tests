@@ -1,7 +1,8 @@
 // A Session runs the view with no terminal.
+import random
 import ./app { CellarNumber, Phase, app_with }
 import ./bot { Fidget, Gatekeeper, Turn }
-import ./game { Game, with_key_at }
+import ./game { Game, jumble, with_key_at, with_key_in_hand }
 import ./gate { GateState }
 import ./grid { Spot }
 import ./levels { Level, levels }
@@ -582,6 +583,51 @@ test "without the key, slime beside the player doesn't change the hint, until it
   var screen = Screen.with_key("####K##\nD...@..\n#######", 2, 0)
   for _ in 0..30 { expect hint_in(screen.type_keys("")) == hook_hint }
   expect hint_in(screen.type_at_once("g")) == blocked_hint
+}
+
+// A jumbled little cellar, in which the player may begin with the key.
+fn Screen.in_a_jumble(seed: Int) -> Screen {
+  game = Game.new(Level { ..levels[0], picture: jumble(seed) }, seed)
+  start = if seed % 2 == 0 { with_key_in_hand(game) } else { game }
+  Screen { ..Screen.new(), app: app_with(start, :ready) }
+}
+
+test "whatever is pressed, the hint tells of slime in the way exactly when the player is held up" {
+  set_time_limit(120s)
+  var kinds = Set<[Bool; 5]>()
+  for seed in 0..60 {
+    var screen = Screen.in_a_jumble(seed), rng = random.new(seed), stood = 0s
+    for _ in 0..300 {
+      (spot, was_playing) = (screen.app.game.player, screen.app.phase is :playing)
+      is_tick = rng.chance(0.7)
+      keys = ["w", "a", "s", "d", "wd", "sa", " ", " ", "g", "p", "r", "\r", "\r", "\r"]
+      text = if is_tick {
+        screen.type_keys("")
+      } else {
+        screen.type_at_once(keys[rng.below(keys.size)])
+      }
+
+      game = screen.app.game
+      if is_tick and was_playing { stood += 100ms }
+      if game.player != spot or screen.app.phase is :ready { stood = 0s }
+
+      is_touched = game.slime.cells.any(cell => cell.distance_to(game.player) == 1.0)
+      is_running = screen.app.phase is :playing and game.key is :held
+      is_held_up = is_running and not game.is_hooded and stood >= 1s and is_touched
+      expect text.contains(blocked_hint) == is_held_up
+      expect text.contains(run_hint) == (is_running and not is_held_up)
+      kinds.add([
+        screen.app.phase is :playing,
+        game.key is :held,
+        game.is_hooded,
+        stood >= 1s,
+        is_touched,
+      ])
+    }
+  }
+
+  // Each of the five conditions was seen with every mix of the others.
+  expect kinds.size == 32
 }
 
 test "a player who does as the hint says gets past a cell that plugs the way in cellar 5" {
