@@ -49,6 +49,9 @@
   and nothing else has one. In true color, only its shade shows the light.
 - Walls block the light, and a grate halves it.
 - The slime blocks the player's way, and does no other harm.
+- The second on one spot that rule 18 asks for is ten ticks of the water's clock, so after a step
+  between two ticks it's up to a tenth short. It runs with the lantern hooded too, and before the
+  player has the key. Slime on a grate counts as slime in the way.
 - The key drifts from cell to cell, and leans away from the light and toward the thick of its blob.
 - No other piece has a color of the key's blob, lit or not, on a grate or not. With no color, none
   has one of its glyphs. Once the key has dropped, no piece is drawn as the key's blob.

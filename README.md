@@ -21,6 +21,8 @@ It needs a terminal of 80 by 24, and looks best in true color.
 
 You're `@*`, the key is `o╖`, a grate is `╫╫` and the door is `[]`. The blob with the key is the bright green one, made of `▒▒`, and the other pieces are `░░`. Without true color, a `·` marks the lit floor, where pieces can't join. The key drops when its gauge shrinks to the `│`.
 
+A piece that has nowhere to flee from your light can block your way to the door. If you have the key and an open lantern, and have been on one spot for a second of play with slime right beside you (not just at a corner), the hint says "Slime in the way? Hood the lantern with Space, or go around it." In the dark, the piece can join the others and move off.
+
 ## The boathook
 In every cellar, G drags a dropped key into your hand at once, from up to 3 spots away in a straight line. It gets the key off a grate or from under a piece that's too small to lift it, past any slime or grate in between, and with the lantern hooded. A wall, the door or a shut gate in the way stops it. The hint tells you when the key is in reach. Casting costs no time and no step, and a miss does nothing, so you can hold G.
 

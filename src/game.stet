@@ -21,6 +21,8 @@ pub type Game {
   pub readonly key: DoorKey,
   pub readonly carry_size: CarrySize,
   pub readonly player: Spot,
+  // How many ticks have passed since the player came to that spot.
+  pub readonly ticks_on_spot: Size = 0,
   pub readonly is_hooded: Bool = false,
   pub readonly flood_ticks: Size,
   pub readonly ticks_left: Size,
@@ -113,7 +115,14 @@ fn Game.is_vacant(self, spot: Spot) -> Bool {
 // Walking at a dropped key snatches it, even from a grate or a puddle.
 pub fn Game.walk(edit self, direction: Direction) {
   claim @player == old @player or touches(old @player, @player)
-  claim identical(self, Game { ..old self, player: @player, key: @key, outcome: @outcome })
+  claim identical(self, Game {
+    ..old self,
+    player: @player,
+    ticks_on_spot: @ticks_on_spot,
+    key: @key,
+    outcome: @outcome,
+  })
+
   claim if old @outcome is :undecided {
     ahead = (old @player).step(direction)
     is_clear =
@@ -130,7 +139,7 @@ pub fn Game.walk(edit self, direction: Direction) {
   can_enter = @cellar.tile(target).admits_player and not @slime.has(target) and not @is_shut(target)
   if @key == :dropped(target) { @key = :held }
   if @key is :held and @cellar.tile(target) is :door { @outcome = :escaped }
-  if can_enter { @player = target }
+  if can_enter { (@player, @ticks_on_spot) = (target, 0) }
 }
 
 // Whether casting the boathook would get the key.
@@ -217,6 +226,7 @@ pub fn Game.tick(edit self) {
   if @outcome is not :undecided { return }
   @move_slime()
   @gates.tick()
+  @ticks_on_spot += 1
   @ticks_left -= 1
   if @ticks_left == 0 { @outcome = :drowned }
 }

@@ -13,6 +13,9 @@ const faint = Style { dim: true }
 const gauge_width = 16
 const hurry_time = 15s
 
+// A second of play, after which a player who hasn't moved may be stuck.
+const stuck_ticks = 10
+
 fn has_gates(game: Game) -> Bool { not game.gates.all.is_empty() }
 
 // Gates have two lines of their own, above the hint and the keys.
@@ -128,6 +131,13 @@ fn gate_status(game: Game) -> Text {
   }
 }
 
+// Slime can't join other slime in the light, so a piece may have nowhere to flee from the player.
+fn is_held_up(game: Game) -> Bool {
+  not game.is_hooded
+    and game.ticks_on_spot >= stuck_ticks
+    and not game.slime.neighbors(game.player).is_empty()
+}
+
 fn hint(app: App) -> Str {
   // It names G exactly when G would get the key.
   claim result.has('G') == (app.phase is :playing and app.game.can_hook())
@@ -135,6 +145,8 @@ fn hint(app: App) -> Str {
   if app.phase is :ready { return "The water starts to rise at your first step." }
   if app.phase is not :playing { return "" }
   match app.game.key {
+    :held if is_held_up(app.game) =>
+      "Slime in the way? Hood the lantern with Space, or go around it."
     :held => "Run to the door!"
     :dropped(_) if app.game.can_hook() => "The key is in reach! Hook it with G!"
     :dropped(_) => "The key has dropped! Snatch it!"

@@ -522,15 +522,15 @@ fn hint_in(text: Str) -> Text {
   "{lines[keys - 1].trim()}"
 }
 
-// The slime is in niches off a passage, and won't come out toward the lantern.
+// Neither piece can leave its niche, since it would join the other in the light.
 const niches = """
-  ###K####
+  ###Ks###
   #@.....D
-  ####s###
+  ###ss###
   """
 
-// The player has hooked the key, and just stepped up to the first niche, at a tick.
-fn Screen.by_a_niche() -> Screen {
+// The player has hooked the key, and just stepped between the niches, at a tick.
+fn Screen.between_niches() -> Screen {
   var screen = Screen.with_key(niches, 1, 0)
   screen.session.resize((78, 24))
   _ = screen.type_keys("gd")
@@ -548,13 +548,13 @@ fn Screen.is_told_to_run(edit self, keys: Str, time: Duration) -> Bool {
 }
 
 test "after a second of pressing against slime with the key, the hint says what to do" {
-  var screen = Screen.by_a_niche()
+  var screen = Screen.between_niches()
   expect screen.is_told_to_run("w", 900ms)
   expect hint_in(screen.type_keys("w")) == blocked_hint
 }
 
 test "that hint goes while the lantern is hooded, and for a second after a step" {
-  var screen = Screen.by_a_niche()
+  var screen = Screen.between_niches()
   expect hint_in(screen.wait(1s)) == blocked_hint
   expect hint_in(screen.type_at_once(" ")) == run_hint
   expect hint_in(screen.type_at_once(" ")) == blocked_hint
@@ -563,7 +563,7 @@ test "that hint goes while the lantern is hooded, and for a second after a step"
 }
 
 test "time under a card doesn't count toward that hint" {
-  var screen = Screen.by_a_niche()
+  var screen = Screen.between_niches()
   expect screen.is_told_to_run("w", 500ms)
   _ = screen.type_at_once(each("p", "q", "r"))
   expect not screen.wait(5s).contains(blocked_hint)
