@@ -71,6 +71,7 @@ A tick is a tenth of a second of play.
 - Each try has its cellar's carrying size and time. You escape exactly when you run into the door with the key, and drown exactly when the time runs out. Hooding the lantern costs no time and moves nothing, and within a try only Space hoods or opens it. That it darkens the cellar is only tested.
 - There's an ending's card exactly when you've escaped or drowned, and it's the right one. It stays until you press Enter, or R for the same cellar, or quit. Only an escape leads to another cellar.
 - You take at most one step in a tick. The first one that you ask for is taken at once: onto free floor, to snatch a dropped key or to open the door. That a second one waits for the next tick, and that each key steers the right way, are only tested.
+- In play with the key, the hint tells of slime in the way exactly when your lantern is open, you've been on one spot for ten ticks or more, and slime touches that spot along an edge. Otherwise it tells you to run, and at no other time does it say either. Those ticks pass only as the water's do, and start again only when you move or a try begins.
 - Nothing but a step starts play, and the water waits for it.
 - A paused game doesn't change. There, keys can only resume or ask a question, and no step is saved up.
 - In a cellar Q only asks, and so does R once you've taken a step. The card has that question, and nothing in the cellar changes until you answer. Y does what was asked, a no goes back to the same game, and without a question Y and N do nothing.
@@ -93,6 +94,7 @@ A tick is a tenth of a second of play.
 - That the screen is honest. In play, the slime that's drawn is counted, and its blobs are worked out from the screen alone. They have to match the numbers, the bright blob, and whether the key has dropped.
 - That no other piece looks like the key's blob, and that open, shut, winding and marked gates look like nothing else, in true color, 256 colors, 16 or none.
 - That on any terminal, however high the water is, lit floor and open gates never look like those that get no light. With 256 colors, 16 or none, the light's mark is on the lit bare floor and open gates, and nowhere else.
+- That hooding the lantern, as the hint says, gets a bot past the cell that plugs its way in two tries at cellar 5.
 - That the slime takes another course in each run, and at each try.
 - The rest of the drawing, and of what each key does.
 - That you can get at every spot where the key could drop, and can wind any gate from beside it. With every gate dropped, a bot still gets to the door.

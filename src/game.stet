@@ -66,6 +66,12 @@ pub type Game {
       and if old @outcome is not :undecided { @outcome == old @outcome }
   }
 
+  // The time on a spot runs with the water's, and starts again only when the player moves.
+  claim every method {
+    passed = old @ticks_left - @ticks_left
+    @ticks_on_spot == if @player == old @player { old @ticks_on_spot + passed } else { 0 }
+  }
+
   // Nothing gets into a shut spot of a gate.
   claim every method {
     every spot: Spot {
@@ -78,7 +84,7 @@ pub fn Game.new(level: Level, seed: Int) -> Game {
 
   // The player has all of the level's time, to the last whole tick.
   claim 0s <= level.flood_time - result.time_left() < tick_time
-  claim result.ticks_left == result.flood_ticks
+  claim result.ticks_left == result.flood_ticks and result.ticks_on_spot == 0
 
   claim result.outcome is :undecided and result.key is not :held and not result.is_hooded
   claim every gate in result.gates.all { gate.state is :open }

@@ -4,6 +4,7 @@ import ./app { App }
 import ./board { marked_post_glyph, open_gate_glyph }
 import ./game { Game, tick_time }
 import ./gate
+import ./grid { touches }
 import ./levels { levels }
 
 pub const width = 78
@@ -141,6 +142,16 @@ fn is_held_up(game: Game) -> Bool {
 fn hint(app: App) -> Str {
   // It names G exactly when G would get the key.
   claim result.has('G') == (app.phase is :playing and app.game.can_hook())
+
+  // A player with the key is told of slime in the way exactly when it holds them up, or else to
+  // run.
+  spec is_running = app.phase is :playing and app.game.key is :held
+  spec is_blocked = not app.game.is_hooded
+    and tick_time * app.game.ticks_on_spot >= 1s
+    and any cell in app.game.slime.cells { touches(app.game.player, cell) }
+  claim (result == "Slime in the way? Hood the lantern with Space, or go around it.")
+    == (is_running and is_blocked)
+  claim (result == "Run to the door!") == (is_running and not is_blocked)
 
   if app.phase is :ready { return "The water starts to rise at your first step." }
   if app.phase is not :playing { return "" }
