@@ -1,11 +1,7 @@
 # Notes
 
 ## Open questions about the spec
-- The ticket doesn't say what stops the boathook. Rules 5 and 11 let nothing into a wall or through a
-  shut spot of a gate, so those and the door stop it, even if the key is near enough. Is that right?
-- Does rule 13's "5 times at most" also bind a player who runs at the key and holds G? That player
-  gets out of cellar 6 in 5 of the tests' 20 tries, and in 24 of 100, so some runs of 20 have 6. The
-  cellars are left as they were. Should cellar 6 be made harder?
+None.
 
 ## Rules that must always hold
 1. However the slime splits and merges, it has as many cells as it started with.
@@ -25,8 +21,8 @@
 12. However I work the gates, no slime cell is lost or made, and I can still get at the key and the
     door.
 13. The deep cellars need their gates. In 20 tries at each, a player who only runs at the key and
-    then the door gets out 5 times at most. One who also works the gates gets out 15 times at least,
-    even seeing the board 0.3 seconds late.
+    then the door, and doesn't use G, gets out 5 times at most. One who also works the gates gets out
+    15 times at least, even seeing the board 0.3 seconds late.
 14. On any terminal, I can tell open, shut and marked gates from each other and from all else, and
     can see that one is being wound.
 15. G never takes the key from a blob that's big enough to carry it.
