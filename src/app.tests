@@ -1,14 +1,15 @@
-import ./bot { Gatekeeper }
 import ./grid { Spot }
+import ./helpers/bot { Gatekeeper }
+
+// Only this file may reach into an App, so this sets one up for the other files' tests. It puts a
+// game in the first cellar's place, so that must have that cellar's carrying size and time.
+pub fn app_with(game: Game, phase: Phase) -> App { App { ..App.new(1, 1), game, phase } }
 
 fn ready_app(number: CellarNumber = 1) -> App {
   var app = App.new(number, 1)
   app.go_on()
   app
 }
-
-// Puts a game in the first cellar's place, so it must have that cellar's carrying size and time.
-pub fn app_with(game: Game, phase: Phase) -> App { App { ..App.new(1, 1), game, phase } }
 
 fn App.play_to_end(edit self) {
   var player = Gatekeeper.new()

@@ -1,11 +1,11 @@
-import ./bot { Fidget }
 import ./grid { Direction }
-import ./levels { Level, levels }
-import ./onlooker { Patch }
+import ./helpers/bot { Fidget }
+import ./helpers/onlooker { Patch }
+import ./helpers/samples { game_of }
+import ./levels { levels }
 
-fn game_of(picture: Str) -> Game {
-  Game.new(Level { name: "Test", carry_size: 3, flood_time: 10s, picture }, 1)
-}
+// A small cellar that floods in ten seconds. The ripples in these tests' drawings go by that clock.
+fn flooding(picture: Str) -> Game { game_of(picture, flood_time: 10s) }
 
 fn frame_of(game: Game, palette: ColorSupport = :true_color) -> Frame {
   var frame = Frame.new((game.cellar.tiles.width * columns_per_spot, game.cellar.tiles.height))
@@ -28,15 +28,17 @@ fn paper_at(game: Game, x: Int, y: Int) -> Rgb {
 }
 
 test "the key's blob differs from the others without color, and each blob has a face" {
-  expect drawing(game_of("D@#Kss=.sss")).trim() == "[]@*┴┬o╖••▒▒╫╫  ░░••░░"
+  expect drawing(flooding("D@#Kss=.sss")).trim() == "[]@*┴┬o╖••▒▒╫╫  ░░••░░"
 }
 
-test "a blob winces in the light" { expect drawing(game_of("@.Kss")).trim() == "@*  o╖><▒▒" }
+test "a blob winces in the light" { expect drawing(flooding("@.Kss")).trim() == "@*  o╖><▒▒" }
 
-test "a dropped key shows through a puddle" { expect drawing(game_of("@#Ks")).trim() == "@*┴┬o╖••" }
+test "a dropped key shows through a puddle" {
+  expect drawing(flooding("@#Ks")).trim() == "@*┴┬o╖••"
+}
 
 test "the floor starts dry, and is all under water at the end" {
-  var game = game_of("#######\n#.....#\n#.@.#K#\n#.....#\n#.....#\n#######")
+  var game = flooding("#######\n#.....#\n#.@.#K#\n#.....#\n#.....#\n#######")
   floor = game.cellar.tiles.spots().filter(spot => game.cellar.tile(spot) is :floor)
   expect floor.all(spot => water_depth(game, spot) <= 0.0)
   while game.outcome is :undecided { game.tick() }
@@ -44,7 +46,7 @@ test "the floor starts dry, and is all under water at the end" {
 }
 
 test "the water is drawn in blue, from the bottom up" {
-  var game = game_of("@#K\n.##\n.##\n.##\n.##\n.##\n.##")
+  var game = flooding("@#K\n.##\n.##\n.##\n.##\n.##\n.##")
   game.toggle_hood()
   for _ in 0..50 { game.tick() }
   bottom = paper_at(game, 0, 6)
@@ -52,7 +54,7 @@ test "the water is drawn in blue, from the bottom up" {
 }
 
 test "in 256 colors, flooded floor is blue in the dark, and keeps its ripples under the dots" {
-  var game = game_of("#########\n#########\n@......#K"), has_rippled = false
+  var game = flooding("#########\n#########\n@......#K"), has_rippled = false
   for _ in 0..50 { game.tick() }
   while game.outcome is :undecided {
     var hooded = copy game
@@ -71,7 +73,7 @@ test "in 256 colors, flooded floor is blue in the dark, and keeps its ripples un
 }
 
 test "the lantern's light is drawn fading along the floor, and not at all once it's hooded" {
-  var game = game_of("@.......#K\n##########\n##########")
+  var game = flooding("@.......#K\n##########\n##########")
   reds = List.filled_by(7, i => paper_at(game, i + 1, 0).red)
   for i in 1..7 { expect reds[i] < reds[i - 1] }
   game.toggle_hood()
@@ -79,21 +81,21 @@ test "the lantern's light is drawn fading along the floor, and not at all once i
 }
 
 test "in 16 colors, a partly lit piece has none of the colors of the key's partly lit blob" {
-  row = shown(game_of("sssssssK@ssssssss"), :ansi16)[0].map(patch => patch.style.background)
+  row = shown(flooding("sssssssK@ssssssss"), :ansi16)[0].map(patch => patch.style.background)
   expect row[9..].all(color => not row[..8].has(color))
 }
 
 test "in 16 colors the key's blob is bright green, and the other pieces are cyan" {
-  row = shown(game_of("sssK@sss"), :ansi16)[0].map(patch => patch.style.background)
+  row = shown(flooding("sssK@sss"), :ansi16)[0].map(patch => patch.style.background)
   expect row[..3].all(color => color == :numbered(10)) and row[5..].all(color => color == :cyan)
 }
 
 test "with no color, the other pieces have faces of their own" {
-  expect frame_of(game_of("sss@Kss#sss"), :no_color).text().trim() == "░░»«░░@*o╖><▒▒┴┬░░°°░░"
+  expect frame_of(flooding("sss@Kss#sss"), :no_color).text().trim() == "░░»«░░@*o╖><▒▒┴┬░░°°░░"
 }
 
 test "a gate is marked, and can be dropped, from 7 spots away and not from 8" {
-  var game = game_of("K#......#\n##......|\n@.......|\n........|\n........#")
+  var game = flooding("K#......#\n##......|\n@.......|\n........|\n........#")
   game.drop_gate()
   expect drawing(game).count("::") == 3 and not drawing(game).contains("◆◆")
   game.walk(:right)
@@ -107,7 +109,7 @@ test "a gate is marked, and can be dropped, from 7 spots away and not from 8" {
 
 test "on any terminal a gate shows as open, shut or being wound, and only the nearest is marked" {
   palette = each(ColorSupport.all)
-  var game = game_of("@#---#---#K")
+  var game = flooding("@#---#---#K")
   row = shown(game, palette)[0].map(patch => patch.glyph).join("")
   expect row.starts_with("@*◆◆::::::◆◆::::::┴┬")
   game.drop_gate()
@@ -117,7 +119,7 @@ test "on any terminal a gate shows as open, shut or being wound, and only the ne
 }
 
 test "with no color, an open gate has the light's mark where it's lit, and a shut one doesn't" {
-  var game = game_of("#---#K\n..@..#")
+  var game = flooding("#---#K\n..@..#")
   expect frame_of(game, :no_color).text().starts_with("◆◆·:·:·:◆◆")
   game.drop_gate()
   expect frame_of(game, :no_color).text().starts_with("◆◆██████◆◆")

@@ -1,12 +1,21 @@
 import graph
-import ./bot { Fidget, Gatekeeper }
+import ./helpers/bot { Fidget, Gatekeeper }
+import ./helpers/samples { game_of, gated_jumble, jumble, spot, wait }
 import ./levels { levels }
 
-fn game_of(picture: Str, carry_size: CarrySize = 3, seed: Int = 1) -> Game {
-  Game.new(Level { name: "Test", carry_size, flood_time: 100s, picture }, seed)
+// Only this file may reach into a Game, so these set one up for the other files' tests.
+
+// Has the slime lie on these spots, with the key at that one. A picture can't put them in a gate.
+pub fn with_slime(take game: Game, cells: [Spot], key_spot: Spot) -> Game {
+  slime = Slime.new(cells)
+  Game { ..game, slime, key: settle(key_spot, slime, game.carry_size) }
 }
 
-fn spot(x: Int, y: Int) -> Spot { Spot { x, y } }
+pub fn with_key_at(game: Game, key_spot: Spot) -> Game {
+  with_slime(game, game.slime.cells.keys(), key_spot)
+}
+
+pub fn with_key_in_hand(take game: Game) -> Game { Game { ..game, key: :held } }
 
 test "the player walks on the floor, and is stopped by all else" {
   var game = game_of("K#.\n=@.\n.D.")
@@ -142,10 +151,6 @@ test "the water can't catch a player who has escaped" {
   expect game.outcome == :escaped and game.time_left() == 100s
 }
 
-fn Game.wait(edit self, time: Duration) {
-  for _ in 0..time.ms() / tick_time.ms() { @tick() }
-}
-
 // For each spot of the first gate, whether it's shut.
 fn Game.shut_spots(self) -> List<Bool> { @gates.all[0].spots.map(spot => @is_shut(spot)) }
 
@@ -161,10 +166,10 @@ test "a shut gate stops the player and the light, until two seconds after it's f
   var game = game_of(beside_a_gate)
   game.drop_gate()
   game.wind_gate()
-  game.wait(1s)
+  wait(edit game, 1s)
   game.drop_gate()
   game.wind_gate()
-  game.wait(900ms)
+  wait(edit game, 900ms)
   game.walk(:right)
   expect game.shut_spots() == [true, true, true] and game.player == spot(1, 2)
   expect game.light().glare(spot(3, 2)) == 0.0
@@ -193,29 +198,16 @@ test "the player's spot in a gate waits, and shuts when the player steps off" {
   game.walk(:right)
   game.drop_gate()
   expect game.shut_spots() == [true, false, true]
-  game.wait(1s)
+  wait(edit game, 1s)
   game.walk(each(Direction.up, :down))
   expect game.shut_spots() == [true, false, true] and game.player == spot(2, 2)
   game.walk(each(Direction.left, :right))
   expect game.shut_spots() == [true, true, true]
 }
 
-// Has the slime lie on these spots, with the key at that one. A picture can't put them in a gate.
-fn Game.lay_out(edit self, cells: [Spot], key_spot: Spot) {
-  slime = Slime.new(cells)
-  self = Game { ..self, slime, key: settle(key_spot, slime, @carry_size) }
-}
-
-pub fn with_key_at(take game: Game, key_spot: Spot) -> Game {
-  game.lay_out(game.slime.cells.keys(), key_spot)
-  game
-}
-
-pub fn with_key_in_hand(take game: Game) -> Game { Game { ..game, key: :held } }
-
 test "a dropped key's spot in a gate waits, and lets no slime in, until the key is snatched" {
   var game = game_of("..#.....\n..|.ss..\n.@|.sK..\n..|.ss..\n..#.....", seed: each(0..5))
-  game.lay_out(game.slime.cells.keys(), spot(2, 2))
+  game = with_key_at(game, spot(2, 2))
   game.toggle_hood()
   game.drop_gate()
   for _ in 0..100 {
@@ -243,10 +235,10 @@ test "pieces on either side of a shut gate stay apart, and merge once it's wound
   game.toggle_hood()
   game.walk(:right)
   game.drop_gate()
-  game.wait(20s)
+  wait(edit game, 20s)
   expect game.slime.blobs().map(blob => blob.size) == [9, 9]
   game.wind_gate()
-  game.wait(10s)
+  wait(edit game, 10s)
   expect game.slime.blobs().size == 1
 }
 
@@ -267,7 +259,7 @@ test "pieces go the long way round a shut gate, through one that's open" {
   var game = game_of(two_ways, seed: each(0..10))
   game.toggle_hood()
   game.drop_gate()
-  game.wait(6s)
+  wait(edit game, 6s)
   expect game.slime.blobs().size == 1 and game.shut_spots() == [true, true, true]
 }
 
@@ -280,10 +272,10 @@ test "a piece that's shut away from the other goes back for the key, and swallow
     ......#...............
     """
   var game = game_of(penned, carry_size: 9, seed: each(0..10))
-  game.lay_out(find_marks(penned, 's'), spot(21, 2))
+  game = with_slime(game, find_marks(penned, 's'), spot(21, 2))
   game.toggle_hood()
   game.drop_gate()
-  game.wait(5s)
+  wait(edit game, 5s)
   :swallowed(at) = game.key else panic("the key is still lying there")
   expect game.slime.blob_at(at).size == 12
 }
@@ -291,7 +283,8 @@ test "a piece that's shut away from the other goes back for the key, and swallow
 // The first gate is dropped with slime in these of its spots, and a tick passes.
 fn Game.drop_gate_on(edit self, positions: [Int]) {
   key_spot = @key.spot() else panic("nobody has taken the key")
-  @lay_out(@slime.cells.keys() + positions.map(at => @gates.all[0].spots[at]), key_spot)
+  self =
+    with_slime(self, @slime.cells.keys() + positions.map(at => @gates.all[0].spots[at]), key_spot)
   @drop_gate()
   @tick()
 }
@@ -315,14 +308,14 @@ test "a gate cuts a blob apart in a tenth of a second, lit or not, and the key d
 
 test "a swallowed key slips out of a gate with the slime" {
   var game = game_of("@..#...\n.Ks|...\n.ss|...\n.ss|...\n...#...", seed: each(0..10))
-  game.lay_out(game.slime.cells.keys() + [spot(3, 2)], spot(3, 2))
+  game = with_slime(game, game.slime.cells.keys() + [spot(3, 2)], spot(3, 2))
   game.drop_gate_on([])
   expect game.shut_spots() == [true, true, true] and game.key is :swallowed(_)
 }
 
 test "a gate squeezes a puddle off a dropped key, and leaves the key" {
   var game = game_of("K.#..\n..|..\n@.|..\n..|..\n..#..")
-  game.lay_out([spot(2, 1), spot(2, 2)], spot(2, 1))
+  game = with_slime(game, [spot(2, 1), spot(2, 2)], spot(2, 1))
   game.drop_gate_on([])
   expect game.key == :dropped(spot(2, 1)) and game.shut_spots() == [false, true, true]
   expect game.slime.cells.all(cell => cell.x != 2)
@@ -330,9 +323,9 @@ test "a gate squeezes a puddle off a dropped key, and leaves the key" {
 
 test "a cell with nowhere to go waits in the gate, until there's room" {
   var game = game_of("####\n##|#\n.@|#\n##|#\n##K#")
-  game.lay_out([spot(2, 2)], spot(2, 4))
+  game = with_slime(game, [spot(2, 2)], spot(2, 4))
   game.drop_gate()
-  game.wait(1s)
+  wait(edit game, 1s)
   expect game.shut_spots() == [true, false, true]
   game.walk(:left)
   game.tick()
@@ -343,7 +336,7 @@ test "a cell isn't squeezed into another blob at a lit spot" {
   var game = game_of("#####\n#K#|#\n@s.|#\n###|#\n#####")
   is_hooded = each(true, false)
   if is_hooded { game.toggle_hood() }
-  game.lay_out([spot(1, 1), spot(1, 2), spot(3, 2)], spot(1, 1))
+  game = with_slime(game, [spot(1, 1), spot(1, 2), spot(3, 2)], spot(1, 1))
   game.drop_gate_on([])
   expect game.is_shut(spot(3, 2)) == is_hooded
 }
@@ -380,7 +373,7 @@ test "a shut gate stops the hook, until it's wound all the way up" {
   game.drop_gate()
   expect not hooks(game)
   game.wind_gate()
-  game.wait(1.9s)
+  wait(edit game, 1.9s)
   expect not hooks(game)
   game.tick()
   expect hooks(game)
@@ -388,14 +381,14 @@ test "a shut gate stops the hook, until it's wound all the way up" {
 
 test "the hook gets a key out of a dropped gate, whose spot then shuts, but not along the gate" {
   var game = game_of(beside_a_gate)
-  game.lay_out(game.slime.cells.keys(), spot(2, 3))
+  game = with_key_at(game, spot(2, 3))
   game.drop_gate()
   expect game.shut_spots() == [true, true, false]
   game.cast_hook()
   expect game.key == :held and game.shut_spots() == [true, true, true]
 
   game = game_of(beside_a_gate)
-  game.lay_out(game.slime.cells.keys(), spot(2, 3))
+  game = with_key_at(game, spot(2, 3))
   for direction in [Direction.up, :right] { game.walk(direction) }
   game.drop_gate()
   expect game.shut_spots() == [false, true, false] and not hooks(game)
@@ -403,29 +396,20 @@ test "the hook gets a key out of a dropped gate, whose spot then shuts, but not 
 
 test "the hook passes a spot of a dropped gate that slime still holds open" {
   var game = game_of(beside_a_gate)
-  game.lay_out([spot(2, 2)], spot(3, 2))
+  game = with_slime(game, [spot(2, 2)], spot(3, 2))
   game.drop_gate()
   expect game.shut_spots() == [true, false, true] and hooks(game)
 }
 
 test "a player who has drowned can't hook the key" {
   var game = game_of("@=K")
-  game.wait(99.9s)
+  wait(edit game, 99.9s)
   expect hooks(game)
   game.tick()
   expect game.outcome == :drowned and not hooks(game)
 }
 
 type Move = walk(Direction) | hood | wait
-
-// A cramped cellar of 7 by 7, with a random mix of walls, grates and slime.
-pub fn jumble(seed: Int) -> Text {
-  var rng = random.new(seed)
-  var marks = List.filled_by(46, _ => ".....ssss=#".bytes[rng.below(11)])
-  marks.extend("@KD")
-  rng.shuffle(edit marks)
-  marks.chunks(7).map(row => row.utf8_lossy()).join("\n")
-}
 
 // The blob that covers a spot, worked out from the spec's words.
 fn plain_blob(cells: [Spot], start: Spot) -> Set<Spot> {
@@ -645,12 +629,6 @@ test "however the slime lies in the dark, it soon merges, and then fetches the k
   }
 }
 
-// A jumble with two gates across it.
-fn gated_jumble(seed: Int) -> Text {
-  rows = jumble(seed).lines().map(row => "{row}")
-  (rows[..2] + ["#-----#"] + rows[2..5] + [".#---#s"] + rows[5..]).join("\n")
-}
-
 // The gates as the ticket words them, which keeps the spots that have shut.
 type PlainGate {
   spots: List<Spot>,
@@ -790,8 +768,8 @@ test "whichever gates are dropped, pieces take any open way to merge, and then f
     }
 
     game = Game { ..game, gates }
-    game.wait(1s)
-    while not has_gathered(game) and game.outcome is :undecided { game.wait(1s) }
+    wait(edit game, 1s)
+    while not has_gathered(game) and game.outcome is :undecided { wait(edit game, 1s) }
     expect level.flood_time - game.time_left() <= 20s
   }
 }

@@ -1,4 +1,4 @@
-fn spot(x: Int, y: Int) -> Spot { Spot { x, y } }
+import ./helpers/samples { spot }
 
 fn Gates.states(self) -> List<GateState> { @all.map(gate => gate.state) }
 

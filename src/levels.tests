@@ -1,7 +1,7 @@
 import graph
-import ./bot { Gatekeeper }
 import ./game { Game }
 import ./grid { Direction }
+import ./helpers/bot { Gatekeeper }
 
 test "every cellar starts with one blob, which carries the key" {
   level = levels[each(0..levels.size)]

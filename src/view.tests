@@ -1,69 +1,13 @@
-// A Session runs the view with no terminal.
 import random
-import ./app { CellarNumber, Phase, app_with }
-import ./bot { Fidget, Gatekeeper, Turn }
-import ./game { Game, jumble, with_key_at, with_key_in_hand }
+import ./app { CellarNumber, Phase }
+import ./game { Game, with_key_in_hand }
 import ./gate { GateState }
 import ./grid { Spot }
+import ./helpers/bot { Fidget, Gatekeeper }
+import ./helpers/onlooker
+import ./helpers/samples { jumble }
+import ./helpers/screen { Screen, game_keys }
 import ./levels { Level, levels }
-import ./onlooker
-
-type Screen { app: App, session: ui.Session }
-
-fn Screen.new(number: CellarNumber = 1, seed: Int = 1) -> Screen {
-  Screen { app: App.new(number, seed), session: ui.Session.new((80, 24)) }
-}
-
-fn Screen.frame(edit self) -> Frame {
-  @session.render((edit provider) => with ui.View = edit provider { show(edit @app, :true_color) })
-}
-
-// Types the keys, lets a tick pass, and returns what's then on the screen.
-fn Screen.type_keys(edit self, keys: Str) -> Text {
-  @session.send_keys(keys)
-  _ = @frame()
-  @session.advance(tick_time)
-  @frame().text()
-}
-
-// Holds a key down for a second, as a terminal reports that.
-fn Screen.hold(edit self, key: Str) -> Text {
-  for _ in 0..30 {
-    @session.send_keys(key)
-    @session.advance(33ms)
-    _ = @frame()
-  }
-
-  @frame().text()
-}
-
-fn Screen.wait(edit self, time: Duration) -> Text {
-  for _ in 0..time.ms() / tick_time.ms() { _ = @type_keys("") }
-  @frame().text()
-}
-
-// Every key of the game but Esc, as a terminal sends it.
-fn game_keys() -> List<Text> {
-  ["\x1b[A", "\x1b[B", "\x1b[C", "\x1b[D"].map(key => "{key}")
-    + "wasdhjklefgpqrynWASDHJKLEFGPQRYN \r".char_list().map(key => "{key}")
-}
-
-table letter_for(direction: Direction) -> Str {
-  :up    => "w"
-  :down  => "s"
-  :left  => "a"
-  :right => "d"
-}
-
-fn Screen.take_bots_turn(edit self) -> Text {
-  @type_keys(bot.next_step(@app.game).map(direction => letter_for(direction)) else "")
-}
-
-fn Screen.take_turn(edit self, turn: Turn) -> Text {
-  hood = if turn.toggles_hood { " " } else { "" }
-  gate_key = if turn.gate_key == :drop { "e" } else if turn.gate_key == :wind { "f" } else { "" }
-  @type_keys("{hood}{gate_key}{turn.step.map(direction => letter_for(direction)) else ""}")
-}
 
 test "it opens with the instructions, and Enter shows the cellar" {
   var screen = Screen.new()
@@ -403,25 +347,11 @@ test "in a cellar without gates, E and F change nothing, and the screen doesn't 
   }
 }
 
-// A small cellar whose key drops below 9. The key is this far east and south of the player, and the
-// picture's `K` is only slime.
-fn Screen.with_key(picture: Str, east: Int, south: Int, phase: Phase = :playing) -> Screen {
-  start = Game.new(Level { ..levels[0], picture }, 1)
-  key_spot = Spot { x: start.player.x + east, y: start.player.y + south }
-  Screen { ..Screen.new(), app: app_with(with_key_at(start, key_spot), phase) }
-}
-
 const open_floor = """
   D@.....#K
   .......##
   .........
   """
-
-// Types the keys with no time passing, and returns what's then on the screen.
-fn Screen.type_at_once(edit self, keys: Str) -> Text {
-  @session.send_keys(keys)
-  @frame().text()
-}
 
 const hook_hint = "The key is in reach! Hook it with G!"
 
@@ -588,8 +518,7 @@ test "without the key, slime beside the player doesn't change the hint, until it
 // A jumbled little cellar, in which the player may begin with the key.
 fn Screen.in_a_jumble(seed: Int) -> Screen {
   game = Game.new(Level { ..levels[0], picture: jumble(seed) }, seed)
-  start = if seed % 2 == 0 { with_key_in_hand(game) } else { game }
-  Screen { ..Screen.new(), app: app_with(start, :ready) }
+  Screen.of(if seed % 2 == 0 { with_key_in_hand(game) } else { game }, :ready)
 }
 
 test "whatever is pressed, the hint tells of slime in the way exactly when the player is held up" {

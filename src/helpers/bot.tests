@@ -1,8 +1,8 @@
 // Players for the tests. The plain one runs straight at the key and then at the door.
 import random { Rng }
-import ./game { Game }
-import ./grid { Direction, Spot }
-import ./slime { Slime }
+import ../game { Game }
+import ../grid { Direction, Spot }
+import ../slime { Slime }
 
 // Returns the first step of a shortest way to the goal, around the slime and the shut gates if
 // there's one.
