@@ -1,13 +1,7 @@
-import random
-import ./app { CellarNumber, Phase }
-import ./game { Game, with_key_in_hand }
-import ./gate { GateState }
-import ./grid { Spot }
+import ./app { Phase }
 import ./helpers/bot { Fidget, Gatekeeper }
 import ./helpers/onlooker
-import ./helpers/samples { jumble }
-import ./helpers/screen { Screen, game_keys }
-import ./levels { Level, levels }
+import ./helpers/screen { Screen, game_keys, hook_hint }
 
 test "it opens with the instructions, and Enter shows the cellar" {
   var screen = Screen.new()
@@ -262,331 +256,6 @@ test "a deep cellar can be won from the keyboard, and the last one leads to dayl
   var screen = Screen.new(number), text = screen.type_keys("\r"), player = Gatekeeper.new()
   while screen.app.phase is not :over { text = screen.take_turn(player.next_turn(screen.app.game)) }
   expect text.contains(ending)
-}
-
-fn Screen.gate_states(self) -> List<GateState> { @app.game.gates.all.map(gate => gate.state) }
-
-// Cellar 7 after one step, which is in reach of its second gate.
-fn Screen.by_a_gate() -> Screen {
-  var screen = Screen.new(7)
-  _ = screen.type_keys("\rd")
-  screen
-}
-
-test "a deep cellar explains its gates before the first step, and names their keys" {
-  number = each(6, 7, 8)
-  text = Screen.new(number).type_keys("\r")
-  for part in [
-    "Cellar {number} of 8",
-    "a gate :: cuts it, and keeps the pieces apart.",
-    "The nearest within 7 spots is marked ◆◆. E drops it, and F slowly winds it up.",
-    "The water starts to rise at your first step.",
-    "E drop gate   F wind up",
-  ] {
-    expect text.contains(part)
-  }
-}
-
-test "in play, the hint speaks of gates, and a line says what the marked one is doing" {
-  var screen = Screen.by_a_gate()
-  expect screen.type_keys("").contains("Herd the slime through a gate")
-  expect screen.type_keys("").contains("The marked gate is open.")
-  expect screen.type_keys("e").contains("The marked gate is down.")
-  expect screen.type_keys("f").contains("The marked gate is being wound up: 1.9s")
-  expect Screen.new(6).type_keys("\rd").contains("No gate is in reach.")
-}
-
-test "holding E drops the gate once, and holding F winds it up once" {
-  var screen = Screen.by_a_gate()
-  _ = screen.type_keys(each("", " "))
-  (drop, wind) = each(("e", "f"), ("E", "F"))
-  for _ in 0..2 { _ = screen.hold(drop) }
-  expect screen.gate_states() == [:open, :dropped]
-  for _ in 0..3 { _ = screen.hold(wind) }
-  expect screen.gate_states() == [:open, :open]
-}
-
-test "winding takes two seconds of play, whatever is pressed meanwhile, and waits in a pause" {
-  var screen = Screen.by_a_gate()
-  _ = screen.type_keys("e")
-  _ = screen.type_keys("f")
-  _ = screen.wait(900ms)
-  _ = screen.type_keys("efp")
-  _ = screen.wait(5s)
-  _ = screen.type_keys("p")
-  expect screen.wait(800ms).contains("^^")
-  expect not screen.wait(100ms).contains("^^") and screen.gate_states() == [:open, :open]
-}
-
-test "E does nothing before the first step, and neither E nor F does under a card" {
-  var screen = Screen.new(7)
-  waiting = screen.type_keys("e\r")
-  _ = screen.type_keys("e")
-  expect screen.wait(5s) == waiting and screen.gate_states() == [:open, :open]
-
-  card = each("p", "q", "r")
-  _ = screen.type_keys("d{card}e\r")
-  expect screen.gate_states() == [:open, :open]
-  _ = screen.type_keys("e{card}f\r")
-  expect screen.gate_states() == [:open, :dropped]
-}
-
-test "a restart opens every gate" {
-  var screen = Screen.by_a_gate()
-  _ = screen.type_keys("e")
-  _ = screen.type_keys("ry")
-  expect screen.gate_states() == [:open, :open]
-}
-
-test "in a cellar without gates, E and F change nothing, and the screen doesn't name them" {
-  var pressed = Screen.new(3), untouched = Screen.new(3)
-  for keys in ["\r", "a", "", "a"] {
-    text = pressed.type_keys("{keys}ef")
-    expect text == untouched.type_keys(keys)
-    expect not text.contains("gate") and not text.contains(" E ") and not text.contains(" F ")
-  }
-}
-
-const open_floor = """
-  D@.....#K
-  .......##
-  .........
-  """
-
-const hook_hint = "The key is in reach! Hook it with G!"
-
-// Presses G, and returns whether that got the key. It must change nothing else, and the hint must
-// have foretold it.
-fn Screen.hooks(edit self, key: Str = "g") -> Bool {
-  (before, shown) = (copy @app.game, @frame().text())
-  text = @type_at_once(key)
-  expect @app.game.player == before.player and @app.game.slime.cells == before.slime.cells
-  expect @app.game.time_left() == before.time_left()
-  expect shown.contains(hook_hint) == (@app.game.key != before.key)
-  if @app.game.key == before.key {
-    expect text == shown
-    return false
-  }
-
-  expect @app.game.key == :held and text.contains("You have the key")
-  true
-}
-
-test "G gets a key that's 3 spots east but not 4, and the door then opens" {
-  var screen = Screen.with_key(open_floor, 4, 0)
-  expect screen.frame().text().contains("The key has dropped! Snatch it!") and not screen.hooks()
-  _ = screen.type_keys("d")
-  expect screen.hooks()
-  _ = screen.type_keys("a")
-  expect screen.type_keys("a").contains("THE DOOR SWINGS OPEN")
-}
-
-test "G gets a key that's 2 east and 2 south, but not one that's 3 east and 1 south" {
-  expect Screen.with_key(open_floor, 2, 2).hooks()
-  expect not Screen.with_key(open_floor, 3, 1).hooks()
-}
-
-test "G leaves the key in a blob of 9, and takes it from a blob of 8" {
-  expect not Screen.with_key("..sss\n@.Kss\n..sss", 2, 0).hooks()
-  var screen = Screen.with_key("..sss\n@.Kss\n..ss.", 2, 0)
-  expect screen.hooks() and screen.frame().text().contains("8 cells in 1 blob")
-}
-
-test "with the lantern hooded, G gets a key off a grate, or from beyond one" {
-  var screen = each(Screen.with_key("=#K\n.##\n...\n@..", 0, -3), Screen.with_key("@=.#K", 2, 0))
-  expect screen.type_at_once(" ").contains("@.") and screen.hooks()
-}
-
-test "G gets a key from beyond a piece of slime" { expect Screen.with_key(".sK@", -3, 0).hooks() }
-
-test "G does nothing in a pause or at a question, and a capital G gets the key after a no" {
-  (card, title, answer) =
-    each(("p", "PAUSED", "p"), ("q", "Quit the game?", "n"), ("r", "Restart this cellar?", "n"))
-  var screen = Screen.with_key(open_floor, 2, 0)
-  expect screen.type_keys(card).contains(title) and not screen.hooks()
-  _ = screen.type_keys(answer)
-  expect screen.hooks("G")
-}
-
-test "G does nothing under the title or before the first step, even with the key in reach" {
-  var screen = Screen.with_key(open_floor, 2, 0, :title)
-  expect not screen.hooks()
-  _ = screen.type_keys("\r")
-  expect not screen.hooks() and screen.app.phase == :ready
-  _ = screen.type_keys("s")
-  expect screen.hooks()
-}
-
-test "G neither uses up a step nor loses one that's waiting" {
-  var screen = Screen.with_key(open_floor, 2, 0)
-  _ = screen.type_at_once(each("gss", "sgs", "ssg"))
-  expect screen.app.game.key == :held and screen.app.game.player == Spot { x: 1, y: 1 }
-  _ = screen.type_keys("")
-  expect screen.app.game.player == Spot { x: 1, y: 2 }
-}
-
-test "a key behind a wall or a shut gate is left there, and the hint doesn't name G" {
-  var screen =
-    each(Screen.with_key("@#.#K", 2, 0), Screen.with_key(".#.#K\n.|.##\n@|...\n.|...\n.#...", 2, 0))
-  expect screen.type_at_once("e").contains("The key has dropped! Snatch it!") and not screen.hooks()
-}
-
-test "in every cellar, a player who holds G gets the key just when the hint says so" {
-  set_time_limit(120s)
-  number = each(1..=8)
-  var screen = Screen.new(number), player = Gatekeeper.new()
-  _ = screen.type_keys("\r")
-  while not screen.hooks() {
-    expect screen.app.game.key is not :held and screen.app.phase is not :over
-    _ = screen.take_turn(player.next_turn(screen.app.game))
-  }
-}
-
-const run_hint = "Run to the door!"
-const blocked_hint = "Slime in the way? Hood the lantern with Space, or go around it."
-
-// The line above the line of keys.
-fn hint_in(text: Str) -> Text {
-  lines = text.lines()
-  keys = lines.find_where(line => line.contains("P pause")) else panic("no keys in {text}")
-  "{lines[keys - 1].trim()}"
-}
-
-// Neither piece can leave its niche, since it would join the other in the light.
-const niches = """
-  ###Ks###
-  #@.....D
-  ###ss###
-  """
-
-// The player has hooked the key, and just stepped between the niches, at a tick.
-fn Screen.between_niches() -> Screen {
-  var screen = Screen.with_key(niches, 1, 0)
-  screen.session.resize((78, 24))
-  _ = screen.type_keys("gd")
-  expect hint_in(screen.type_at_once("d")) == run_hint
-  screen
-}
-
-// Presses the keys at each tick for this long, in which the hint must only say to run.
-fn Screen.is_told_to_run(edit self, keys: Str, time: Duration) -> Bool {
-  for _ in 0..time.ms() / tick_time.ms() {
-    if hint_in(@type_keys(keys)) != run_hint { return false }
-  }
-
-  true
-}
-
-test "after a second of pressing against slime with the key, the hint says what to do" {
-  var screen = Screen.between_niches()
-  expect screen.is_told_to_run("w", 900ms)
-  expect hint_in(screen.type_keys("w")) == blocked_hint
-}
-
-test "that hint goes while the lantern is hooded, and for a second after a step" {
-  var screen = Screen.between_niches()
-  expect hint_in(screen.wait(1s)) == blocked_hint
-  expect hint_in(screen.type_at_once(" ")) == run_hint
-  expect hint_in(screen.type_at_once(" ")) == blocked_hint
-  expect hint_in(screen.type_at_once("d")) == run_hint and screen.is_told_to_run("", 900ms)
-  expect hint_in(screen.type_keys("")) == blocked_hint
-}
-
-test "time under a card doesn't count toward that hint" {
-  var screen = Screen.between_niches()
-  expect screen.is_told_to_run("w", 500ms)
-  _ = screen.type_at_once(each("p", "q", "r"))
-  expect not screen.wait(5s).contains(blocked_hint)
-  expect hint_in(screen.type_at_once("\r")) == run_hint and screen.is_told_to_run("w", 400ms)
-  screen.session.advance(99ms)
-  expect hint_in(screen.frame().text()) == run_hint
-  screen.session.advance(1ms)
-  expect hint_in(screen.frame().text()) == blocked_hint
-}
-
-test "slime at a corner isn't in the way" {
-  var screen = Screen.with_key("###K\n#.@#\n####", -1, 0)
-  expect screen.is_told_to_run("g", 3s)
-}
-
-test "without the key, slime beside the player doesn't change the hint, until it's hooked" {
-  var screen = Screen.with_key("####K##\nD...@..\n#######", 2, 0)
-  for _ in 0..30 { expect hint_in(screen.type_keys("")) == hook_hint }
-  expect hint_in(screen.type_at_once("g")) == blocked_hint
-}
-
-// A jumbled little cellar, in which the player may begin with the key.
-fn Screen.in_a_jumble(seed: Int) -> Screen {
-  game = Game.new(Level { ..levels[0], picture: jumble(seed) }, seed)
-  Screen.of(if seed % 2 == 0 { with_key_in_hand(game) } else { game }, :ready)
-}
-
-test "whatever is pressed, the hint tells of slime in the way exactly when the player is held up" {
-  set_time_limit(120s)
-  var kinds = Set<[Bool; 5]>()
-  for seed in 0..60 {
-    var screen = Screen.in_a_jumble(seed), rng = random.new(seed), stood = 0s
-    for _ in 0..300 {
-      (spot, was_playing) = (screen.app.game.player, screen.app.phase is :playing)
-      is_tick = rng.chance(0.7)
-      keys = ["w", "a", "s", "d", "wd", "sa", " ", " ", "g", "p", "r", "\r", "\r", "\r"]
-      text = if is_tick {
-        screen.type_keys("")
-      } else {
-        screen.type_at_once(keys[rng.below(keys.size)])
-      }
-
-      game = screen.app.game
-      if is_tick and was_playing { stood += 100ms }
-      if game.player != spot or screen.app.phase is :ready { stood = 0s }
-
-      is_touched = game.slime.cells.any(cell => cell.distance_to(game.player) == 1.0)
-      is_running = screen.app.phase is :playing and game.key is :held
-      is_held_up = is_running and not game.is_hooded and stood >= 1s and is_touched
-      expect text.contains(blocked_hint) == is_held_up
-      expect text.contains(run_hint) == (is_running and not is_held_up)
-      kinds.add([
-        screen.app.phase is :playing,
-        game.key is :held,
-        game.is_hooded,
-        stood >= 1s,
-        is_touched,
-      ])
-    }
-  }
-
-  // Each of the five conditions was seen with every mix of the others.
-  expect kinds.size == 32
-}
-
-test "a player who does as the hint says gets past a cell that plugs the way in cellar 5" {
-  set_time_limit(120s)
-  var screen = Screen.new(5, each(1150, 1185)), text = screen.type_keys("\r"), was_told = false
-  while screen.app.phase is not :over {
-    if hint_in(text) == blocked_hint {
-      was_told = true
-      _ = screen.type_at_once(" ")
-      _ = screen.wait(1s)
-      _ = screen.type_at_once(" ")
-    }
-
-    text = screen.take_bots_turn()
-  }
-
-  expect text.contains("THE DOOR SWINGS OPEN") and was_told
-}
-
-test "the line of keys names G within 78 columns, and G doesn't start the clock" {
-  (number, keys) = each(
-    (1, "Arrows or WASD run   Space lantern hood   G boathook   P pause   Q quit"),
-    (8, "Arrows/WASD   Space hood   G hook   E drop gate   F wind up   P pause   Q quit"),
-  )
-  var screen = Screen.new(number)
-  screen.session.resize((78, 24))
-  waiting = screen.type_keys("\r")
-  expect waiting.lines().any(line => line.trim() == keys)
-  _ = screen.type_keys("g")
-  expect screen.wait(5s) == waiting and screen.app.game.time_left() == levels[number - 1].flood_time
 }
 
 test "a player who waits too long is told so" {

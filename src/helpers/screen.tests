@@ -8,6 +8,8 @@ import ../levels { Level, levels }
 import ../view
 import ./bot { Turn }
 
+pub const hook_hint = "The key is in reach! Hook it with G!"
+
 pub data Screen { app: App, session: ui.Session }
 
 pub fn Screen.new(number: CellarNumber = 1, seed: Int = 1) -> Screen {
