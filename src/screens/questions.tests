@@ -1,24 +1,6 @@
-import ./app { Phase }
-import ./helpers/screen { Screen, game_keys }
-
-test "arrows, WASD and HJKL all move the player" {
-  (direction, keys) = each(
-    (Direction.up, ["\x1b[A", "w", "W", "k"]),
-    (Direction.down, ["\x1b[B", "s", "S", "j"]),
-    (Direction.right, ["\x1b[C", "d", "D", "l"]),
-    (Direction.left, ["\x1b[D", "a", "A", "h"]),
-  )
-  var screen = Screen.new()
-  start = screen.app.game.player
-  _ = screen.type_keys("\r{keys[each(0..4)]}")
-  expect screen.app.game.player == start.step(direction)
-}
-
-test "Space hoods the lantern, and opens it again" {
-  var screen = Screen.new()
-  expect screen.type_keys("\r ").contains("@.")
-  expect screen.type_keys(" ").contains("@*")
-}
+// Quitting and restarting, and the questions that come first.
+import extra/tui { Key }
+import ../helpers/screen { Screen, game_keys }
 
 test "holding Q or R only asks, and the cellar waits for the answer" {
   (key, question) = each(("q", "Quit the game?"), ("r", "Restart this cellar?"))
@@ -41,7 +23,7 @@ test "no one key, however long it's held, quits or restarts a cellar that's unde
   expect not screen.session.has_quit() and screen.app.game.time_left() <= time_left
 }
 
-test "before the first step Q asks too, and after a no the water still waits" {
+test "before the first step Q asks to quit, and after a no the water still waits" {
   var screen = Screen.new()
   waiting = screen.type_keys("\r")
   expect screen.type_keys("q").contains("Quit the game?") and not screen.session.has_quit()
@@ -121,73 +103,4 @@ test "Q quits at once from the title and from an ending" {
 
   _ = screen.type_keys("q")
   expect screen.session.has_quit()
-}
-
-test "P pauses and resumes" {
-  var screen = Screen.new()
-  expect screen.type_keys("\rwp").contains("PAUSED")
-  expect not screen.type_keys("p").contains("PAUSED")
-}
-
-test "Esc pauses, even if the next key comes with it" {
-  var screen = Screen.new()
-  _ = screen.type_keys("\rw")
-  expect screen.type_keys("\x1bd").contains("PAUSED")
-}
-
-test "Esc pauses with any of the game's keys, resumes only alone, and never ends the game" {
-  keys = game_keys() + [""]
-  next_key = keys[each(0..keys.size)]
-  var screen = Screen.new()
-  _ = screen.type_keys("\rw")
-  for phase in [Phase.paused, if next_key.is_empty() { :playing } else { :paused }] {
-    _ = screen.type_keys("\x1b{next_key}")
-    expect screen.app.phase == phase and not screen.session.has_quit()
-  }
-}
-
-test "Alt-Tab leaves a paused game paused" {
-  var screen = Screen.new()
-  _ = screen.type_keys("\rwp")
-  expect screen.type_keys("\x1b\t").contains("PAUSED")
-}
-
-test "no shortcut that's meant for another program changes a paused game, or answers a question" {
-  keys = [Key.enter, :escape, :tab, :left, :function(4)][..]
-    + "pqryndefg 1".char_list().map(letter => Key.char(letter))
-  var screen = Screen.new()
-  paused = screen.type_keys(each("\rwp", "\rwq", "\rwr"))
-  for mods in tui.Mods.all.filter(mods => mods.has_alt or mods.has_ctrl or mods.has_super) {
-    for key in keys {
-      screen.session.send_event(:key(key, mods))
-      _ = screen.frame()
-      expect screen.app.phase == :paused and not screen.session.has_quit()
-    }
-  }
-
-  expect screen.type_keys("") == paused
-}
-
-test "keys leave the screen of a paused game as it is, and aren't saved up" {
-  var screen = Screen.new()
-  paused = screen.type_keys("\rwp")
-  paused_at = screen.app.game.player
-  expect screen.type_keys(each("w", "aa", " ", "\x1b[B", "x")) == paused
-  for keys in ["p", "", ""] { _ = screen.type_keys(keys) }
-  expect screen.app.game.player == paused_at and not screen.app.game.is_hooded
-}
-
-test "a key that repeats every 10 ms gives ten steps a second, and pausing gives no more" {
-  keys = each("d", "dpp")
-  var screen = Screen.new(5)
-  _ = screen.type_keys("\r")
-  start = screen.app.game.player
-  for _ in 0..100 {
-    screen.session.advance(10ms)
-    screen.session.send_keys(keys)
-    _ = screen.frame()
-  }
-
-  steps = screen.app.game.player.x - start.x
-  expect if keys == "d" { steps == 10 } else { 1 <= steps <= 10 }
 }
