@@ -34,3 +34,14 @@ pub fn gated_jumble(seed: Int) -> Text {
   rows = jumble(seed).lines().map(row => "{row}")
   (rows[..2] + ["#-----#"] + rows[2..5] + [".#---#s"] + rows[5..]).join("\n")
 }
+
+pub const beside_a_gate = """
+  ..#...#K
+  ..|...##
+  .@|.....
+  ..|.....
+  ..#.....
+  """
+
+// For each spot of the first gate, whether it's shut.
+pub fn shut_spots(game: Game) -> List<Bool> { game.gates.all[0].spots.map(at => game.is_shut(at)) }
