@@ -1,9 +1,9 @@
 import graph
-import ./helpers/bot { Fidget, Gatekeeper }
+import ./helpers/bot { Fidget, Gatekeeper, rounds_for }
 import ./helpers/samples { game_of, gated_jumble, jumble, spot, wait }
 import ./levels { levels }
 
-// Only this file may reach into a Game, so these set one up for the other files' tests.
+// Only this file may reach into a Game, so these do that for the other files' tests.
 
 // Has the slime lie on these spots, with the key at that one. A picture can't put them in a gate.
 pub fn with_slime(take game: Game, cells: [Spot], key_spot: Spot) -> Game {
@@ -16,6 +16,12 @@ pub fn with_key_at(game: Game, key_spot: Spot) -> Game {
 }
 
 pub fn with_key_in_hand(take game: Game) -> Game { Game { ..game, key: :held } }
+
+pub fn with_hide(take game: Game, hide: Hide) -> Game { Game { ..game, hide } }
+
+pub fn hide_of(game: Game) -> Hide { game.hide }
+
+pub fn rng_of(game: Game) -> Rng { game.rng }
 
 test "the player walks on the floor, and is stopped by all else" {
   var game = game_of("K#.\n=@.\n.D.")
@@ -151,141 +157,6 @@ test "the water can't catch a player who has escaped" {
   expect game.outcome == :escaped and game.time_left() == 100s
 }
 
-type Move = walk(Direction) | hood | wait
-
-// The blob that covers a spot, worked out from the spec's words.
-fn plain_blob(cells: [Spot], start: Spot) -> Set<Spot> {
-  if not cells.has(start) { return Set() }
-  graph.reachable([start], cell => {
-    cells.filter(other => (other.x - cell.x).abs() + (other.y - cell.y).abs() == 1)
-  })
-}
-
-fn expect_spec_is_kept(game: Game, picture: Str, carry_size: CarrySize) {
-  cells = game.slime.cells.keys()
-  expect cells.size == picture.count("s") + 1
-  if game.key.spot() is some(at) {
-    expect (game.key is :dropped(_)) == (plain_blob(cells, at).size < carry_size)
-  }
-}
-
-test "the slime's cells and the key follow the spec in any cellar, whatever the player does" (
-  seed: Int,
-  extra_size: u8,
-  moves: List<Move>,
-) {
-  picture = jumble(seed)
-  carry_size = 2 + extra_size % 8
-  var game = game_of(picture, carry_size, seed)
-  for move in moves.first_items(100) {
-    match move {
-      :walk(direction) => game.walk(direction)
-      :hood => game.toggle_hood()
-      :wait => for _ in 0..5 { game.tick() }
-    }
-
-    expect_spec_is_kept(game, picture, carry_size)
-  }
-}
-
-// A tough slime parts less often, so it takes this many times the play to see as much of that.
-fn rounds_for(level: Level) -> Int {
-  if level.hide is :tough { 3 } else { 1 }
-}
-
-test "they follow it in the real cellars too, until the water wins" {
-  set_time_limit(120s)
-  level = levels[each(0..levels.size)]
-  var has_dropped = false
-  for seed in 0..2 * rounds_for(level) {
-    var game = Game.new(level, seed), player = Fidget.new(seed)
-    while game.outcome is :undecided {
-      player.act(edit game)
-      game.tick()
-      expect_spec_is_kept(game, level.picture, level.carry_size)
-      if game.key is :dropped(_) { has_dropped = true }
-    }
-
-    expect game.outcome == :drowned
-  }
-
-  expect has_dropped
-}
-
-// How often the slime has split and merged, so that a test can tell that it saw both.
-data Changes { splits: Int = 0, merges: Int = 0 }
-
-// The places where NOTES.md lets the light part the slime.
-fn may_part_at(game: Game, cells: [Spot], cell: Spot) -> Bool {
-  if game.hide is :tough { return game.cellar.tile(cell) is :grate }
-  is_pressed =
-    (cell.ring()[..] + [cell]).any(spot => game.cellar.tile(spot) != :floor or game.gates.bar(spot))
-  is_thread = cell.ring().count(spot => cells.has(spot)) <= 3
-  is_pressed or (is_thread and cell.distance_to(game.player) < 2.0)
-}
-
-// Lets a tick pass, and looks at each cell's move within it. To see those, it plans them again from
-// the same random numbers, by the light that the player should be giving.
-fn watch_tick(edit game: Game, edit changes: Changes) {
-  shut = game.cellar.tiles.spots().filter(spot => game.is_shut(spot))
-  light = if game.is_hooded { Light.darkness() } else { Light.cast(game.cellar, game.player, shut) }
-  dropped_key = if game.key is :dropped(at) { some(at) } else { none }
-  around = Surroundings {
-    cellar: game.cellar,
-    gates: game.gates,
-    light,
-    player: game.player,
-    hide: game.hide,
-    dropped_key,
-  }
-
-  var rng = copy game.rng, cells = game.slime.cells.keys()
-  for flow in instinct.plan(around, game.slime, edit rng) {
-    left = plain_blob(cells, flow.from)
-    cells = cells.map(cell => if cell == flow.from { flow.to } else { cell })
-    joined = plain_blob(cells, flow.to)
-    expect not game.gates.bar(flow.to) and left.any(cell => cell.distance_to(flow.to) == 1.0)
-    if left.any(cell => cell != flow.from and not joined.has(cell)) {
-      expect game.gates.bar(flow.from)
-        or (light.glare(flow.from) >= 0.15 and may_part_at(game, left.keys(), flow.from))
-      changes.splits += 1
-    }
-
-    if joined.any(cell => cell != flow.to and not left.has(cell)) {
-      expect light.glare(flow.to) < 0.15
-      changes.merges += 1
-    }
-  }
-
-  game.tick()
-  expect game.slime.cells == Set.of(cells)
-}
-
-test "under a moving lantern, the slime parts only at a gate or where it's lit and pressed, and joins only in the dark" {
-  set_time_limit(120s)
-  first_seed = each(2..4)
-  level = levels[each(0..levels.size)]
-  var changes = Changes {}
-  for round in 0..rounds_for(level) {
-    seed = first_seed + 2 * round
-    var game = Game.new(level, seed), player = Fidget.new(seed)
-    while game.outcome is :undecided {
-      player.act(edit game)
-      watch_tick(edit game, edit changes)
-    }
-  }
-
-  expect changes.splits >= 10 and changes.merges >= 10
-}
-
-test "it parts and joins by those rules in any cellar" (seed: Int) {
-  var game = game_of(jumble(seed), seed: seed), player = Fidget.new(seed), changes = Changes {}
-  for _ in 0..40 {
-    player.act(edit game)
-    watch_tick(edit game, edit changes)
-  }
-}
-
 // Hoods the lantern, opens the level's gates, and waits.
 fn time_to_merge(level: Level, take game: Game) -> Duration {
   if not game.is_hooded { game.toggle_hood() }
@@ -368,72 +239,6 @@ test "however the slime lies in the dark, it soon merges, and then fetches the k
     expect time_to_merge(level, game) <= 10s
     while game.key is :dropped(_) and game.outcome is :undecided { game.tick() }
     expect level.flood_time - game.time_left() <= 20s
-  }
-}
-
-// The gates as the ticket words them, which keeps the spots that have shut.
-type PlainGate {
-  spots: List<Spot>,
-  is_dropped: Bool = false,
-  wound: Int? = none,
-  shut: Set<Spot> = Set(),
-}
-
-fn plain_reach(gates: [PlainGate], player: Spot) -> Int? {
-  for square in 0..=49 {
-    for index, gate in gates {
-      if gate.spots.any(at => (at.x - player.x).pow(2) + (at.y - player.y).pow(2) == square) {
-        return index
-      }
-    }
-  }
-
-  none
-}
-
-fn is_in_use(game: Game, at: Spot) -> Bool {
-  game.player == at or game.slime.has(at) or game.key == :dropped(at)
-}
-
-test "the gates follow a plain model in any cellar, and no cell is lost or gets into a shut spot" (
-  seed: Int,
-) {
-  picture = gated_jumble(seed)
-  var game = game_of(picture, seed: seed), rng = random.stream(seed, 4), changes = Changes {}
-  if rng.chance(0.5) { game = Game { ..game, hide: :tough } }
-  var gates = game.gates.all.map(gate => PlainGate { spots: gate.spots })
-  for _ in 0..200 {
-    if game.outcome is :escaped { break }
-    reach = plain_reach(gates, game.player)
-    match rng.below(16) {
-      0 => game.toggle_hood()
-      1 => {
-        game.drop_gate()
-        if reach is some(index) { gates[index].is_dropped = true }
-      }
-      2 | 3 => {
-        game.wind_gate()
-        if reach is some(index) and gates[index].is_dropped {
-          gates[index].wound = gates[index].wound else 0
-        }
-      }
-      4..=7 => game.walk(Direction.all[rng.below(4)])
-      else => {
-        watch_tick(edit game, edit changes)
-        for edit gate in gates { gate.wound = gate.wound.map(ticks => ticks + 1) }
-      }
-    }
-
-    expect_spec_is_kept(game, picture, 3)
-    for edit gate in gates {
-      expect gate.shut.all(at => not is_in_use(game, at))
-      if gate.wound == 20 { gate = PlainGate { spots: gate.spots } }
-      if gate.is_dropped {
-        gate.shut.extend(gate.spots.filter(at => not is_in_use(game, at)))
-      }
-
-      expect gate.spots.all(at => game.is_shut(at) == gate.shut.has(at))
-    }
   }
 }
 

@@ -2,6 +2,7 @@
 import random { Rng }
 import ../game { Game }
 import ../grid { Direction, Spot }
+import ../levels { Level }
 import ../slime { Slime }
 
 // Returns the first step of a shortest way to the goal, around the slime and the shut gates if
@@ -117,3 +118,8 @@ fn Fidget.gate_key(edit self, game: Game) -> GateKey? {
 }
 
 pub fn Fidget.act(edit self, edit game: Game) { @next_turn(game).play(edit game) }
+
+// A tough slime parts less often, so it takes this many times the play to see as much of that.
+pub fn rounds_for(level: Level) -> Int {
+  if level.hide is :tough { 3 } else { 1 }
+}
