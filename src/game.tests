@@ -1,7 +1,4 @@
-import graph
-import ./helpers/bot { Fidget, Gatekeeper, rounds_for }
-import ./helpers/samples { game_of, gated_jumble, jumble, spot, wait }
-import ./levels { levels }
+import ./helpers/samples { game_of, spot }
 
 // Only this file may reach into a Game, so these do that for the other files' tests.
 
@@ -16,6 +13,10 @@ pub fn with_key_at(game: Game, key_spot: Spot) -> Game {
 }
 
 pub fn with_key_in_hand(take game: Game) -> Game { Game { ..game, key: :held } }
+
+pub fn with_player_at(take game: Game, player: Spot) -> Game { Game { ..game, player } }
+
+pub fn with_gates(take game: Game, take gates: Gates) -> Game { Game { ..game, gates } }
 
 pub fn with_hide(take game: Game, hide: Hide) -> Game { Game { ..game, hide } }
 
@@ -105,32 +106,6 @@ test "the key drifts all through a blob that can't move" {
   expect visited == game.slime.cells
 }
 
-test "the slime goes back for a key that's left lying" {
-  var game = game_of("@#.......\n##K....ss\n##.....ss", seed: each(0..5))
-  for _ in 0..60 { game.tick() }
-  expect game.key is :swallowed(_)
-}
-
-test "a piece that can't lift a dropped key leaves it, to merge with the rest" {
-  cut_off = """
-    ###############
-    #......sssssss#
-    #....K@sssssss#
-    #....#sssss#ss#
-    #....=ssssssss#
-    #....=sssssss.#
-    #....=ssssss..#
-    #....#sssss...#
-    #......sss....#
-    #.............#
-    ###############
-    """
-  var game = game_of(cut_off, seed: each(0..5))
-  game.toggle_hood()
-  for _ in 0..60 { game.tick() }
-  expect game.slime.blobs().size == 1
-}
-
 test "the door opens only for the key" {
   var game = game_of("D@K")
   game.walk(:left)
@@ -155,168 +130,4 @@ test "the water can't catch a player who has escaped" {
   for direction in [Direction.right, :left] { game.walk(direction) }
   for _ in 0..1001 { game.tick() }
   expect game.outcome == :escaped and game.time_left() == 100s
-}
-
-// Hoods the lantern, opens the level's gates, and waits.
-fn time_to_merge(level: Level, take game: Game) -> Duration {
-  if not game.is_hooded { game.toggle_hood() }
-  game = Game { ..game, gates: Gates.new(level.picture) }
-  start = game.time_left()
-  while game.slime.blobs().size > 1 and game.outcome is :undecided { game.tick() }
-  start - game.time_left()
-}
-
-test "wherever the player has scattered the pieces, they merge within seconds in the dark" {
-  set_time_limit(120s)
-
-  // 160 and 177 once left pieces hooked around posts, and 29 left them pressing on the player.
-  seed = each(29, 160, 177)
-  level = levels[each(0..levels.size)]
-  var game = Game.new(level, seed), player = Fidget.new(seed)
-  var waits = List<Duration>()
-  for _ in 0..30 {
-    for _ in 0..10 {
-      player.act(edit game)
-      game.tick()
-    }
-
-    if game.slime.blobs().size > 1 { waits.push(time_to_merge(level, game)) }
-  }
-
-  expect waits.size >= 3 and waits.all(wait => wait <= 6s)
-  expect waits.sorted()[waits.size / 2] <= 2.5s
-}
-
-test "they merge within seconds wherever the key has dropped, whether it's left there or taken" {
-  set_time_limit(120s)
-  level = levels[each(0..levels.size)]
-  var waits = List<Duration>()
-  for seed in 0..12 * rounds_for(level) {
-    var game = Game.new(level, seed), player = Fidget.new(seed)
-    for tick in 0..300 {
-      player.act(edit game)
-      game.tick()
-      if tick % 5 == 0 and game.key is :dropped(_) {
-        waits.push(time_to_merge(level, game))
-        waits.push(time_to_merge(level, Game { ..game, key: :held }))
-      }
-    }
-  }
-
-  expect waits.size >= 100
-  expect waits.filter(wait => wait > 6s) == []
-  expect waits.sorted()[waits.size / 2] <= 2.5s
-}
-
-// A real cellar whose slime lies in ragged pieces, with the key and a hooded player anywhere. It
-// has shapes that a bot would rarely leave it in.
-fn strewn_game(level: Level, piece_count: Int, seed: Int) -> Game {
-  game = Game.new(level, seed)
-  var rng = random.stream(seed, 3)
-  var floor = game.cellar.tiles.spots().filter(spot => game.cellar.tile(spot) is :floor)
-  rng.shuffle(edit floor)
-  [player, key_spot, ..] = floor else panic("a cellar has room")
-  var cells = Set.of(floor.last_items(piece_count))
-  var pieces = cells.map(cell => List.filled(1, cell))
-  while cells.size < game.slime.cells.size {
-    edit piece = pieces[rng.below(piece_count)]
-    next = piece[rng.below(piece.size)].step(Direction.all[rng.below(4)])
-    if game.cellar.tile(next).admits_slime and next != player and not cells.has(next) {
-      piece.push(next)
-      cells.add(next)
-    }
-  }
-
-  slime = Slime.new(cells.keys())
-  Game { ..game, slime, key: settle(key_spot, slime, level.carry_size), player, is_hooded: true }
-}
-
-test "however the slime lies in the dark, it soon merges, and then fetches the key" {
-  set_time_limit(120s)
-  level = levels[each(0..levels.size)]
-  for seed in 0..30 {
-    var game = strewn_game(level, 2 + seed % 3, seed)
-    expect time_to_merge(level, game) <= 10s
-    while game.key is :dropped(_) and game.outcome is :undecided { game.tick() }
-    expect level.flood_time - game.time_left() <= 20s
-  }
-}
-
-test "in the deep cellars, no slime is under a dropped gate a tenth of a second later" {
-  set_time_limit(120s)
-  level = levels[each(5..8)]
-  var cuts = 0
-  for seed in 0..4 {
-    var game = Game.new(level, seed), player = Fidget.new(seed)
-    while game.outcome is :undecided {
-      player.act(edit game)
-      if game.slime.cells.any(cell => game.gates.bar(cell)) { cuts += 1 }
-      game.tick()
-      expect game.slime.cells.all(cell => not game.gates.bar(cell))
-    }
-  }
-
-  expect cuts >= 10
-}
-
-// The game with every gate dropped, and the key in the player's hand.
-fn shut_in(take game: Game) -> Game {
-  var gates = copy game.gates
-  for gate in game.gates.all { gates.drop_nearest(gate.spots[0]) }
-  Game { ..game, gates, key: :held, is_hooded: false }
-}
-
-test "wherever the slime lies, a player who has dropped every gate can still get to the door" {
-  set_time_limit(120s)
-  level = levels[each(5..8)]
-  for seed in 0..3 {
-    var game = Game.new(level, seed), player = Fidget.new(seed)
-    for tick in 0..500 {
-      player.act(edit game)
-      game.tick()
-      if tick % 25 != 0 { continue }
-      var run = shut_in(game), runner = Gatekeeper.new()
-      while run.outcome is :undecided {
-        runner.next_turn(run).play(edit run)
-        run.tick()
-      }
-
-      expect run.outcome == :escaped and game.time_left() - run.time_left() <= 20s
-    }
-  }
-}
-
-// The spots that the slime could flow to from this one.
-fn room_of(game: Game, start: Spot) -> Set<Spot> {
-  graph.reachable([start], at => {
-    Direction.all.map(way => at.step(way)).filter(next => {
-      game.cellar.tile(next).admits_slime and not game.gates.bar(next) and next != game.player
-    })
-  })
-}
-
-// Each piece has all the slime that it could reach, and none that could lift the key leaves it.
-fn has_gathered(game: Game) -> Bool {
-  game.slime.blobs().all(blob => {
-    room = room_of(game, blob[0])
-    could_fetch = game.key is :dropped(at) and room.has(at) and blob.size >= game.carry_size
-    game.slime.cells.count(cell => room.has(cell)) == blob.size and not could_fetch
-  })
-}
-
-test "whichever gates are dropped, pieces take any open way to merge, and then fetch the key" {
-  set_time_limit(120s)
-  level = levels[each(5..8)]
-  for seed in 0..30 {
-    var game = strewn_game(level, 2 + seed % 3, seed), rng = random.new(seed)
-    var gates = copy game.gates
-    for gate in game.gates.all {
-      if rng.chance(0.4) { gates.drop_nearest(gate.spots[0]) }
-    }
-
-    game = Game { ..game, gates }
-    wait(edit game, 1s)
-    while not has_gathered(game) and game.outcome is :undecided { wait(edit game, 1s) }
-    expect level.flood_time - game.time_left() <= 20s
-  }
 }

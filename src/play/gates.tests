@@ -1,8 +1,10 @@
-// What gates do to the player, the key and the slime, in small cellars that are made for each case.
+// What gates do to the player, the key and the slime.
 import ../cellar { find_marks }
-import ../game { Game, with_key_at, with_slime }
+import ../game { Game, with_gates, with_key_at, with_key_in_hand, with_slime }
 import ../grid { Direction }
+import ../helpers/bot { Fidget, Gatekeeper }
 import ../helpers/samples { beside_a_gate, game_of, shut_spots, spot, wait }
+import ../levels { levels }
 
 // The first gate is dropped with slime in these of its spots, and a tick passes.
 fn Game.drop_gate_on(edit self, positions: [Int]) {
@@ -11,6 +13,14 @@ fn Game.drop_gate_on(edit self, positions: [Int]) {
     with_slime(self, @slime.cells.keys() + positions.map(at => @gates.all[0].spots[at]), key_spot)
   @drop_gate()
   @tick()
+}
+
+// The game with every gate dropped, and the key in the player's hand.
+fn shut_in(take game: Game) -> Game {
+  var gates = copy game.gates
+  for gate in game.gates.all { gates.drop_nearest(gate.spots[0]) }
+  if game.is_hooded { game.toggle_hood() }
+  with_key_in_hand(with_gates(game, gates))
 }
 
 test "a shut gate stops the player and the light, until two seconds after it's first wound" {
@@ -188,4 +198,41 @@ test "a cell whose only way out is through another in the gate isn't left behind
   game.toggle_hood()
   game.drop_gate_on([1, 0, 2])
   expect shut_spots(game) == [true, true, true]
+}
+
+test "in the deep cellars, no slime is under a dropped gate a tenth of a second later" {
+  set_time_limit(120s)
+  level = levels[each(5..8)]
+  var cuts = 0
+  for seed in 0..4 {
+    var game = Game.new(level, seed), player = Fidget.new(seed)
+    while game.outcome is :undecided {
+      player.act(edit game)
+      if game.slime.cells.any(cell => game.gates.bar(cell)) { cuts += 1 }
+      game.tick()
+      expect game.slime.cells.all(cell => not game.gates.bar(cell))
+    }
+  }
+
+  expect cuts >= 10
+}
+
+test "wherever the slime lies, a player who has dropped every gate can still get to the door" {
+  set_time_limit(120s)
+  level = levels[each(5..8)]
+  for seed in 0..3 {
+    var game = Game.new(level, seed), player = Fidget.new(seed)
+    for tick in 0..500 {
+      player.act(edit game)
+      game.tick()
+      if tick % 25 != 0 { continue }
+      var run = shut_in(game), runner = Gatekeeper.new()
+      while run.outcome is :undecided {
+        runner.next_turn(run).play(edit run)
+        run.tick()
+      }
+
+      expect run.outcome == :escaped and game.time_left() - run.time_left() <= 20s
+    }
+  }
 }
