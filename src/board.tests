@@ -7,6 +7,33 @@ import ./levels { levels }
 // A small cellar that floods in ten seconds. The ripples in these tests' drawings go by that clock.
 fn flooding(picture: Str) -> Game { game_of(picture, flood_time: 10s) }
 
+// A cellar in which the player has run this way to that spot, and then waited.
+fn after_running(number: Int, direction: Direction, goal: Spot, time_left: Duration) -> Game {
+  var game = Game.new(levels[number - 1], 1)
+  while game.time_left() > time_left {
+    if game.player != goal { game.walk(direction) }
+    game.tick()
+  }
+
+  expect game.player == goal
+  game
+}
+
+// Moments from a restless player's game in each cellar.
+fn moments() -> List<Game> {
+  var games = List<Game>()
+  for seed, level in levels {
+    var game = Game.new(level, seed), player = Fidget.new(seed)
+    for tick in 0..300 {
+      player.act(edit game)
+      game.tick()
+      if tick % 10 == 0 { games.push(game) }
+    }
+  }
+
+  games
+}
+
 fn frame_of(game: Game, palette: ColorSupport = :true_color) -> Frame {
   var frame = Frame.new((game.cellar.tiles.width * columns_per_spot, game.cellar.tiles.height))
   draw(edit frame, 0, 0, game, palette)
@@ -27,6 +54,51 @@ fn paper_at(game: Game, x: Int, y: Int) -> Rgb {
   Rgb { red, green, blue }
 }
 
+// What a player has to tell one cell of slime from another by.
+fn features(patch: Patch, palette: ColorSupport) -> List<Text> {
+  if palette is :plain | :no_color { return [patch.glyph] }
+  is_stippled = patch.glyph == "▒▒" or patch.glyph == "░░"
+  [
+    "{patch.style.background}",
+    "{if is_stippled { patch.style.color } else { patch.style.background }}",
+  ]
+}
+
+// What could tell a player that a spot is lit: its shade, and a dot that shows against that.
+// Ripples and the mark on a gate don't count.
+fn light_signs(patch: Patch, palette: ColorSupport) -> (tui.Color, Bool) {
+  is_legible = not has_color(palette) or patch.style.color != patch.style.background
+  (patch.style.background, patch.glyph.contains("·") and is_legible)
+}
+
+fn signs_in_256(game: Game, spot: Spot) -> (tui.Color, Bool) {
+  light_signs(shown(game, :ansi256)[spot.y][spot.x], :ansi256)
+}
+
+// Whether it's floor or an open gate, with nothing on it.
+fn is_bare(game: Game, spot: Spot) -> Bool {
+  is_covered = game.slime.has(spot) or game.player == spot or game.key.spot() == spot
+  game.cellar.tile(spot) is :floor and not is_covered and not game.is_shut(spot)
+}
+
+// What's at a spot, if it's a part of a gate that's showing.
+fn gate_part_at(game: Game, spot: Spot) -> Str? {
+  if game.slime.has(spot) or game.player == spot or game.key.spot() == spot { return none }
+  for index, gate in game.gates.all {
+    if gate.posts().has(spot) and game.gates.in_reach(game.player) == index { return "mark" }
+    if not gate.spots.has(spot) { continue }
+    return match gate.state {
+      :open => "open"
+      :dropped => "shut"
+      :winding(_) => "winding"
+    }
+  }
+
+  none
+}
+
+// The slime and the key.
+
 test "the key's blob differs from the others without color, and each blob has a face" {
   expect drawing(flooding("D@#Kss=.sss")).trim() == "[]@*┴┬o╖••▒▒╫╫  ░░••░░"
 }
@@ -36,6 +108,42 @@ test "a blob winces in the light" { expect drawing(flooding("@.Kss")).trim() == 
 test "a dropped key shows through a puddle" {
   expect drawing(flooding("@#Ks")).trim() == "@*┴┬o╖••"
 }
+
+test "in 16 colors, a partly lit piece has none of the colors of the key's partly lit blob" {
+  row = shown(flooding("sssssssK@ssssssss"), :ansi16)[0].map(patch => patch.style.background)
+  expect row[9..].all(color => not row[..8].has(color))
+}
+
+test "in 16 colors the key's blob is bright green, and the other pieces are cyan" {
+  row = shown(flooding("sssK@sss"), :ansi16)[0].map(patch => patch.style.background)
+  expect row[..3].all(color => color == :numbered(10)) and row[5..].all(color => color == :cyan)
+}
+
+test "with no color, the other pieces have faces of their own" {
+  expect frame_of(flooding("sss@Kss#sss"), :no_color).text().trim() == "░░»«░░@*o╖><▒▒┴┬░░°°░░"
+}
+
+test "on any terminal, no other piece ever looks like the key's blob" {
+  set_time_limit(120s)
+  palette = each(ColorSupport.all)
+  var of_carrier = Set<Text>(), of_others = Set<Text>(), kinds = Set<(Bool, Bool, Bool)>()
+  for game in moments() {
+    :swallowed(key) = game.key else continue
+    (patches, carrier, light) = (shown(game, palette), game.slime.blob_at(key), game.light())
+    for cell in game.slime.cells {
+      edit seen = if carrier.has(cell) { of_carrier } else { of_others }
+      seen.extend(features(patches[cell.y][cell.x], palette))
+      kinds.add((carrier.has(cell), light.glare(cell) >= 0.15, game.cellar.tile(cell) is :grate))
+    }
+  }
+
+  expect of_carrier.intersection(of_others).keys() == []
+
+  // Both kinds of piece were seen lit and unlit, on a grate and off one.
+  expect kinds.size == 8
+}
+
+// The water.
 
 test "the floor starts dry, and is all under water at the end" {
   var game = flooding("#######\n#.....#\n#.@.#K#\n#.....#\n#.....#\n#######")
@@ -72,86 +180,14 @@ test "in 256 colors, flooded floor is blue in the dark, and keeps its ripples un
   expect has_rippled
 }
 
+// The light.
+
 test "the lantern's light is drawn fading along the floor, and not at all once it's hooded" {
   var game = flooding("@.......#K\n##########\n##########")
   reds = List.filled_by(7, i => paper_at(game, i + 1, 0).red)
   for i in 1..7 { expect reds[i] < reds[i - 1] }
   game.toggle_hood()
   for x in 1..8 { expect paper_at(game, x, 0) == flagstone }
-}
-
-test "in 16 colors, a partly lit piece has none of the colors of the key's partly lit blob" {
-  row = shown(flooding("sssssssK@ssssssss"), :ansi16)[0].map(patch => patch.style.background)
-  expect row[9..].all(color => not row[..8].has(color))
-}
-
-test "in 16 colors the key's blob is bright green, and the other pieces are cyan" {
-  row = shown(flooding("sssK@sss"), :ansi16)[0].map(patch => patch.style.background)
-  expect row[..3].all(color => color == :numbered(10)) and row[5..].all(color => color == :cyan)
-}
-
-test "with no color, the other pieces have faces of their own" {
-  expect frame_of(flooding("sss@Kss#sss"), :no_color).text().trim() == "░░»«░░@*o╖><▒▒┴┬░░°°░░"
-}
-
-test "a gate is marked, and can be dropped, from 7 spots away and not from 8" {
-  var game = flooding("K#......#\n##......|\n@.......|\n........|\n........#")
-  game.drop_gate()
-  expect drawing(game).count("::") == 3 and not drawing(game).contains("◆◆")
-  game.walk(:right)
-  expect drawing(game).count("::") == 3 and drawing(game).count("◆◆") == 2
-  for _ in 0..20 {
-    game.drop_gate()
-    expect drawing(game).count("██") == 3 and not drawing(game).contains("::")
-    game.tick()
-  }
-}
-
-test "on any terminal a gate shows as open, shut or being wound, and only the nearest is marked" {
-  palette = each(ColorSupport.all)
-  var game = flooding("@#---#---#K")
-  row = shown(game, palette)[0].map(patch => patch.glyph).join("")
-  expect row.starts_with("@*◆◆::::::◆◆::::::┴┬")
-  game.drop_gate()
-  expect shown(game, palette)[0].map(patch => patch.glyph).join("").contains("◆◆██████◆◆::::::┴┬")
-  game.wind_gate()
-  expect shown(game, palette)[0].map(patch => patch.glyph).join("").contains("◆◆^^^^^^◆◆::::::┴┬")
-}
-
-test "with no color, an open gate has the light's mark where it's lit, and a shut one doesn't" {
-  var game = flooding("#---#K\n..@..#")
-  expect frame_of(game, :no_color).text().starts_with("◆◆·:·:·:◆◆")
-  game.drop_gate()
-  expect frame_of(game, :no_color).text().starts_with("◆◆██████◆◆")
-}
-
-// What could tell a player that a spot is lit: its shade, and a dot that shows against that.
-// Ripples and the mark on a gate don't count.
-fn light_signs(patch: Patch, palette: ColorSupport) -> (tui.Color, Bool) {
-  is_legible = not has_color(palette) or patch.style.color != patch.style.background
-  (patch.style.background, patch.glyph.contains("·") and is_legible)
-}
-
-fn signs_in_256(game: Game, spot: Spot) -> (tui.Color, Bool) {
-  light_signs(shown(game, :ansi256)[spot.y][spot.x], :ansi256)
-}
-
-// Whether it's floor or an open gate, with nothing on it.
-fn is_bare(game: Game, spot: Spot) -> Bool {
-  is_covered = game.slime.has(spot) or game.player == spot or game.key.spot() == spot
-  game.cellar.tile(spot) is :floor and not is_covered and not game.is_shut(spot)
-}
-
-// A cellar in which the player has run this way to that spot, and then waited.
-fn after_running(number: Int, direction: Direction, goal: Spot, time_left: Duration) -> Game {
-  var game = Game.new(levels[number - 1], 1)
-  while game.time_left() > time_left {
-    if game.player != goal { game.walk(direction) }
-    game.tick()
-  }
-
-  expect game.player == goal
-  game
 }
 
 test "in 256 colors, the rim of the light shows on flooded floor, until the lantern is hooded" {
@@ -175,62 +211,6 @@ test "in 256 colors, no lit floor looks like floor that's out of the light, as t
   }
 
   expect of_lit.size > 0 and of_far.size > 0 and not of_lit.has_any(of_far)
-}
-
-test "in 256 colors, a flooded gate at the rim of the light shows it, and is still open and marked" {
-  var game = after_running(6, :right, Spot { x: 12, y: 8 }, each(45s, 30s, 15s))
-  middle = Spot { x: 17, y: 8 }
-  expect is_bare(game, middle) and [game.player, middle].all(spot => water_depth(game, spot) > 0.0)
-  column = shown(game, :ansi256).map(row => row[middle.x].glyph)
-  expect column[middle.y].ends_with(":") and column[5] == "◆◆" and column[11] == "◆◆"
-  lit = signs_in_256(game, middle)
-  game.toggle_hood()
-  expect lit != signs_in_256(game, middle)
-}
-
-// Moments from a restless player's game in each cellar.
-fn moments() -> List<Game> {
-  var games = List<Game>()
-  for seed, level in levels {
-    var game = Game.new(level, seed), player = Fidget.new(seed)
-    for tick in 0..300 {
-      player.act(edit game)
-      game.tick()
-      if tick % 10 == 0 { games.push(game) }
-    }
-  }
-
-  games
-}
-
-// What a player has to tell one cell of slime from another by.
-fn features(patch: Patch, palette: ColorSupport) -> List<Text> {
-  if palette is :plain | :no_color { return [patch.glyph] }
-  is_stippled = patch.glyph == "▒▒" or patch.glyph == "░░"
-  [
-    "{patch.style.background}",
-    "{if is_stippled { patch.style.color } else { patch.style.background }}",
-  ]
-}
-
-test "on any terminal, no other piece ever looks like the key's blob" {
-  set_time_limit(120s)
-  palette = each(ColorSupport.all)
-  var of_carrier = Set<Text>(), of_others = Set<Text>(), kinds = Set<(Bool, Bool, Bool)>()
-  for game in moments() {
-    :swallowed(key) = game.key else continue
-    (patches, carrier, light) = (shown(game, palette), game.slime.blob_at(key), game.light())
-    for cell in game.slime.cells {
-      edit seen = if carrier.has(cell) { of_carrier } else { of_others }
-      seen.extend(features(patches[cell.y][cell.x], palette))
-      kinds.add((carrier.has(cell), light.glare(cell) >= 0.15, game.cellar.tile(cell) is :grate))
-    }
-  }
-
-  expect of_carrier.intersection(of_others).keys() == []
-
-  // Both kinds of piece were seen lit and unlit, on a grate and off one.
-  expect kinds.size == 8
 }
 
 test "on any terminal, lit floor never looks like floor with no light, however high the water is" {
@@ -280,20 +260,48 @@ test "without true color, a dot marks the lit bare floor and nothing else" {
   expect kinds.size == 4
 }
 
-// What's at a spot, if it's a part of a gate that's showing.
-fn gate_part_at(game: Game, spot: Spot) -> Str? {
-  if game.slime.has(spot) or game.player == spot or game.key.spot() == spot { return none }
-  for index, gate in game.gates.all {
-    if gate.posts().has(spot) and game.gates.in_reach(game.player) == index { return "mark" }
-    if not gate.spots.has(spot) { continue }
-    return match gate.state {
-      :open => "open"
-      :dropped => "shut"
-      :winding(_) => "winding"
-    }
-  }
+// The gates.
 
-  none
+test "a gate is marked, and can be dropped, from 7 spots away and not from 8" {
+  var game = flooding("K#......#\n##......|\n@.......|\n........|\n........#")
+  game.drop_gate()
+  expect drawing(game).count("::") == 3 and not drawing(game).contains("◆◆")
+  game.walk(:right)
+  expect drawing(game).count("::") == 3 and drawing(game).count("◆◆") == 2
+  for _ in 0..20 {
+    game.drop_gate()
+    expect drawing(game).count("██") == 3 and not drawing(game).contains("::")
+    game.tick()
+  }
+}
+
+test "on any terminal a gate shows as open, shut or being wound, and only the nearest is marked" {
+  palette = each(ColorSupport.all)
+  var game = flooding("@#---#---#K")
+  row = shown(game, palette)[0].map(patch => patch.glyph).join("")
+  expect row.starts_with("@*◆◆::::::◆◆::::::┴┬")
+  game.drop_gate()
+  expect shown(game, palette)[0].map(patch => patch.glyph).join("").contains("◆◆██████◆◆::::::┴┬")
+  game.wind_gate()
+  expect shown(game, palette)[0].map(patch => patch.glyph).join("").contains("◆◆^^^^^^◆◆::::::┴┬")
+}
+
+test "with no color, an open gate has the light's mark where it's lit, and a shut one doesn't" {
+  var game = flooding("#---#K\n..@..#")
+  expect frame_of(game, :no_color).text().starts_with("◆◆·:·:·:◆◆")
+  game.drop_gate()
+  expect frame_of(game, :no_color).text().starts_with("◆◆██████◆◆")
+}
+
+test "in 256 colors, a flooded gate at the rim of the light shows it, and is still open and marked" {
+  var game = after_running(6, :right, Spot { x: 12, y: 8 }, each(45s, 30s, 15s))
+  middle = Spot { x: 17, y: 8 }
+  expect is_bare(game, middle) and [game.player, middle].all(spot => water_depth(game, spot) > 0.0)
+  column = shown(game, :ansi256).map(row => row[middle.x].glyph)
+  expect column[middle.y].ends_with(":") and column[5] == "◆◆" and column[11] == "◆◆"
+  lit = signs_in_256(game, middle)
+  game.toggle_hood()
+  expect lit != signs_in_256(game, middle)
 }
 
 test "on any terminal, open, shut, winding and marked gates look like nothing else" {

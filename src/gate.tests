@@ -19,7 +19,7 @@ test "a picture's runs become open gates, in reading order" {
   expect down.posts() == [spot(6, 0), spot(6, 5)] and down.state == :open
 }
 
-test "the reach is 7 spots, in a straight line to the gate's nearest spot" {
+test "a gate's reach is 7 spots, in a straight line to the gate's nearest spot" {
   gates = Gates.new("#---#")
   for near in [spot(10, 0), spot(-6, 0), spot(2, 7), spot(7, 5), spot(2, 0)] {
     expect gates.in_reach(near) == 0

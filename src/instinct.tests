@@ -38,6 +38,11 @@ fn Scene.run(edit self, ticks: Int) -> Int {
   most
 }
 
+// How many of 200 drifts from `from` end at `to`.
+fn Scene.count_drifts(edit self, from: Spot, to: Spot) -> Int {
+  List.filled_by(200, _ => drift(@slime, @light, from, edit @rng)).count(at => at == to)
+}
+
 const open_floor = """
   ................
   ................
@@ -85,7 +90,7 @@ test "the slime flees the light, and stays whole on an open floor" {
   expect scene.slime.cells.all(cell => scene.light.glare(cell) < 0.3)
 }
 
-test "the light drives it through a grate, which usually shaves it" {
+test "the light drives the slime through a grate, which usually shaves it" {
   var shaved = 0
   for seed in 0..20 {
     var scene = Scene.new(against_a_grate, seed)
@@ -96,7 +101,7 @@ test "the light drives it through a grate, which usually shaves it" {
   expect shaved > 10
 }
 
-test "it oozes apart when it's pressed into a corner" {
+test "the slime oozes apart when it's pressed into a corner" {
   var scene = Scene.new(in_a_corner, each(0..10))
   expect scene.run(20) > 1
 }
@@ -140,7 +145,7 @@ test "a tough thread that walls the player in is drawn aside, and doesn't part" 
   expect scene.player.ring().all(spot => not scene.slime.has(spot))
 }
 
-test "it never splits in the dark" {
+test "the slime never splits in the dark" {
   var scene =
     Scene.new(each(against_a_grate, in_a_corner), each(0..5), is_lit: false, hide: each(Hide.all))
   expect scene.run(200) == 1
@@ -261,18 +266,13 @@ test "a piece is content if it has no way to another, or to the key" {
   expect mood_of(body, scene.light, scent_for(around, body, scene.slime)) == mood
 }
 
-// How many of 200 drifts from `from` end at `to`.
-fn Scene.count_drifts(edit self, from: Spot, to: Spot) -> Int {
-  List.filled_by(200, _ => drift(@slime, @light, from, edit @rng)).count(at => at == to)
-}
-
 test "the key leans away from the light" {
   var scene = Scene.new("@sss", 1)
   key = Spot { x: 2, y: 0 }
   expect scene.count_drifts(key, key.step(:right)) > 4 * scene.count_drifts(key, key.step(:left))
 }
 
-test "in the dark, it leans toward the thick of its blob" {
+test "in the dark, the key leans toward the thick of its blob" {
   var scene = Scene.new("@..ss\n.ssss\n...ss", 1, is_lit: false)
   key = Spot { x: 2, y: 1 }
   expect scene.count_drifts(key, key.step(:right)) > 4 * scene.count_drifts(key, key.step(:left))

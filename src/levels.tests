@@ -89,7 +89,7 @@ test "in 20 tries, a player who only chases the key seldom gets out of a deep ce
   expect escapes == count and escapes <= 5
 }
 
-test "in 20 tries, a chaser who hooks the key whenever it's in reach still seldom does" {
+test "in 20 tries, a chaser who hooks the key whenever it's in reach seldom gets out of a deep cellar" {
   set_time_limit(300s)
   (number, count) = each((6, 5), (7, 3), (8, 2))
   escapes = List
@@ -98,7 +98,7 @@ test "in 20 tries, a chaser who hooks the key whenever it's in reach still seldo
   expect escapes == count and escapes <= 5
 }
 
-test "in 20 tries, a player who also works the gates, 0.3 seconds late, nearly always does" {
+test "in 20 tries, a player who also works the gates, 0.3 seconds late, nearly always gets out" {
   set_time_limit(300s)
   (number, count) = each((6, 19), (7, 20), (8, 20))
   escapes =

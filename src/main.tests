@@ -25,6 +25,12 @@ fn screen_after(time: Duration) -> Text {
   screen.frame(0).text()
 }
 
+// The screen three seconds after a first step, on a machine whose randomness has this seed.
+fn screen_with_seed(seed: u64) -> Text {
+  Stdin.after(1s, "\rd")
+  with Random = FakeRandom { seed } { screen_after(4s) }
+}
+
 test "Q and then Y quits, and the terminal is put back" {
   // If a key were lost, the program would rightly keep running.
   run_as_written()
@@ -59,7 +65,7 @@ test "the terminal is put back after SIGTERM" {
   expect Terminal.mode is :normal and Signals.exit_signal == :term
 }
 
-test "it says so if there's no terminal" {
+test "the program says so if there's no terminal" {
   Terminal.attached = false
   expect main() == 1 and Log.lines.any(line => line.contains("can't use the terminal"))
 }
@@ -119,12 +125,6 @@ test "the light's mark is drawn in 16 and 256 colors too, and not in true color"
   if not color_term.is_empty() { Env.vars["COLORTERM"] = color_term }
   Stdin.after(1s, "\r")
   expect screen_after(2s).contains("·") == is_marked
-}
-
-// The screen three seconds after a first step, on a machine whose randomness has this seed.
-fn screen_with_seed(seed: u64) -> Text {
-  Stdin.after(1s, "\rd")
-  with Random = FakeRandom { seed } { screen_after(4s) }
 }
 
 test "the slime takes another course in each run, though the keys are the same" {
