@@ -1,5 +1,5 @@
 import ./grid { Spot }
-import ./helpers/bot { Gatekeeper }
+import ./helpers/bot { Chaser, Gatekeeper, Player }
 
 // Only this file may reach into an App, so this sets one up for the other files' tests. It puts a
 // game in the first cellar's place, so that must have that cellar's carrying size and time.
@@ -11,14 +11,15 @@ fn ready_app(number: CellarNumber = 1) -> App {
   app
 }
 
-fn App.play_to_end(edit self) {
-  var player = Gatekeeper.new()
+fn App.play_to_end(edit self, take player: any Player) {
   while @phase is not :over {
     turn = player.next_turn(@game)
+    if turn.toggles_hood { @toggle_hood() }
     if turn.gate_key == :drop { @drop_gate() }
     if turn.gate_key == :wind { @wind_gate() }
-    step = if @game.gates.all.is_empty() { bot.next_step(@game) } else { turn.step }
-    if step is some(direction) { @steer(direction) }
+    if turn.holds_hook { @cast_hook() }
+    if turn.step is some(direction) { @steer(direction) }
+    if turn.holds_hook { @cast_hook() }
     @tick()
   }
 }
@@ -59,12 +60,16 @@ test "of the keys that come too soon, the last is taken at the next tick" {
 test "each escape leads to the next cellar, and the last to the first" {
   var app = ready_app()
   for next in [2, 3, 4, 5, 6, 7, 8, 1] {
-    app.play_to_end()
-
-    // The bot loses about one try in twenty at a deep cellar.
-    if app.number > 5 and app.game.outcome is :drowned {
-      app.go_on()
-      app.play_to_end()
+    // Each cellar gets the player that levels.tests shows can win it. The gatekeeper sees the board
+    // late, and loses about one try in twenty, so it may have a second.
+    if app.game.gates.all.is_empty() {
+      app.play_to_end(Chaser {})
+    } else {
+      app.play_to_end(Gatekeeper.new())
+      if app.game.outcome is :drowned {
+        app.go_on()
+        app.play_to_end(Gatekeeper.new())
+      }
     }
 
     expect app.game.outcome == :escaped

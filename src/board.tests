@@ -25,7 +25,7 @@ fn moments() -> List<Game> {
   for seed, level in levels {
     var game = Game.new(level, seed), player = Fidget.new(seed)
     for tick in 0..300 {
-      player.act(edit game)
+      player.next_turn(game).play(edit game)
       game.tick()
       if tick % 10 == 0 { games.push(game) }
     }
@@ -219,7 +219,7 @@ test "on any terminal, lit floor never looks like floor with no light, however h
   var game = Game.new(levels[number - 1], number), player = Fidget.new(number)
   var was_lit = Map<(ColorSupport, tui.Color, Bool), Bool>(), kinds = Set<(Bool, Bool)>()
   while game.outcome is :undecided {
-    player.act(edit game)
+    player.next_turn(game).play(edit game)
     game.tick()
     if game.ticks_left % 25 != 0 { continue }
 

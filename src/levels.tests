@@ -1,7 +1,22 @@
 import graph
 import ./game { Game }
 import ./grid { Direction }
-import ./helpers/bot { Gatekeeper }
+import ./helpers/bot { Angler, Chaser, Gatekeeper, Player }
+
+fn escapes(level: Level, seed: Int, take player: any Player) -> Bool {
+  var game = Game.new(level, seed)
+  while game.outcome is :undecided {
+    player.next_turn(game).play(edit game)
+    game.tick()
+  }
+
+  game.outcome is :escaped
+}
+
+// The player starts afresh at each try.
+fn escapes_in_20_tries<P: Player + Copy>(number: Int, player: P) -> Int {
+  List.filled_by(20, seed => seed).count(seed => escapes(levels[number - 1], seed, player))
+}
 
 test "every cellar starts with one blob, which carries the key" {
   level = levels[each(0..levels.size)]
@@ -40,40 +55,18 @@ test "each gate runs between two walls, and is the one in reach from every spot 
   }
 }
 
-fn chaser_escapes(level: Level, seed: Int, uses_hook: Bool = false) -> Bool {
-  var game = Game.new(level, seed)
-  while game.outcome is :undecided {
-    if uses_hook { game.cast_hook() }
-    if bot.next_step(game) is some(direction) { game.walk(direction) }
-    if uses_hook { game.cast_hook() }
-    game.tick()
-  }
-
-  game.outcome is :escaped
-}
-
-fn gatekeeper_escapes(level: Level, seed: Int) -> Bool {
-  var game = Game.new(level, seed), player = Gatekeeper.new()
-  while game.outcome is :undecided {
-    player.next_turn(game).play(edit game)
-    game.tick()
-  }
-
-  game.outcome is :escaped
-}
-
 test "a player who chases the key gets out of each of the first five cellars in time" {
   set_time_limit(120s)
-  expect chaser_escapes(levels[each(0..5)], each(0..4))
+  expect escapes(levels[each(0..5)], each(0..4), Chaser {})
 }
 
 test "the slime of each deep cellar parts on its grates, with no gate dropped" {
   set_time_limit(120s)
   level = levels[each(5..8)]
   expect List.filled_by(20, seed => seed).any(seed => {
-    var game = Game.new(level, seed)
+    var game = Game.new(level, seed), player = Chaser {}
     while game.outcome is :undecided and game.slime.blobs().size == 1 {
-      if bot.next_step(game) is some(direction) { game.walk(direction) }
+      player.next_turn(game).play(edit game)
       game.tick()
     }
 
@@ -85,25 +78,22 @@ test "the slime of each deep cellar parts on its grates, with no gate dropped" {
 test "in 20 tries, a player who only chases the key seldom gets out of a deep cellar" {
   set_time_limit(300s)
   (number, count) = each((6, 0), (7, 2), (8, 1))
-  escapes = List.filled_by(20, seed => seed).count(seed => chaser_escapes(levels[number - 1], seed))
-  expect escapes == count and escapes <= 5
+  escaped = escapes_in_20_tries(number, Chaser {})
+  expect escaped == count and escaped <= 5
 }
 
 test "in 20 tries, a chaser who hooks the key whenever it's in reach seldom gets out of a deep cellar" {
   set_time_limit(300s)
   (number, count) = each((6, 5), (7, 3), (8, 2))
-  escapes = List
-    .filled_by(20, seed => seed)
-    .count(seed => chaser_escapes(levels[number - 1], seed, uses_hook: true))
-  expect escapes == count and escapes <= 5
+  escaped = escapes_in_20_tries(number, Angler {})
+  expect escaped == count and escaped <= 5
 }
 
 test "in 20 tries, a player who also works the gates, 0.3 seconds late, nearly always gets out" {
   set_time_limit(300s)
   (number, count) = each((6, 19), (7, 20), (8, 20))
-  escapes =
-    List.filled_by(20, seed => seed).count(seed => gatekeeper_escapes(levels[number - 1], seed))
-  expect escapes == count and escapes >= 15
+  escaped = escapes_in_20_tries(number, Gatekeeper.new())
+  expect escaped == count and escaped >= 15
 }
 
 test "the key never drops for a player who stands still" {

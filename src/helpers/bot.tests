@@ -1,53 +1,51 @@
-// Players for the tests. The plain one runs straight at the key and then at the door.
+// Players for the tests. Each is a Player, whose turns can be played on a game or typed.
 import random { Rng }
 import ../game { Game }
 import ../grid { Direction, Spot }
 import ../levels { Level }
 import ../slime { Slime }
 
-// Returns the first step of a shortest way to the goal, around the slime and the shut gates if
-// there's one.
-pub fn next_step(game: Game) -> Direction? {
-  door = game.cellar.tiles.spots().first_where(spot => game.cellar.tile(spot) is :door)
-  goal = try (game.key.spot() else door)
-  clear_step_toward(game, goal)
-    else step_toward(game, goal, spot => game.is_shut(spot))
-    else step_toward(game, goal, _ => false)
-}
-
-fn clear_step_toward(game: Game, goal: Spot) -> Direction? {
-  step_toward(game, goal, spot => game.slime.has(spot) or game.is_shut(spot))
-}
-
-fn step_toward(game: Game, goal: Spot, is_blocked: fn(Spot) -> Bool) -> Direction? {
-  var seen = Set.of([goal]), done = 0
-  while done < seen.size {
-    spot = seen.key_at(done)
-    for direction in Direction.all {
-      if game.player.step(direction) == spot { return direction }
-      next = spot.step(direction)
-      if game.cellar.tile(next) is :floor and not is_blocked(next) { seen.add(next) }
-    }
-
-    done += 1
-  }
-
-  none
-}
+pub trait Player { next_turn(edit self, game: Game) -> Turn }
 
 pub type GateKey = drop | wind
 
 // What a player does between two ticks, in this order.
-pub data Turn { toggles_hood: Bool = false, gate_key: GateKey? = none, step: Direction? = none }
+pub data Turn {
+  toggles_hood: Bool = false,
+  gate_key: GateKey? = none,
+  // G is held down, so the hook is cast both before the step and after it.
+  holds_hook: Bool = false,
+  step: Direction? = none,
+}
 
 pub fn Turn.play(self, edit game: Game) {
   if @toggles_hood { game.toggle_hood() }
   if @gate_key == :drop { game.drop_gate() }
   if @gate_key == :wind { game.wind_gate() }
+  if @holds_hook { game.cast_hook() }
   if @step is some(direction) { game.walk(direction) }
+  if @holds_hook { game.cast_hook() }
 }
 
-// A player who runs as the plain one does, and also works the gates. It sees the board 0.3 seconds
+// A player who runs straight at the key, and then at the door.
+pub data Chaser {}
+
+pub Chaser is Player {
+  fn next_turn(edit self, game: Game) -> Turn { Turn { step: next_step(game) } }
+}
+
+// A chaser who holds G, and so turns to the door as soon as the key is in reach.
+pub data Angler {}
+
+pub Angler is Player {
+  fn next_turn(edit self, game: Game) -> Turn {
+    var hooked = copy game
+    hooked.cast_hook()
+    Turn { holds_hook: true, step: next_step(hooked) }
+  }
+}
+
+// A chaser who also works the gates. It sees the board 0.3 seconds
 // late, and knows only what it has pressed since.
 pub type Gatekeeper { sights: Deque<Game> }
 
@@ -55,12 +53,14 @@ const ticks_late = 3
 
 pub fn Gatekeeper.new() -> Gatekeeper { Gatekeeper { sights: Deque() } }
 
-pub fn Gatekeeper.next_turn(edit self, game: Game) -> Turn {
-  @sights.push_back(game)
-  if @sights.size > ticks_late + 1 { _ = @sights.pop_front() }
-  turn = Turn { gate_key: gate_key_for(@sights[0]), step: next_step(@sights[0]) }
-  for i in 0..@sights.size { turn.play(edit @sights[i]) }
-  turn
+pub Gatekeeper is Player {
+  fn next_turn(edit self, game: Game) -> Turn {
+    @sights.push_back(game)
+    if @sights.size > ticks_late + 1 { _ = @sights.pop_front() }
+    turn = Turn { gate_key: gate_key_for(@sights[0]), step: next_step(@sights[0]) }
+    for i in 0..@sights.size { turn.play(edit @sights[i]) }
+    turn
+  }
 }
 
 // It drops the gate when that would leave the key in a piece that's about small enough. It winds it
@@ -87,24 +87,26 @@ type Whim = chase | dash(Direction) | stand
 
 pub fn Fidget.new(seed: Int) -> Fidget { Fidget { rng: random.stream(seed, 2) } }
 
-pub fn Fidget.next_turn(edit self, game: Game) -> Turn {
-  if @rng.chance(0.15) {
-    @whim = match @rng.below(8) {
-      0 => :stand
-      1 | 2 => :dash(Direction.all[@rng.below(4)])
-      else => :chase
+pub Fidget is Player {
+  fn next_turn(edit self, game: Game) -> Turn {
+    if @rng.chance(0.15) {
+      @whim = match @rng.below(8) {
+        0 => :stand
+        1 | 2 => :dash(Direction.all[@rng.below(4)])
+        else => :chase
+      }
     }
-  }
 
-  toggles_hood = @rng.chance(if game.is_hooded { 0.1 } else { 0.02 })
-  step: Direction? = match @whim {
-    :chase => next_step(game)
-    :dash(way) => way
-    :stand => none
-  }
+    toggles_hood = @rng.chance(if game.is_hooded { 0.1 } else { 0.02 })
+    step: Direction? = match @whim {
+      :chase => next_step(game)
+      :dash(way) => way
+      :stand => none
+    }
 
-  would_snatch = step is some(way) and game.key == :dropped(game.player.step(way))
-  Turn { toggles_hood, gate_key: @gate_key(game), step: if would_snatch { none } else { step } }
+    would_snatch = step is some(way) and game.key == :dropped(game.player.step(way))
+    Turn { toggles_hood, gate_key: @gate_key(game), step: if would_snatch { none } else { step } }
+  }
 }
 
 fn Fidget.gate_key(edit self, game: Game) -> GateKey? {
@@ -117,9 +119,37 @@ fn Fidget.gate_key(edit self, game: Game) -> GateKey? {
   if @rng.chance(0.1) { :wind } else { none }
 }
 
-pub fn Fidget.act(edit self, edit game: Game) { @next_turn(game).play(edit game) }
-
 // A tough slime parts less often, so it takes this many times the play to see as much of that.
 pub fn rounds_for(level: Level) -> Int {
   if level.hide is :tough { 3 } else { 1 }
+}
+
+// Returns the first step of a shortest way to the key, or else to the door, around the slime and
+// the shut gates if there's one.
+fn next_step(game: Game) -> Direction? {
+  door = game.cellar.tiles.spots().first_where(spot => game.cellar.tile(spot) is :door)
+  goal = try (game.key.spot() else door)
+  clear_step_toward(game, goal)
+    else step_toward(game, goal, spot => game.is_shut(spot))
+    else step_toward(game, goal, _ => false)
+}
+
+fn clear_step_toward(game: Game, goal: Spot) -> Direction? {
+  step_toward(game, goal, spot => game.slime.has(spot) or game.is_shut(spot))
+}
+
+fn step_toward(game: Game, goal: Spot, is_blocked: fn(Spot) -> Bool) -> Direction? {
+  var seen = Set.of([goal]), done = 0
+  while done < seen.size {
+    spot = seen.key_at(done)
+    for direction in Direction.all {
+      if game.player.step(direction) == spot { return direction }
+      next = spot.step(direction)
+      if game.cellar.tile(next) is :floor and not is_blocked(next) { seen.add(next) }
+    }
+
+    done += 1
+  }
+
+  none
 }

@@ -6,7 +6,7 @@ import ../game { Game, tick_time, with_key_at }
 import ../grid { Direction, Spot }
 import ../levels { Level, levels }
 import ../view
-import ./bot { Turn }
+import ./bot { Player, Turn }
 
 pub const hook_hint = "The key is in reach! Hook it with G!"
 
@@ -65,14 +65,23 @@ pub fn Screen.wait(edit self, time: Duration) -> Text {
   @frame().text()
 }
 
-pub fn Screen.take_bots_turn(edit self) -> Text {
-  @type_keys(bot.next_step(@app.game).map(direction => letter_for(direction)) else "")
+// Types the player's next turn, as `type_keys` does.
+pub fn Screen.take_turn(edit self, edit player: any Player) -> Text {
+  @type_keys(keys_for(player.next_turn(@app.game)))
 }
 
-pub fn Screen.take_turn(edit self, turn: Turn) -> Text {
+// Has the player type until the cellar is over, and returns what's then on the screen.
+pub fn Screen.play_to_end(edit self, take player: any Player) -> Text {
+  while @app.phase is not :over { _ = @take_turn(edit player) }
+  @frame().text()
+}
+
+fn keys_for(turn: Turn) -> Text {
   hood = if turn.toggles_hood { " " } else { "" }
   gate_key = if turn.gate_key == :drop { "e" } else if turn.gate_key == :wind { "f" } else { "" }
-  @type_keys("{hood}{gate_key}{turn.step.map(direction => letter_for(direction)) else ""}")
+  hook = if turn.holds_hook { "g" } else { "" }
+  step = turn.step.map(direction => letter_for(direction)) else ""
+  "{hood}{gate_key}{hook}{step}{hook}"
 }
 
 table letter_for(direction: Direction) -> Str {

@@ -207,7 +207,7 @@ test "in the deep cellars, no slime is under a dropped gate a tenth of a second 
   for seed in 0..4 {
     var game = Game.new(level, seed), player = Fidget.new(seed)
     while game.outcome is :undecided {
-      player.act(edit game)
+      player.next_turn(game).play(edit game)
       if game.slime.cells.any(cell => game.gates.bar(cell)) { cuts += 1 }
       game.tick()
       expect game.slime.cells.all(cell => not game.gates.bar(cell))
@@ -223,7 +223,7 @@ test "wherever the slime lies, a player who has dropped every gate can still get
   for seed in 0..3 {
     var game = Game.new(level, seed), player = Fidget.new(seed)
     for tick in 0..500 {
-      player.act(edit game)
+      player.next_turn(game).play(edit game)
       game.tick()
       if tick % 25 != 0 { continue }
       var run = shut_in(game), runner = Gatekeeper.new()

@@ -93,7 +93,7 @@ test "wherever the player has scattered the pieces, they merge within seconds in
   var waits = List<Duration>()
   for _ in 0..30 {
     for _ in 0..10 {
-      player.act(edit game)
+      player.next_turn(game).play(edit game)
       game.tick()
     }
 
@@ -111,7 +111,7 @@ test "pieces merge within seconds wherever the key has dropped, whether it's lef
   for seed in 0..12 * rounds_for(level) {
     var game = Game.new(level, seed), player = Fidget.new(seed)
     for tick in 0..300 {
-      player.act(edit game)
+      player.next_turn(game).play(edit game)
       game.tick()
       if tick % 5 == 0 and game.key is :dropped(_) {
         waits.push(time_to_merge(level, game))

@@ -14,7 +14,7 @@ test "under a moving lantern, the slime parts only at a gate or where it's lit a
     seed = first_seed + 2 * round
     var game = Game.new(level, seed), player = Fidget.new(seed)
     while game.outcome is :undecided {
-      player.act(edit game)
+      player.next_turn(game).play(edit game)
       watch_tick(edit game, edit changes)
     }
   }
@@ -27,7 +27,7 @@ test "in any cellar, the slime parts only where it's lit and pressed, and joins 
 ) {
   var game = game_of(jumble(seed), seed: seed), player = Fidget.new(seed), changes = Changes {}
   for _ in 0..40 {
-    player.act(edit game)
+    player.next_turn(game).play(edit game)
     watch_tick(edit game, edit changes)
   }
 }

@@ -34,7 +34,7 @@ test "the slime's cells and the key follow the spec in the eight cellars, until 
   for seed in 0..2 * rounds_for(level) {
     var game = Game.new(level, seed), player = Fidget.new(seed)
     while game.outcome is :undecided {
-      player.act(edit game)
+      player.next_turn(game).play(edit game)
       game.tick()
       expect_spec_is_kept(game, level.picture, level.carry_size)
       if game.key is :dropped(_) { has_dropped = true }

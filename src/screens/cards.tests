@@ -1,5 +1,5 @@
 // The cards of the title, the pause and the endings. questions.tests has those that ask.
-import ../helpers/bot { Gatekeeper }
+import ../helpers/bot { Chaser, Gatekeeper }
 import ../helpers/screen { Screen }
 
 test "the game opens with the instructions, and Enter shows the cellar" {
@@ -31,8 +31,9 @@ test "the title card shows the glyphs, and is whole on the smallest terminal" {
 
 test "a cellar can be won from the keyboard" {
   (number, ending) = each((1, "THE DOOR SWINGS OPEN"), (5, "THE DOOR SWINGS OPEN"))
-  var screen = Screen.new(number), text = screen.type_keys("\r")
-  while screen.app.phase is not :over { text = screen.take_bots_turn() }
+  var screen = Screen.new(number)
+  _ = screen.type_keys("\r")
+  text = screen.play_to_end(Chaser {})
   expect text.contains(ending)
   expect text.contains("You got out with {screen.app.game.time_left()} to spare.")
 }
@@ -40,9 +41,9 @@ test "a cellar can be won from the keyboard" {
 test "a deep cellar can be won from the keyboard, and the last one leads to daylight" {
   (number, ending) =
     each((6, "THE DOOR SWINGS OPEN"), (7, "THE DOOR SWINGS OPEN"), (8, "DAYLIGHT AT LAST"))
-  var screen = Screen.new(number), text = screen.type_keys("\r"), player = Gatekeeper.new()
-  while screen.app.phase is not :over { text = screen.take_turn(player.next_turn(screen.app.game)) }
-  expect text.contains(ending)
+  var screen = Screen.new(number)
+  _ = screen.type_keys("\r")
+  expect screen.play_to_end(Gatekeeper.new()).contains(ending)
 }
 
 test "a player who waits too long is told so" {

@@ -1,6 +1,7 @@
 // The hint above the line of keys. hook.tests has the one that names G.
 import random
 import ../game { Game, tick_time, with_key_in_hand }
+import ../helpers/bot { Chaser }
 import ../helpers/samples { jumble }
 import ../helpers/screen { Screen, hook_hint }
 import ../levels { Level, levels }
@@ -125,6 +126,7 @@ test "whatever is pressed, the hint tells of slime in the way exactly when the p
 test "a player who does as the hint says gets past a cell that plugs the way in cellar 5" {
   set_time_limit(120s)
   var screen = Screen.new(5, each(1150, 1185)), text = screen.type_keys("\r"), was_told = false
+  var player = Chaser {}
   while screen.app.phase is not :over {
     if hint_in(text) == blocked_hint {
       was_told = true
@@ -133,7 +135,7 @@ test "a player who does as the hint says gets past a cell that plugs the way in 
       _ = screen.type_at_once(" ")
     }
 
-    text = screen.take_bots_turn()
+    text = screen.take_turn(edit player)
   }
 
   expect text.contains("THE DOOR SWINGS OPEN") and was_told

@@ -1,6 +1,6 @@
 // The slime and the key that are drawn agree with the numbers beside them, and with the spec.
 import extra/tui { Frame }
-import ../helpers/bot { Fidget, Gatekeeper }
+import ../helpers/bot { Chaser, Fidget, Gatekeeper }
 import ../helpers/onlooker
 import ../helpers/screen { Screen, hook_hint }
 
@@ -46,6 +46,7 @@ fn expect_honest(frame: Frame, total: Int, limit: Int) -> onlooker.Sighting {
 
 test "the key is loose exactly when the size on the screen is below the limit on the screen" {
   var screen = Screen.new(each(1, 2, 3, 4, 5)), text = screen.type_keys("\r"), has_dropped = false
+  var chaser = Chaser {}
   while screen.app.game.key is not :held and screen.app.phase is not :over {
     (size, limit) = shown_sizes(text) else panic("no sizes in {text}")
     expect (screen.app.game.key is :dropped(_)) == (size < limit)
@@ -53,7 +54,7 @@ test "the key is loose exactly when the size on the screen is below the limit on
     expect text.contains(hook_hint) == (size < limit and screen.app.game.can_hook())
     expect text.contains("o╖")
     if size < limit { has_dropped = true }
-    text = screen.take_bots_turn()
+    text = screen.take_turn(edit chaser)
   }
 
   expect has_dropped and text.contains("You have the key") and text.contains("Run to the door!")
@@ -63,7 +64,7 @@ test "the slime that's drawn never gains or loses a cell, and the key drops by i
   set_time_limit(120s)
   (number, total, limit) = each((1, 21, 9), (2, 28, 7), (3, 36, 6), (4, 43, 4), (5, 56, 3))
   seed = each(2..5)
-  var screen = Screen.new(number, seed), player = Fidget.new(seed), ticks = 0
+  var screen = Screen.new(number, seed), fidget = Fidget.new(seed), chaser = Chaser {}, ticks = 0
   var has_dropped = false, has_split = false
   _ = screen.type_keys("\r")
   while screen.app.phase is not :over {
@@ -71,11 +72,11 @@ test "the slime that's drawn never gains or loses a cell, and the key drops by i
     if seen.key is not none and not seen.is_key_swallowed { has_dropped = true }
     if seen.is_key_swallowed and seen.bright != seen.slime { has_split = true }
     if ticks < 150 {
-      _ = screen.take_turn(player.next_turn(screen.app.game))
+      _ = screen.take_turn(edit fidget)
     } else if screen.app.game.is_hooded {
-      _ = screen.type_keys(" ")  // The plain bot never touches the hood.
+      _ = screen.type_keys(" ")  // The chaser never touches the hood.
     } else {
-      _ = screen.take_bots_turn()
+      _ = screen.take_turn(edit chaser)
     }
 
     ticks += 1
@@ -92,7 +93,7 @@ test "in the deep cellars, what's drawn agrees with the numbers while gates cut 
   while screen.app.phase is not :over {
     seen = expect_honest(screen.frame(), total, limit)
     if seen.key is not none and not seen.is_key_swallowed { has_dropped = true }
-    _ = screen.take_turn(player.next_turn(screen.app.game))
+    _ = screen.take_turn(edit player)
   }
 
   expect has_dropped

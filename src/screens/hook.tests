@@ -93,7 +93,7 @@ test "in every cellar, a player who holds G gets the key just when the hint says
   _ = screen.type_keys("\r")
   while not screen.hooks() {
     expect screen.app.game.key is not :held and screen.app.phase is not :over
-    _ = screen.take_turn(player.next_turn(screen.app.game))
+    _ = screen.take_turn(edit player)
   }
 }
 

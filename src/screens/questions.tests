@@ -1,5 +1,6 @@
 // Quitting and restarting, and the questions that come first.
 import extra/tui { Key }
+import ../helpers/bot { Chaser }
 import ../helpers/screen { Screen, game_keys }
 
 test "holding Q or R only asks, and the cellar waits for the answer" {
@@ -98,7 +99,7 @@ test "Q quits at once from the title and from an ending" {
   var screen = Screen.new()
   if each(false, true) {
     _ = screen.type_keys("\r")
-    while screen.app.phase is not :over { _ = screen.take_bots_turn() }
+    _ = screen.play_to_end(Chaser {})
   }
 
   _ = screen.type_keys("q")

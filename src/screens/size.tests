@@ -1,5 +1,6 @@
 // Terminals that are just big enough, and those that are too small.
 import ../board
+import ../helpers/bot { Chaser }
 import ../helpers/screen { Screen, game_keys }
 import ../hud
 
@@ -14,7 +15,7 @@ fn every_kind_of_screen() -> List<Screen> {
 
   var won = Screen.new()
   _ = won.type_keys("\r")
-  while won.app.phase is not :over { _ = won.take_bots_turn() }
+  _ = won.play_to_end(Chaser {})
   screens + [won]
 }
 
@@ -84,7 +85,7 @@ test "keys stop at a next cellar that's too tall for the terminal" {
   var screen = Screen.new()
   screen.session.resize((78, 19))
   _ = screen.type_keys("\r")
-  while screen.app.phase is not :over { _ = screen.take_bots_turn() }
+  _ = screen.play_to_end(Chaser {})
   expect screen.type_keys("\rw ").contains("at least 78 by 21")
   expect screen.app.number == 2 and screen.app.phase == :ready and not screen.app.game.is_hooded
 }
