@@ -1,6 +1,7 @@
 import ./grid { Direction }
 import ./helpers/bot { Fidget }
 import ./helpers/onlooker { Patch }
+import ./helpers/playthrough { play }
 import ./helpers/samples { game_of }
 import ./levels { levels }
 
@@ -23,11 +24,8 @@ fn after_running(number: Int, direction: Direction, goal: Spot, time_left: Durat
 fn moments() -> List<Game> {
   var games = List<Game>()
   for seed, level in levels {
-    var game = Game.new(level, seed), player = Fidget.new(seed)
-    for tick in 0..300 {
-      player.next_turn(game).play(edit game)
-      game.tick()
-      if tick % 10 == 0 { games.push(game) }
+    for tick in play(Game.new(level, seed), Fidget.new(seed), max_ticks: 300) {
+      if tick.index % 10 == 0 { games.push(tick.after) }
     }
   }
 
@@ -216,11 +214,9 @@ test "in 256 colors, no lit floor looks like floor that's out of the light, as t
 test "on any terminal, lit floor never looks like floor with no light, however high the water is" {
   set_time_limit(120s)
   number = each(1..=8)
-  var game = Game.new(levels[number - 1], number), player = Fidget.new(number)
   var was_lit = Map<(ColorSupport, tui.Color, Bool), Bool>(), kinds = Set<(Bool, Bool)>()
-  while game.outcome is :undecided {
-    player.next_turn(game).play(edit game)
-    game.tick()
+  for tick in play(Game.new(levels[number - 1], number), Fidget.new(number)) {
+    game = tick.after
     if game.ticks_left % 25 != 0 { continue }
 
     // The faint edge of the light may look like either.

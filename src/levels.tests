@@ -2,15 +2,10 @@ import graph
 import ./game { Game }
 import ./grid { Direction }
 import ./helpers/bot { Angler, Chaser, Gatekeeper, Player }
+import ./helpers/playthrough { play, play_to_end }
 
 fn escapes(level: Level, seed: Int, take player: any Player) -> Bool {
-  var game = Game.new(level, seed)
-  while game.outcome is :undecided {
-    player.next_turn(game).play(edit game)
-    game.tick()
-  }
-
-  game.outcome is :escaped
+  play_to_end(Game.new(level, seed), player).outcome is :escaped
 }
 
 // The player starts afresh at each try.
@@ -64,13 +59,7 @@ test "the slime of each deep cellar parts on its grates, with no gate dropped" {
   set_time_limit(120s)
   level = levels[each(5..8)]
   expect List.filled_by(20, seed => seed).any(seed => {
-    var game = Game.new(level, seed), player = Chaser {}
-    while game.outcome is :undecided and game.slime.blobs().size == 1 {
-      player.next_turn(game).play(edit game)
-      game.tick()
-    }
-
-    game.slime.blobs().size > 1
+    play(Game.new(level, seed), Chaser {}).any(tick => tick.after.slime.blobs().size > 1)
   })
 }
 

@@ -2,7 +2,6 @@
 import random { Rng }
 import ../game { Game }
 import ../grid { Direction, Spot }
-import ../levels { Level }
 import ../slime { Slime }
 
 pub trait Player { next_turn(edit self, game: Game) -> Turn }
@@ -117,11 +116,6 @@ fn Fidget.gate_key(edit self, game: Game) -> GateKey? {
   }
 
   if @rng.chance(0.1) { :wind } else { none }
-}
-
-// A tough slime parts less often, so it takes this many times the play to see as much of that.
-pub fn rounds_for(level: Level) -> Int {
-  if level.hide is :tough { 3 } else { 1 }
 }
 
 // Returns the first step of a shortest way to the key, or else to the door, around the slime and

@@ -36,9 +36,9 @@ fn may_part_at(game: Game, cells: [Spot], cell: Spot) -> Bool {
   is_pressed or (is_thread and cell.distance_to(game.player) < 2.0)
 }
 
-// Lets a tick pass, and looks at each cell's move within it. To see those, it plans them again from
-// the same random numbers, by the light that the player should be giving.
-pub fn watch_tick(edit game: Game, edit changes: Changes) {
+// Looks at each cell's move in the tick that made `after` of this game. To see those, it plans them
+// again from the same random numbers, by the light that the player should be giving.
+pub fn watch_tick(game: Game, after: Game, edit changes: Changes) {
   shut = game.cellar.tiles.spots().filter(spot => game.is_shut(spot))
   light = if game.is_hooded { Light.darkness() } else { Light.cast(game.cellar, game.player, shut) }
   dropped_key = if game.key is :dropped(at) { some(at) } else { none }
@@ -69,6 +69,5 @@ pub fn watch_tick(edit game: Game, edit changes: Changes) {
     }
   }
 
-  game.tick()
-  expect game.slime.cells == Set.of(cells)
+  expect after.slime.cells == Set.of(cells)
 }

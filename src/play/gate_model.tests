@@ -54,7 +54,9 @@ test "the gates follow a plain model in any cellar, and no cell is lost or gets 
       }
       4..=7 => game.walk(Direction.all[rng.below(4)])
       else => {
-        watch_tick(edit game, edit changes)
+        before = copy game
+        game.tick()
+        watch_tick(before, game, edit changes)
         for edit gate in gates { gate.wound = gate.wound.map(ticks => ticks + 1) }
       }
     }

@@ -3,6 +3,7 @@ import ../cellar { find_marks }
 import ../game { Game, with_gates, with_key_at, with_key_in_hand, with_slime }
 import ../grid { Direction }
 import ../helpers/bot { Fidget, Gatekeeper }
+import ../helpers/playthrough { play, play_to_end }
 import ../helpers/samples { beside_a_gate, game_of, shut_spots, spot, wait }
 import ../levels { levels }
 
@@ -205,12 +206,9 @@ test "in the deep cellars, no slime is under a dropped gate a tenth of a second 
   level = levels[each(5..8)]
   var cuts = 0
   for seed in 0..4 {
-    var game = Game.new(level, seed), player = Fidget.new(seed)
-    while game.outcome is :undecided {
-      player.next_turn(game).play(edit game)
-      if game.slime.cells.any(cell => game.gates.bar(cell)) { cuts += 1 }
-      game.tick()
-      expect game.slime.cells.all(cell => not game.gates.bar(cell))
+    for tick in play(Game.new(level, seed), Fidget.new(seed)) {
+      if tick.before.slime.cells.any(cell => tick.before.gates.bar(cell)) { cuts += 1 }
+      expect tick.after.slime.cells.all(cell => not tick.after.gates.bar(cell))
     }
   }
 
@@ -221,18 +219,10 @@ test "wherever the slime lies, a player who has dropped every gate can still get
   set_time_limit(120s)
   level = levels[each(5..8)]
   for seed in 0..3 {
-    var game = Game.new(level, seed), player = Fidget.new(seed)
-    for tick in 0..500 {
-      player.next_turn(game).play(edit game)
-      game.tick()
-      if tick % 25 != 0 { continue }
-      var run = shut_in(game), runner = Gatekeeper.new()
-      while run.outcome is :undecided {
-        runner.next_turn(run).play(edit run)
-        run.tick()
-      }
-
-      expect run.outcome == :escaped and game.time_left() - run.time_left() <= 20s
+    for tick in play(Game.new(level, seed), Fidget.new(seed), max_ticks: 500) {
+      if tick.index % 25 != 0 { continue }
+      run = play_to_end(shut_in(tick.after), Gatekeeper.new())
+      expect run.outcome == :escaped and tick.after.time_left() - run.time_left() <= 20s
     }
   }
 }

@@ -4,7 +4,8 @@ import random
 import ../game { Game, with_gates, with_key_in_hand, with_player_at, with_slime }
 import ../gate { Gates }
 import ../grid { Direction, Spot }
-import ../helpers/bot { Fidget, rounds_for }
+import ../helpers/bot { Fidget }
+import ../helpers/playthrough { play, rounds_for }
 import ../helpers/samples { game_of, wait }
 import ../levels { Level, levels }
 
@@ -89,15 +90,11 @@ test "wherever the player has scattered the pieces, they merge within seconds in
   // 160 and 177 once left pieces hooked around posts, and 29 left them pressing on the player.
   seed = each(29, 160, 177)
   level = levels[each(0..levels.size)]
-  var game = Game.new(level, seed), player = Fidget.new(seed)
   var waits = List<Duration>()
-  for _ in 0..30 {
-    for _ in 0..10 {
-      player.next_turn(game).play(edit game)
-      game.tick()
+  for tick in play(Game.new(level, seed), Fidget.new(seed), max_ticks: 300) {
+    if tick.index % 10 == 9 and tick.after.slime.blobs().size > 1 {
+      waits.push(time_to_merge(level, tick.after))
     }
-
-    if game.slime.blobs().size > 1 { waits.push(time_to_merge(level, game)) }
   }
 
   expect waits.size >= 3 and waits.all(wait => wait <= 6s)
@@ -109,13 +106,10 @@ test "pieces merge within seconds wherever the key has dropped, whether it's lef
   level = levels[each(0..levels.size)]
   var waits = List<Duration>()
   for seed in 0..12 * rounds_for(level) {
-    var game = Game.new(level, seed), player = Fidget.new(seed)
-    for tick in 0..300 {
-      player.next_turn(game).play(edit game)
-      game.tick()
-      if tick % 5 == 0 and game.key is :dropped(_) {
-        waits.push(time_to_merge(level, game))
-        waits.push(time_to_merge(level, with_key_in_hand(game)))
+    for tick in play(Game.new(level, seed), Fidget.new(seed), max_ticks: 300) {
+      if tick.index % 5 == 0 and tick.after.key is :dropped(_) {
+        waits.push(time_to_merge(level, tick.after))
+        waits.push(time_to_merge(level, with_key_in_hand(tick.after)))
       }
     }
   }

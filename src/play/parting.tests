@@ -1,6 +1,7 @@
 // Where the slime may part and join, one cell's move at a time.
 import ../game { Game }
-import ../helpers/bot { Fidget, rounds_for }
+import ../helpers/bot { Fidget }
+import ../helpers/playthrough { play, rounds_for }
 import ../helpers/referee { Changes, watch_tick }
 import ../helpers/samples { game_of, jumble }
 import ../levels { levels }
@@ -12,10 +13,8 @@ test "under a moving lantern, the slime parts only at a gate or where it's lit a
   var changes = Changes {}
   for round in 0..rounds_for(level) {
     seed = first_seed + 2 * round
-    var game = Game.new(level, seed), player = Fidget.new(seed)
-    while game.outcome is :undecided {
-      player.next_turn(game).play(edit game)
-      watch_tick(edit game, edit changes)
+    for tick in play(Game.new(level, seed), Fidget.new(seed)) {
+      watch_tick(tick.before, tick.after, edit changes)
     }
   }
 
@@ -25,9 +24,8 @@ test "under a moving lantern, the slime parts only at a gate or where it's lit a
 test "in any cellar, the slime parts only where it's lit and pressed, and joins only in the dark" (
   seed: Int,
 ) {
-  var game = game_of(jumble(seed), seed: seed), player = Fidget.new(seed), changes = Changes {}
-  for _ in 0..40 {
-    player.next_turn(game).play(edit game)
-    watch_tick(edit game, edit changes)
+  var changes = Changes {}
+  for tick in play(game_of(jumble(seed), seed: seed), Fidget.new(seed), max_ticks: 40) {
+    watch_tick(tick.before, tick.after, edit changes)
   }
 }

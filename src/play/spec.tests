@@ -1,7 +1,8 @@
 // SPEC.md's rules for the number of cells and for the key, at every moment of play.
 import ../game { Game }
 import ../grid { Direction }
-import ../helpers/bot { Fidget, rounds_for }
+import ../helpers/bot { Fidget }
+import ../helpers/playthrough { play, rounds_for }
 import ../helpers/referee { expect_spec_is_kept }
 import ../helpers/samples { game_of, jumble }
 import ../levels { levels }
@@ -32,15 +33,13 @@ test "the slime's cells and the key follow the spec in the eight cellars, until 
   level = levels[each(0..levels.size)]
   var has_dropped = false
   for seed in 0..2 * rounds_for(level) {
-    var game = Game.new(level, seed), player = Fidget.new(seed)
-    while game.outcome is :undecided {
-      player.next_turn(game).play(edit game)
-      game.tick()
+    games = play(Game.new(level, seed), Fidget.new(seed)).map(tick => tick.after)
+    for game in games {
       expect_spec_is_kept(game, level.picture, level.carry_size)
       if game.key is :dropped(_) { has_dropped = true }
     }
 
-    expect game.outcome == :drowned
+    expect games.last()?.outcome == :drowned
   }
 
   expect has_dropped
