@@ -107,6 +107,25 @@ test "a dropped key shows through a puddle" {
   expect drawing(flooding("@#Ks")).trim() == "@*┴┬o╖••"
 }
 
+test "a dropped key flashes white for three ticks in six, and the door gold once the key is taken" {
+  (flash_white, flash_gold) = (rgb(0xffffff), rgb(0xffd83c))
+  var lying = flooding("D#@K"), taken = copy lying, swallowed = flooding("D#@Kss")
+  taken.walk(:right)
+  expect lying.key is :dropped(_) and taken.key is :held and swallowed.key is :swallowed(_)
+  var flashes = ""
+  for _ in 0..20 {
+    is_white = paper_at(lying, 3, 0) == flash_white
+    flashes.add(if is_white { "*" } else { "." })
+    expect (paper_at(taken, 0, 0) == flash_gold) == is_white
+    expect paper_at(lying, 0, 0) != flash_gold and paper_at(swallowed, 0, 0) != flash_gold
+    lying.tick()
+    taken.tick()
+    swallowed.tick()
+  }
+
+  expect flashes == "..***...***...***..."
+}
+
 test "in 16 colors, a partly lit piece has none of the colors of the key's partly lit blob" {
   row = shown(flooding("sssssssK@ssssssss"), :ansi16)[0].map(patch => patch.style.background)
   expect row[9..].all(color => not row[..8].has(color))

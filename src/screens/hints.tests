@@ -32,6 +32,15 @@ fn Screen.between_niches() -> Screen {
   screen
 }
 
+// The slime is walled up in this many pieces, of which the first carries the key.
+fn Screen.with_pieces(count: Int, has_gate: Bool) -> Screen {
+  way_in = if has_gate { "#---#" } else { "....." }
+  picture = "@{way_in}#Kssssssss{"#s".repeat(count - 1)}"
+  game = Game.new(Level { ..levels[0], picture }, 1)
+  expect game.slime.blobs().size == count and game.key is :swallowed(_)
+  Screen.of(game, :playing)
+}
+
 // A jumbled little cellar, in which the player may begin with the key.
 fn Screen.in_a_jumble(seed: Int) -> Screen {
   game = Game.new(Level { ..levels[0], picture: jumble(seed) }, seed)
@@ -45,6 +54,26 @@ fn Screen.is_told_to_run(edit self, keys: Str, time: Duration) -> Bool {
   }
 
   true
+}
+
+test "in cellar 4, while the slime is whole, the hint says where to press it" {
+  var screen = Screen.new(4)
+  text = screen.type_keys("\rd")
+  expect text.contains("in 1 blob") and not screen.app.game.is_hooded
+  expect hint_in(text) == "Press the slime against a grate, or into a corner."
+}
+
+test "once the slime has split, the hint says to go after the key's piece, with any gates" {
+  (has_gate, hint) = each(
+    (false, "It's split! Shave the piece with the key again before they merge."),
+    (true, "It's split! Keep the pieces apart with gates, and cut the key's piece again."),
+  )
+  expect hint_in(Screen.with_pieces(each(2, 3), has_gate).type_keys("")) == hint
+}
+
+test "while the slime carries the key, a hooded lantern has its own hint, split or not, gates or not" {
+  var screen = Screen.with_pieces(each(1, 2, 3), has_gate: each(false, true))
+  expect hint_in(screen.type_keys(" ")) == "Your lantern is hooded, and the slime is at ease."
 }
 
 test "after a second of pressing against slime with the key, the hint says what to do" {
