@@ -19,17 +19,24 @@ const longing = 2.2
 const viscosity = 0.5
 const restlessness = 1.2
 
-// How readily a slime goes onto a grate, and the least glare that parts a neck of it there. The
-// light parts a tough slime nowhere else.
-pub table Hide | dislike_of_grates: F64 | glare_to_part_on_grate: F64 {
-  soft         | 0.8                    | 0.15
-  tough        | 2.5                    | 0.4
+// All that sets a tough slime apart from a soft one. The glares are the least that part a neck of
+// it on a grate, and against a wall, as in a corner. No glare parts a tough one there.
+pub table Hide | dislike_of_grates: F64 | grate_glare: F64 | wall_glare: F64? | thread: Thread {
+  soft         | 0.8                    | 0.15             | 0.55             | :melts
+  tough        | 2.5                    | 0.4              | none             | :recoils
 }
 
-// The least glare that parts a soft neck that's pressed against a wall, as it is in a corner. On an
-// open floor, only a thread that's beside the lantern parts.
-const glare_to_part_at_wall = 0.55
-const glare_to_melt_thread = 0.75
+// What becomes of a thread of slime that's scorched.
+pub type Thread = melts | recoils
+
+// Only a spot that's beside the lantern gets this much glare.
+const scorching_glare = 0.75
+
+// A cell with more slime than this in the ring around it is too thick to melt.
+const most_around_thread = 3
+
+// A blob takes fright if any of its cells gets more glare than this.
+const frightening_glare = 0.2
 
 // The key wanders, but leans toward the thick of its blob and away from the light.
 const drift_chance = 0.3
@@ -264,10 +271,10 @@ fn urge_of(around: Surroundings, body: [Spot], slime: Slime) -> (Mood, Grid<Int?
 // A tough thread doesn't melt beside the lantern, and could bar the player's way for good. So the
 // blob draws it in, toward the largest of the parts that it joins.
 fn bulk_to_recoil_into(around: Surroundings, body: [Spot]) -> List<Spot>? {
-  if around.hide is :soft { return none }
+  if around.hide.thread is not :recoils { return none }
   cells = Set.of(body)
   parts =
-    body.filter(cell => around.light.glare(cell) < glare_to_melt_thread or not is_neck(cells, cell))
+    body.filter(cell => around.light.glare(cell) < scorching_glare or not is_neck(cells, cell))
   if parts.size == body.size { return none }
   Slime.new(parts).blobs().max_by(part => part.size)
 }
@@ -286,7 +293,7 @@ fn reaches(scent: Grid<Int?>, body: [Spot]) -> Bool {
 }
 
 fn mood_of(body: [Spot], light: Light, scent: Grid<Int?>) -> Mood {
-  if body.any(cell => light.glare(cell) > 0.2) {
+  if body.any(cell => light.glare(cell) > frightening_glare) {
     :frightened
   } else if reaches(scent, body) {
     :lonely
@@ -452,16 +459,16 @@ fn is_neck(body: Set<Spot>, cell: Spot) -> Bool {
 
 fn is_pinched(around: Surroundings, cell: Spot) -> Bool {
   glare = around.light.glare(cell)
-  if around.cellar.tile(cell) is :grate { return glare >= around.hide.glare_to_part_on_grate }
-  around.hide is :soft
-    and glare >= glare_to_part_at_wall
+  if around.cellar.tile(cell) is :grate { return glare >= around.hide.grate_glare }
+  around.hide.wall_glare is some(least)
+    and glare >= least
     and cell.ring().any(spot => around.cellar.tile(spot) != :floor or around.gates.bar(spot))
 }
 
 // Without this, a blob that has snagged on a corner can be left as a stiff thread, which neither
 // flees nor lets the player past.
 fn is_melting(around: Surroundings, body: Set<Spot>, cell: Spot) -> Bool {
-  around.hide is :soft
-    and around.light.glare(cell) >= glare_to_melt_thread
-    and cell.ring().count(spot => body.has(spot)) <= 3
+  around.hide.thread is :melts
+    and around.light.glare(cell) >= scorching_glare
+    and cell.ring().count(spot => body.has(spot)) <= most_around_thread
 }
