@@ -4,7 +4,10 @@ import ./cellar { Cellar, find_marks }
 import ./gate { Gates }
 import ./grid { Direction, Spot, touches }
 import ./hook
-import ./instinct { Hide, Surroundings }
+import ./instinct
+import ./instinct/drift { drift }
+import ./instinct/hide { Hide }
+import ./instinct/surroundings { Surroundings }
 import ./key { CarrySize, DoorKey, Still, is_fair_step, is_fair_trail, settle }
 import ./levels { Level }
 import ./light { Light }
@@ -288,7 +291,7 @@ fn Game.move_slime(edit self) {
   }
 
   if @key is :swallowed(at) {
-    @key = settle(instinct.drift(@slime, light, at, edit @rng), @slime, @carry_size)
+    @key = settle(drift(@slime, light, at, edit @rng), @slime, @carry_size)
     @trail = proof_only(@trail + [@still()])
   }
 }

@@ -6,9 +6,10 @@
 part proofs/instinct
 
 import random { Rng }
-import ./cellar { Cellar }
-import ./gate { Gates }
-import ./grid { Direction, Grid, Spot, touches }
+import ./grid { Spot, touches }
+import ./instinct/hide { scorching_glare }
+import ./instinct/scent { Scent }
+import ./instinct/surroundings { Surroundings, can_enter }
 import ./light { Light }
 import ./slime { Flow, Slime }
 
@@ -19,29 +20,11 @@ const longing = 2.2
 const viscosity = 0.5
 const restlessness = 1.2
 
-// All that sets a tough slime apart from a soft one. The glares are the least that part a neck of
-// it on a grate, and against a wall, as in a corner. No glare parts a tough one there.
-pub table Hide | dislike_of_grates: F64 | grate_glare: F64 | wall_glare: F64? | thread: Thread {
-  soft         | 0.8                    | 0.15             | 0.55             | :melts
-  tough        | 2.5                    | 0.4              | none             | :recoils
-}
-
-// What becomes of a thread of slime that's scorched.
-pub type Thread = melts | recoils
-
-// Only a spot that's beside the lantern gets this much glare.
-const scorching_glare = 0.75
-
 // A cell with more slime than this in the ring around it is too thick to melt.
 const most_around_thread = 3
 
 // A blob takes fright if any of its cells gets more glare than this.
 const frightening_glare = 0.2
-
-// The key wanders, but leans toward the thick of its blob and away from the light.
-const drift_chance = 0.3
-const key_depth = 0.25
-const key_shyness = 5.0
 
 // `speed` is roughly how many spots the blob travels in a tick.
 table Mood   | speed: F64 {
@@ -49,48 +32,6 @@ table Mood   | speed: F64 {
   recoiling  | 0.45
   lonely     | 0.25
   content    | 0.08
-}
-
-// All that the slime can sense.
-pub data Surroundings {
-  cellar: read Cellar,
-  gates: read Gates,
-  light: read Light,
-  player: Spot,
-  hide: Hide = :soft,
-  dropped_key: Spot? = none,
-}
-
-fn Surroundings.admits(self, spot: Spot) -> Bool {
-  @cellar.tile(spot).admits_slime and spot != @player and not @gates.bar(spot)
-}
-
-// What the rules ask of a spot that a cell moves to.
-pub spec fn Surroundings.has_room_at(self, spot: Spot) -> Bool {
-  @cellar.tile(spot) is :floor | :grate and spot != @player and not @gates.bar(spot)
-}
-
-// The faint edge of the light doesn't count. This number is part of the rules, and isn't a weight.
-spec fn Surroundings.is_lit(self, spot: Spot) -> Bool { @light.glare(spot) >= 0.15 }
-
-// Whether the rules let a cell of this blob well up at a spot: it's free, and it doesn't join the
-// blob to another in the light.
-spec fn Surroundings.lets_in(self, slime: Slime, blob: [Spot], spot: Spot) -> Bool {
-  @has_room_at(spot)
-    and not slime.has(spot)
-    and if @is_lit(spot) {
-      every cell in slime.cells {
-        if touches(spot, cell) { blob.has(cell) }
-      }
-    }
-}
-
-spec fn Surroundings.is_hemmed_in(self, slime: Slime, blob: [Spot]) -> Bool {
-  every cell in blob {
-    every spot: Spot {
-      if touches(cell, spot) { not @lets_in(slime, blob, spot) }
-    }
-  }
 }
 
 // Returns one tick's flows, in the order that they have to be made.
@@ -186,7 +127,7 @@ fn move_blob(
   edit slime: Slime,
   anchor: Spot,
   mood: Mood,
-  scent: Grid<Int?>,
+  scent: Scent,
   edit rng: Rng,
 ) -> Flow? {
   claim if result is some(flow) {
@@ -246,24 +187,9 @@ fn pulls_to_try(mood: Mood, size: Size) -> List<F64> {
   }
 }
 
-// Returns the cell that a swallowed key drifts to next, which is `at` or one that touches it.
-pub fn drift(slime: Slime, light: Light, at: Spot, edit rng: Rng) -> Spot {
-  claim result == at or (slime.has(result) and touches(at, result))
-
-  if not rng.chance(drift_chance + light.glare(at)) { return at }
-  var best = at, best_appeal = -F64.infinity()
-  for cell in slime.neighbors(at) {
-    depth = F64(cell.ring().count(other => slime.has(other)))
-    appeal = key_depth * depth - key_shyness * light.glare(cell) + rng.float()
-    if appeal > best_appeal { (best, best_appeal) = (cell, appeal) }
-  }
-
-  best
-}
-
 // How a blob feels, and the scent that it follows.
-fn urge_of(around: Surroundings, body: [Spot], slime: Slime) -> (Mood, Grid<Int?>) {
-  if bulk_to_recoil_into(around, body) is some(bulk) { return (:recoiling, scent_of(around, bulk)) }
+fn urge_of(around: Surroundings, body: [Spot], slime: Slime) -> (Mood, Scent) {
+  if bulk_to_recoil_into(around, body) is some(bulk) { return (:recoiling, Scent.of(around, bulk)) }
   scent = scent_for(around, body, slime)
   (mood_of(body, around.light, scent), scent)
 }
@@ -281,49 +207,21 @@ fn bulk_to_recoil_into(around: Surroundings, body: [Spot]) -> List<Spot>? {
 
 // A blob wants to reach the rest of the slime. Only if it has no way to any of that does it go back
 // for the key.
-fn scent_for(around: Surroundings, body: [Spot], slime: Slime) -> Grid<Int?> {
-  of_others = scent_of(around, slime.cells.keys().filter(cell => not body.has(cell)))
-  if reaches(of_others, body) { return of_others }
+fn scent_for(around: Surroundings, body: [Spot], slime: Slime) -> Scent {
+  of_others = Scent.of(around, slime.cells.keys().filter(cell => not body.has(cell)))
+  if of_others.reaches(body) { return of_others }
   key = around.dropped_key else return of_others
-  if around.admits(key) and not body.has(key) { scent_of(around, [key]) } else { of_others }
+  if around.admits(key) and not body.has(key) { Scent.of(around, [key]) } else { of_others }
 }
 
-fn reaches(scent: Grid<Int?>, body: [Spot]) -> Bool {
-  body.any(cell => scent.get(cell) is some(some(_)))
-}
-
-fn mood_of(body: [Spot], light: Light, scent: Grid<Int?>) -> Mood {
+fn mood_of(body: [Spot], light: Light, scent: Scent) -> Mood {
   if body.any(cell => light.glare(cell) > frightening_glare) {
     :frightened
-  } else if reaches(scent, body) {
+  } else if scent.reaches(body) {
     :lonely
   } else {
     :content
   }
-}
-
-// How many steps the slime would take from each spot to the nearest lure, if it can get to one.
-// The way leads around the player, or pieces would press on a hooded one from both sides for good.
-fn scent_of(around: Surroundings, lures: [Spot]) -> Grid<Int?> {
-  tiles = around.cellar.tiles
-  var steps = Grid<Int?>.filled(tiles.width, tiles.height, none)
-  var frontier = Deque<(Spot, Int)>()
-  for lure in lures {
-    steps.set(lure, 0)
-    frontier.push_back((lure, 0))
-  }
-
-  while frontier.pop_front() is some((spot, distance)) {
-    for direction in Direction.all {
-      next = spot.step(direction)
-      if around.admits(next) and steps.get(next) is some(none) {
-        steps.set(next, distance + 1)
-        frontier.push_back((next, distance + 1))
-      }
-    }
-  }
-
-  steps
 }
 
 // Returns none if no flow would leave the blob more at ease.
@@ -331,7 +229,7 @@ fn best_flow(
   around: Surroundings,
   slime: Slime,
   take body: Set<Spot>,
-  scent: Grid<Int?>,
+  scent: Scent,
   pull: F64,
   edit rng: Rng,
 ) -> Flow? {
@@ -376,23 +274,6 @@ fn itch(around: Surroundings, cell: Spot) -> F64 {
   if is_pinched(around, cell) { sting_of_pinch } else { restlessness }
 }
 
-fn can_enter(around: Surroundings, slime: Slime, body: Set<Spot>, from: Spot, spot: Spot) -> Bool {
-  claim if result { not slime.has(spot) and around.has_room_at(spot) }
-  claim if around.lets_in(slime, body.keys(), spot) { result }
-  claim if result and around.is_lit(spot) {
-    every cell in slime.cells {
-      if touches(spot, cell) { body.has(cell) or cell == from }
-    }
-  }
-
-  if not around.admits(spot) or slime.has(spot) { return false }
-
-  not around.light.is_lit(spot) or Direction.all.all(direction => {
-    neighbor = spot.step(direction)
-    not slime.has(neighbor) or body.has(neighbor) or neighbor == from
-  })
-}
-
 fn rim_of(cells: [Spot]) -> List<Spot> {
   claim every spot in result { cells.any(cell => touches(cell, spot)) }
   claim every cell in cells {
@@ -415,10 +296,10 @@ fn rim_of(cells: [Spot]) -> List<Spot> {
   rim.into_list()
 }
 
-fn unease(around: Surroundings, body: Set<Spot>, scent: Grid<Int?>, pull: F64, spot: Spot) -> F64 {
+fn unease(around: Surroundings, body: Set<Spot>, scent: Scent, pull: F64, spot: Spot) -> F64 {
   fear = fear_of_light * around.light.glare(spot)
   scrape = if around.cellar.tile(spot) is :grate { around.hide.dislike_of_grates } else { 0.0 }
-  yearning = if scent.get(spot) is some(some(steps)) { pull * F64(steps) } else { 0.0 }
+  yearning = if scent.steps_from(spot) is some(steps) { pull * F64(steps) } else { 0.0 }
   fear + scrape + yearning - F64(spot.ring().count(other => body.has(other)))
 }
 

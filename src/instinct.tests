@@ -1,4 +1,6 @@
-import ./cellar { find_marks }
+import ./cellar { Cellar, find_marks }
+import ./gate { Gates }
+import ./instinct/hide { Hide }
 
 // A slime in a cellar, with a player who stands still.
 type Scene { cellar: Cellar, light: Light, player: Spot, hide: Hide, slime: Slime, rng: Rng }
@@ -36,11 +38,6 @@ fn Scene.run(edit self, ticks: Int) -> Int {
   }
 
   most
-}
-
-// How many of 200 drifts from `from` end at `to`.
-fn Scene.count_drifts(edit self, from: Spot, to: Spot) -> Int {
-  List.filled_by(200, _ => drift(@slime, @light, from, edit @rng)).count(at => at == to)
 }
 
 const open_floor = """
@@ -264,16 +261,4 @@ test "a piece is content if it has no way to another, or to the key" {
 
   body = scene.slime.blob_at(Spot { x: 0, y: 1 })
   expect mood_of(body, scene.light, scent_for(around, body, scene.slime)) == mood
-}
-
-test "the key leans away from the light" {
-  var scene = Scene.new("@sss", 1)
-  key = Spot { x: 2, y: 0 }
-  expect scene.count_drifts(key, key.step(:right)) > 4 * scene.count_drifts(key, key.step(:left))
-}
-
-test "in the dark, the key leans toward the thick of its blob" {
-  var scene = Scene.new("@..ss\n.ssss\n...ss", 1, is_lit: false)
-  key = Spot { x: 2, y: 1 }
-  expect scene.count_drifts(key, key.step(:right)) > 4 * scene.count_drifts(key, key.step(:left))
 }

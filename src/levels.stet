@@ -1,5 +1,5 @@
 // The cellars, in the order that they're played.
-import ./instinct { Hide }
+import ./instinct/hide { Hide }
 import ./key { CarrySize }
 
 // How long the water takes to reach the ceiling.

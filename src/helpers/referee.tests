@@ -4,7 +4,8 @@
 import graph
 import ../game { Game, hide_of, rng_of }
 import ../grid { Spot }
-import ../instinct { Surroundings }
+import ../instinct
+import ../instinct/surroundings { Surroundings }
 import ../key { CarrySize }
 import ../light { Light }
 
