@@ -3,25 +3,23 @@
 //
 // This module only proposes flows, which game.stet makes. They're proved legal whatever the weights
 // here are.
-part proofs/instinct
-
 import random { Rng }
 import ./grid { Spot, touches }
 import ./instinct/hide { scorching_glare }
 import ./instinct/scent { Scent }
+import ./instinct/shape { can_leave, is_neck, is_pinched, rim_of }
+import ./instinct/squeeze { clear_gates }
 import ./instinct/surroundings { Surroundings, can_enter }
 import ./light { Light }
+import ./proofs/detour { clings, has_detour, stays_whole }
 import ./slime { Flow, Slime }
 
 // These weigh what makes a cell uneasy, against the comfort of 1 that each neighbor gives it.
 const fear_of_light = 16.0
 const sting_of_pinch = 9.0
 const longing = 2.2
-const viscosity = 0.5
+pub const viscosity = 0.5
 const restlessness = 1.2
-
-// A cell with more slime than this in the ring around it is too thick to melt.
-const most_around_thread = 3
 
 // A blob takes fright if any of its cells gets more glare than this.
 const frightening_glare = 0.2
@@ -57,68 +55,6 @@ pub fn plan(around: Surroundings, take slime: Slime, edit rng: Rng) -> List<Flow
   }
 
   flows
-}
-
-// Squeezes out every cell that's under a dropped gate and has somewhere to go.
-fn clear_gates(around: Surroundings, edit slime: Slime) -> List<Flow> {
-  claim (old slime).can_make(result)
-  claim every flow in result { around.gates.bar(flow.from) and around.has_room_at(flow.to) }
-  claim every spot: Spot { slime.has(spot) == (old slime).has_after(result, spot) }
-  claim every cell in slime.cells {
-    if around.gates.bar(cell) { around.is_hemmed_in(slime, slime.blob_at(cell)) }
-  }
-
-  var flows = List<Flow>()
-  while squeeze(around, slime) is some(flow) {
-    invariant every spot: Spot { slime.has(spot) == (old slime).has_after(flows, spot) }
-
-    slime.flow(flow)
-    flows.push(flow)
-  }
-
-  flows
-}
-
-// Chooses the next cell to leave a dropped gate, and where it wells up.
-fn squeeze(around: Surroundings, slime: Slime) -> Flow? {
-  claim if result is some(flow) {
-    slime.has(flow.from)
-      and around.gates.bar(flow.from)
-      and slime.blob_at(flow.from).any(cell => touches(cell, flow.to))
-      and around.lets_in(slime, slime.blob_at(flow.from), flow.to)
-  } else {
-    every cell in slime.cells {
-      if around.gates.bar(cell) { around.is_hemmed_in(slime, slime.blob_at(cell)) }
-    }
-  }
-
-  // Necks go last, or they could cut another cell off from all the room that it had.
-  caught = slime.cells.keys().filter(cell => around.gates.bar(cell))
-  for from in caught.sorted_by(cell => is_neck(slime.cells, cell)) {
-    if outlet_for(around, slime, from) is some(to) { return Flow { from, to } }
-  }
-
-  none
-}
-
-// The nearest and snuggest of the spots where a squeezed cell may well up, if there's any.
-fn outlet_for(around: Surroundings, slime: Slime, from: Spot) -> Spot? {
-  proved require slime.has(from)
-
-  claim if result is some(to) {
-    slime.blob_at(from).any(cell => touches(cell, to))
-      and around.lets_in(slime, slime.blob_at(from), to)
-  } else {
-    around.is_hemmed_in(slime, slime.blob_at(from))
-  }
-
-  blob = slime.blob_at(from)
-  body = Set.of(blob)
-  openings = rim_of(blob).filter(spot => can_enter(around, slime, body, from, spot))
-  openings.min_by(spot => {
-    company = spot.ring().count(other => body.has(other) and not around.gates.bar(other))
-    viscosity * from.distance_to(spot) - F64(company)
-  })
 }
 
 // Moves one cell of the blob that covers `anchor`, unless the blob would rather stay as it is.
@@ -274,82 +210,9 @@ fn itch(around: Surroundings, cell: Spot) -> F64 {
   if is_pinched(around, cell) { sting_of_pinch } else { restlessness }
 }
 
-fn rim_of(cells: [Spot]) -> List<Spot> {
-  claim every spot in result { cells.any(cell => touches(cell, spot)) }
-  claim every cell in cells {
-    every spot: Spot {
-      if touches(cell, spot) { result.has(spot) }
-    }
-  }
-
-  var rim = Set<Spot>()
-  for done, cell in cells {
-    invariant every earlier in cells[..done] {
-      every spot: Spot {
-        if touches(earlier, spot) { rim.has(spot) }
-      }
-    }
-
-    rim.extend([cell.step(:up), cell.step(:down), cell.step(:left), cell.step(:right)])
-  }
-
-  rim.into_list()
-}
-
 fn unease(around: Surroundings, body: Set<Spot>, scent: Scent, pull: F64, spot: Spot) -> F64 {
   fear = fear_of_light * around.light.glare(spot)
   scrape = if around.cellar.tile(spot) is :grate { around.hide.dislike_of_grates } else { 0.0 }
   yearning = if scent.steps_from(spot) is some(steps) { pull * F64(steps) } else { 0.0 }
   fear + scrape + yearning - F64(spot.ring().count(other => body.has(other)))
-}
-
-fn can_leave(around: Surroundings, body: Set<Spot>, cell: Spot) -> Bool {
-  claim if result and not around.is_lit(cell) { has_detour(body.keys(), cell) }
-
-  not is_neck(body, cell)
-    or is_pinched(around, cell)
-    or is_melting(around, body, cell)
-    or is_in_loop(body, cell)
-}
-
-// Whether the cells that touch this one could reach each other the long way round. Without this, a
-// blob that has closed around a post can't let go of it in the dark, and never merges.
-fn is_in_loop(body: Set<Spot>, cell: Spot) -> Bool {
-  claim if result { has_detour(body.keys(), cell) }
-
-  rest = Slime.new(body.keys().filter(other => other != cell))
-  ends = rest.neighbors(cell)
-  reached = rest.blob_at(ends.first() else return false)
-  proof detour_through(body.keys(), cell, rest, reached)
-  ends.all(end => reached.has(end))
-}
-
-// Whether the cells that touch this one need it to reach each other, within the ring around it.
-fn is_neck(body: Set<Spot>, cell: Spot) -> Bool {
-  claim result or has_detour(body.keys(), cell)
-
-  filled = cell.ring().map(spot => body.has(spot))
-  var groups = 0
-  for edge in 0..8 by 2 {
-    // Count each group at its last cell, going clockwise.
-    if filled[edge] and not (filled[edge + 1] and filled[(edge + 2) % 8]) { groups += 1 }
-  }
-
-  groups > 1
-}
-
-fn is_pinched(around: Surroundings, cell: Spot) -> Bool {
-  glare = around.light.glare(cell)
-  if around.cellar.tile(cell) is :grate { return glare >= around.hide.grate_glare }
-  around.hide.wall_glare is some(least)
-    and glare >= least
-    and cell.ring().any(spot => around.cellar.tile(spot) != :floor or around.gates.bar(spot))
-}
-
-// Without this, a blob that has snagged on a corner can be left as a stiff thread, which neither
-// flees nor lets the player past.
-fn is_melting(around: Surroundings, body: Set<Spot>, cell: Spot) -> Bool {
-  around.hide.thread is :melts
-    and around.light.glare(cell) >= scorching_glare
-    and cell.ring().count(spot => body.has(spot)) <= most_around_thread
 }

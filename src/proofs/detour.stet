@@ -1,9 +1,10 @@
 // Why a blob stays whole when a cell that isn't a neck moves to its rim.
-part of instinct
+import ../grid { Spot, touches }
+import ../slime { Flow, Slime }
 
 // Whether the cells that touch `gap` stay together without it. That is, any group of the other
 // cells that touches none of the rest has all of them or none.
-spec fn has_detour(cells: [Spot], gap: Spot) -> Bool {
+pub spec fn has_detour(cells: [Spot], gap: Spot) -> Bool {
   every group: List<Spot> {
     if is_apart(cells, gap, group) {
       every a in cells {
@@ -24,7 +25,7 @@ spec fn is_apart(cells: [Spot], gap: Spot, group: [Spot]) -> Bool {
 }
 
 // If one blob of the other cells has all that touch `gap`, then that blob is a detour.
-proof fn detour_through(cells: [Spot], gap: Spot, rest: Slime, blob: [Spot]) {
+pub proof fn detour_through(cells: [Spot], gap: Spot, rest: Slime, blob: [Spot]) {
   require every spot: Spot { rest.has(spot) == (spot != gap and cells.has(spot)) }
   require rest.is_blob(blob)
 
@@ -42,7 +43,7 @@ proof fn detour_through(cells: [Spot], gap: Spot, rest: Slime, blob: [Spot]) {
 }
 
 // Whether the flow's cell stays with the rest of its blob, if there's any.
-spec fn clings(cells: [Spot], flow: Flow) -> Bool {
+pub spec fn clings(cells: [Spot], flow: Flow) -> Bool {
   cells.all(cell => cell == flow.from)
     or cells.any(cell => cell != flow.from and touches(cell, flow.to))
 }
@@ -50,7 +51,13 @@ spec fn clings(cells: [Spot], flow: Flow) -> Bool {
 // `was` is the blob that the cell left, and `now` is the one that it's in afterward. If `now` has a
 // neighbor of the gap, it has them all, and so all of `was`. If it had none, the rest of `now`
 // would have been apart from `was` all along, but the cell clings to `was`.
-proof fn stays_whole(earlier: Slime, later: Slime, flow: Flow, was: List<Spot>, now: List<Spot>) {
+pub proof fn stays_whole(
+  earlier: Slime,
+  later: Slime,
+  flow: Flow,
+  was: List<Spot>,
+  now: List<Spot>,
+) {
   require later.follows(earlier, flow) and not earlier.has(flow.to)
   require earlier.is_blob(was) and was.has(flow.from)
   require later.is_blob(now) and now.has(flow.to)
