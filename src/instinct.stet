@@ -1,36 +1,13 @@
-// How the slime wants to move. A blob moves as an amoeba does: the cell that's least at ease drains
-// away, and wells up at the most pleasant spot on the blob's rim.
+// How the slime wants to move in a tick. The modules in instinct/ each do one part of that.
 //
-// This module only proposes flows, which game.stet makes. They're proved legal whatever the weights
-// here are.
+// They only propose flows, which game.stet makes. Those are proved legal whatever the weights are.
 import random { Rng }
-import ./grid { Spot, touches }
-import ./instinct/hide { scorching_glare }
-import ./instinct/scent { Scent }
-import ./instinct/shape { can_leave, is_neck, is_pinched, rim_of }
+import ./grid { Spot }
+import ./instinct/flows { move_blob }
+import ./instinct/mood { urge_of }
 import ./instinct/squeeze { clear_gates }
-import ./instinct/surroundings { Surroundings, can_enter }
-import ./light { Light }
-import ./proofs/detour { clings, has_detour, stays_whole }
+import ./instinct/surroundings { Surroundings }
 import ./slime { Flow, Slime }
-
-// These weigh what makes a cell uneasy, against the comfort of 1 that each neighbor gives it.
-const fear_of_light = 16.0
-const sting_of_pinch = 9.0
-const longing = 2.2
-pub const viscosity = 0.5
-const restlessness = 1.2
-
-// A blob takes fright if any of its cells gets more glare than this.
-const frightening_glare = 0.2
-
-// `speed` is roughly how many spots the blob travels in a tick.
-table Mood   | speed: F64 {
-  frightened | 0.45
-  recoiling  | 0.45
-  lonely     | 0.25
-  content    | 0.08
-}
 
 // Returns one tick's flows, in the order that they have to be made.
 pub fn plan(around: Surroundings, take slime: Slime, edit rng: Rng) -> List<Flow> {
@@ -55,164 +32,4 @@ pub fn plan(around: Surroundings, take slime: Slime, edit rng: Rng) -> List<Flow
   }
 
   flows
-}
-
-// Moves one cell of the blob that covers `anchor`, unless the blob would rather stay as it is.
-fn move_blob(
-  around: Surroundings,
-  edit slime: Slime,
-  anchor: Spot,
-  mood: Mood,
-  scent: Scent,
-  edit rng: Rng,
-) -> Flow? {
-  claim if result is some(flow) {
-    (old slime).blob_at(anchor).has(flow.from)
-      and not (old slime).has(flow.to)
-      and around.has_room_at(flow.to)
-      and slime.follows(old slime, flow)
-  } else {
-    identical(slime, old slime)
-  }
-
-  // A cell wells up beside its own blob, and so never leaps a gap or a wall.
-  claim if result is some(flow) {
-    (old slime).blob_at(anchor).any(cell => touches(cell, flow.to))
-  }
-
-  // Two blobs don't join at a lit spot.
-  claim if result is some(flow) and around.is_lit(flow.to) {
-    every cell in slime.blob_at(flow.to) {
-      cell == flow.to or (old slime).blob_at(anchor).has(cell)
-    }
-  } by {
-    if result is some(flow) {
-      slime.all_or_none(slime.blob_at(flow.to), (old slime).blob_at(anchor) + [flow.to])
-    }
-  }
-
-  // The slime only splits in the light.
-  claim if result is some(flow) and not around.is_lit(flow.from) {
-    every cell in (old slime).blob_at(anchor) {
-      cell == flow.from or slime.blob_at(flow.to).has(cell)
-    }
-  } by {
-    if result is some(flow) and not around.is_lit(flow.from) {
-      stays_whole(old slime, slime, flow, (old slime).blob_at(anchor), slime.blob_at(flow.to))
-    }
-  }
-
-  body = slime.blob_at(anchor)
-  for pull in pulls_to_try(mood, body.size) {
-    flow = best_flow(around, slime, Set.of(body), scent, pull, edit rng) else continue
-    slime.flow(flow)
-    return flow
-  }
-
-  none
-}
-
-// A scent differs more across a large blob, which a lone cell's pull would stretch into a worm. But
-// a gentler one may not stir it at all, so a lonely blob falls back on the full pull.
-fn pulls_to_try(mood: Mood, size: Size) -> List<F64> {
-  gentle = longing / F64(size).sqrt()
-  match mood {
-    :frightened | :content => [gentle]
-    :lonely => [gentle, longing]
-    :recoiling => [longing]
-  }
-}
-
-// How a blob feels, and the scent that it follows.
-fn urge_of(around: Surroundings, body: [Spot], slime: Slime) -> (Mood, Scent) {
-  if bulk_to_recoil_into(around, body) is some(bulk) { return (:recoiling, Scent.of(around, bulk)) }
-  scent = scent_for(around, body, slime)
-  (mood_of(body, around.light, scent), scent)
-}
-
-// A tough thread doesn't melt beside the lantern, and could bar the player's way for good. So the
-// blob draws it in, toward the largest of the parts that it joins.
-fn bulk_to_recoil_into(around: Surroundings, body: [Spot]) -> List<Spot>? {
-  if around.hide.thread is not :recoils { return none }
-  cells = Set.of(body)
-  parts =
-    body.filter(cell => around.light.glare(cell) < scorching_glare or not is_neck(cells, cell))
-  if parts.size == body.size { return none }
-  Slime.new(parts).blobs().max_by(part => part.size)
-}
-
-// A blob wants to reach the rest of the slime. Only if it has no way to any of that does it go back
-// for the key.
-fn scent_for(around: Surroundings, body: [Spot], slime: Slime) -> Scent {
-  of_others = Scent.of(around, slime.cells.keys().filter(cell => not body.has(cell)))
-  if of_others.reaches(body) { return of_others }
-  key = around.dropped_key else return of_others
-  if around.admits(key) and not body.has(key) { Scent.of(around, [key]) } else { of_others }
-}
-
-fn mood_of(body: [Spot], light: Light, scent: Scent) -> Mood {
-  if body.any(cell => light.glare(cell) > frightening_glare) {
-    :frightened
-  } else if scent.reaches(body) {
-    :lonely
-  } else {
-    :content
-  }
-}
-
-// Returns none if no flow would leave the blob more at ease.
-fn best_flow(
-  around: Surroundings,
-  slime: Slime,
-  take body: Set<Spot>,
-  scent: Scent,
-  pull: F64,
-  edit rng: Rng,
-) -> Flow? {
-  claim if result is some(flow) {
-    (old body).has(flow.from) and not slime.has(flow.to) and around.has_room_at(flow.to)
-  }
-
-  claim if result is some(flow) and around.is_lit(flow.to) {
-    every cell in slime.cells {
-      if touches(flow.to, cell) { (old body).has(cell) }
-    }
-  }
-
-  claim if result is some(flow) { (old body).keys().any(cell => touches(cell, flow.to)) }
-  claim if result is some(flow) { clings((old body).keys(), flow) }
-  claim if result is some(flow) and not around.is_lit(flow.from) {
-    has_detour((old body).keys(), flow.from)
-  }
-
-  leavers = body.keys().filter(cell => can_leave(around, body, cell))
-  uneases_before = leavers.map(cell => {
-    unease(around, body, scent, pull, cell) + itch(around, cell) * rng.float()
-  })
-
-  worst = try uneases_before.find_max_by(score => score)
-  from = leavers[worst]
-  body.swap_remove(from)
-  rim = if body.is_empty() { rim_of([from]) } else { rim_of(body.keys()) }
-  openings = rim.filter(spot => can_enter(around, slime, body, from, spot))
-  uneases_after = openings.map(spot => {
-    drag = viscosity * from.distance_to(spot)
-    unease(around, body, scent, pull, spot) + drag - restlessness * rng.float()
-  })
-
-  best = try uneases_after.find_min_by(score => score)
-  if uneases_after[best] < uneases_before[worst] { Flow { from, to: openings[best] } } else { none }
-}
-
-// The most that chance adds to a cell's wish to leave. Slime slips onto a grate readily, but can't
-// bear to stay where it's pinched, which is what shaves pieces off it.
-fn itch(around: Surroundings, cell: Spot) -> F64 {
-  if is_pinched(around, cell) { sting_of_pinch } else { restlessness }
-}
-
-fn unease(around: Surroundings, body: Set<Spot>, scent: Scent, pull: F64, spot: Spot) -> F64 {
-  fear = fear_of_light * around.light.glare(spot)
-  scrape = if around.cellar.tile(spot) is :grate { around.hide.dislike_of_grates } else { 0.0 }
-  yearning = if scent.steps_from(spot) is some(steps) { pull * F64(steps) } else { 0.0 }
-  fear + scrape + yearning - F64(spot.ring().count(other => body.has(other)))
 }

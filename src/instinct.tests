@@ -1,6 +1,7 @@
 import ./cellar { Cellar, find_marks }
 import ./gate { Gates }
 import ./instinct/hide { Hide }
+import ./light { Light }
 
 // A slime in a cellar, with a player who stands still.
 type Scene { cellar: Cellar, light: Light, player: Spot, hide: Hide, slime: Slime, rng: Rng }
@@ -239,26 +240,4 @@ test "pieces that are a step apart join in the dark, but not in the light" {
   var scene = Scene.new("ss.ss@", each(0..5), is_lit)
   _ = scene.run(50)
   expect scene.slime.blobs().size == if is_lit { 2 } else { 1 }
-}
-
-test "a piece is content if it has no way to another, or to the key" {
-  picture = "@.#..s\nss|...\nss|...\n..|...\n..#..."
-  scene = Scene.new(picture, 1, is_lit: false)
-  var gates = Gates.new(picture)
-  gates.drop_nearest(scene.player)
-  (key, mood) = each(
-    (Spot { x: 0, y: 4 }, Mood.lonely),
-    (Spot { x: 2, y: 3 }, Mood.content),
-    (Spot { x: 4, y: 3 }, Mood.content),
-  )
-  around = Surroundings {
-    cellar: scene.cellar,
-    gates,
-    light: scene.light,
-    player: scene.player,
-    dropped_key: key,
-  }
-
-  body = scene.slime.blob_at(Spot { x: 0, y: 1 })
-  expect mood_of(body, scene.light, scent_for(around, body, scene.slime)) == mood
 }

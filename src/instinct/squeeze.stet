@@ -1,7 +1,7 @@
 // How dropped gates squeeze the slime out from under them.
 import ../grid { Spot, touches }
-import ../instinct { viscosity }
 import ../slime { Flow, Slime }
+import ./flows { viscosity }
 import ./shape { is_neck, rim_of }
 import ./surroundings { Surroundings, can_enter }
 
