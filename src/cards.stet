@@ -84,24 +84,24 @@ fn ending_card(app: App) -> Card {
 
 const plain = Style { color: :rgb(0xe6, 0xe0, 0xd4), background: :rgb(0x0c, 0x0a, 0x10) }
 const bright = Style { ..plain, color: :rgb(0x7e, 0xe0, 0x60), bold: true }
-const faint = Style { ..plain, color: :rgb(0xff, 0xb4, 0x50) }
+const amber = Style { ..plain, color: :rgb(0xff, 0xb4, 0x50) }
 
 pub fn draw(edit frame: Frame, app: App) {
   card = card_for(app) else return
   var rows: List<(Text, Style)> = [(card.title, bright), ("", plain)]
   for line in card.lines { rows.push((line, plain)) }
   if not card.lines.is_empty() { rows.push(("", plain)) }
-  rows.push((card.keys, faint))
+  rows.push((card.keys, amber))
 
   var width = 0
   for (text, _) in rows { width = max(width, text.char_count() + 4) }
   left = (frame.columns - width - 2) / 2
   top = (frame.rows - rows.size - 2) / 2
-  frame.put(left, top, "╭{"─".repeat(width)}╮", faint)
+  frame.put(left, top, "╭{"─".repeat(width)}╮", amber)
   for index, (text, style) in rows {
-    frame.put(left, top + 1 + index, "│{" ".repeat(width)}│", faint)
+    frame.put(left, top + 1 + index, "│{" ".repeat(width)}│", amber)
     frame.put(left + 1 + (width - text.char_count()) / 2, top + 1 + index, text, style)
   }
 
-  frame.put(left, top + 1 + rows.size, "╰{"─".repeat(width)}╯", faint)
+  frame.put(left, top + 1 + rows.size, "╰{"─".repeat(width)}╯", amber)
 }

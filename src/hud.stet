@@ -14,8 +14,8 @@ const faint = Style { dim: true }
 const gauge_width = 16
 const hurry_time = 15s
 
-// A second of play, after which a player who hasn't moved may be stuck.
-const stuck_ticks = 10
+// A second of play, after which a player who hasn't moved may be blocked.
+const ticks_until_blocked = 10
 
 fn has_gates(game: Game) -> Bool { not game.gates.all.is_empty() }
 
@@ -133,9 +133,9 @@ fn gate_status(game: Game) -> Text {
 }
 
 // Slime can't join other slime in the light, so a piece may have nowhere to flee from the player.
-fn is_held_up(game: Game) -> Bool {
+fn is_player_blocked(game: Game) -> Bool {
   not game.is_hooded
-    and game.ticks_on_spot >= stuck_ticks
+    and game.ticks_on_spot >= ticks_until_blocked
     and not game.slime.neighbors(game.player).is_empty()
 }
 
@@ -143,8 +143,8 @@ fn hint(app: App) -> Str {
   // It names G exactly when G would get the key.
   claim result.has('G') == (app.phase is :playing and app.game.can_hook())
 
-  // A player with the key is told of slime in the way exactly when it holds them up, or else to
-  // run.
+  // A player with the key is told of slime in the way exactly when it blocks them, or else to
+  // run. The rule and the words are written out again, so that a slip in the code's would show.
   spec is_running = app.phase is :playing and app.game.key is :held
   spec is_blocked = not app.game.is_hooded
     and tick_time * app.game.ticks_on_spot >= 1s
@@ -156,19 +156,19 @@ fn hint(app: App) -> Str {
   if app.phase is :ready { return "The water starts to rise at your first step." }
   if app.phase is not :playing { return "" }
   match app.game.key {
-    :held if is_held_up(app.game) =>
+    :held if is_player_blocked(app.game) =>
       "Slime in the way? Hood the lantern with Space, or go around it."
     :held => "Run to the door!"
     :dropped(_) if app.game.can_hook() => "The key is in reach! Hook it with G!"
     :dropped(_) => "The key has dropped! Snatch it!"
     :swallowed(_) if app.game.is_hooded => "Your lantern is hooded, and the slime is at ease."
-    :swallowed(_) if has_gates(app.game) => if app.game.slime.blobs().size > 1 {
-      "It's split! Keep the pieces apart with gates, and cut the key's piece again."
-    } else {
-      "Herd the slime through a gate, and drop it to cut off the end with the key."
-    }
-    :swallowed(_) if app.game.slime.blobs().size > 1 =>
-      "It's split! Shave the piece with the key again before they merge."
-    :swallowed(_) => "Press the slime against a grate, or into a corner."
+    :swallowed(_) => herding_hint(app.game.slime.blobs().size > 1, has_gates(app.game))
   }
+}
+
+table herding_hint(is_split: Bool, with_gates: Bool) -> Str {
+  false | false => "Press the slime against a grate, or into a corner."
+  false | true  => "Herd the slime through a gate, and drop it to cut off the end with the key."
+  true  | false => "It's split! Shave the piece with the key again before they merge."
+  true  | true  => "It's split! Keep the pieces apart with gates, and cut the key's piece again."
 }

@@ -114,7 +114,7 @@ test "without the key, slime beside the player doesn't change the hint, until it
   expect hint_in(screen.type_at_once("g")) == blocked_hint
 }
 
-test "whatever is pressed, the hint tells of slime in the way exactly when the player is held up" {
+test "whatever is pressed, the hint tells of slime in the way exactly when the player is blocked" {
   set_time_limit(120s)
   var kinds = Set<[Bool; 5]>()
   for seed in 0..60 {
@@ -135,9 +135,9 @@ test "whatever is pressed, the hint tells of slime in the way exactly when the p
 
       is_touched = game.slime.cells.any(cell => cell.distance_to(game.player) == 1.0)
       is_running = screen.app.phase is :playing and game.key is :held
-      is_held_up = is_running and not game.is_hooded and stood >= 1s and is_touched
-      expect text.contains(blocked_hint) == is_held_up
-      expect text.contains(run_hint) == (is_running and not is_held_up)
+      is_blocked = is_running and not game.is_hooded and stood >= 1s and is_touched
+      expect text.contains(blocked_hint) == is_blocked
+      expect text.contains(run_hint) == (is_running and not is_blocked)
       kinds.add([
         screen.app.phase is :playing,
         game.key is :held,
