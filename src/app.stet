@@ -117,6 +117,17 @@ pub fn App.steer(edit self, direction: Direction) {
   if @game.outcome is not :undecided { @phase = :over }
 }
 
+// No time has passed, and nothing has moved.
+spec fn is_at_a_standstill(before: Game, after: Game) -> Bool {
+  is_at_a_standstill_but_for_key(before, after) and after.key == before.key
+}
+
+spec fn is_at_a_standstill_but_for_key(before: Game, after: Game) -> Bool {
+  after.ticks_left == before.ticks_left
+    and after.player == before.player
+    and identical(after.slime, before.slime)
+}
+
 pub fn App.toggle_hood(edit self) {
   claim if old @phase is :ready | :playing and old @question is none {
     @phase == old @phase and @game.is_hooded != old @game.is_hooded
@@ -124,9 +135,7 @@ pub fn App.toggle_hood(edit self) {
     identical(self, old self)
   }
 
-  // It costs no time, and moves nothing.
-  claim @game.ticks_left == old @game.ticks_left and @game.player == old @game.player
-  claim identical(@game.slime, old @game.slime) and @game.key == old @game.key
+  claim is_at_a_standstill(old @game, @game)
 
   if @has_control() { @game.toggle_hood() }
 }
@@ -134,16 +143,14 @@ pub fn App.toggle_hood(edit self) {
 // The gates wait for the first step, as the water does.
 pub fn App.drop_gate(edit self) {
   claim if old @phase is not :playing { identical(self, old self) }
-  claim @game.ticks_left == old @game.ticks_left and @game.player == old @game.player
-  claim identical(@game.slime, old @game.slime) and @game.key == old @game.key
+  claim is_at_a_standstill(old @game, @game)
 
   if @phase is :playing { @game.drop_gate() }
 }
 
 pub fn App.wind_gate(edit self) {
   claim if old @phase is not :playing { identical(self, old self) }
-  claim @game.ticks_left == old @game.ticks_left and @game.player == old @game.player
-  claim identical(@game.slime, old @game.slime) and @game.key == old @game.key
+  claim is_at_a_standstill(old @game, @game)
 
   if @phase is :playing { @game.wind_gate() }
 }
@@ -158,8 +165,7 @@ pub fn App.cast_hook(edit self) {
 
   // It costs no time and no step, and moves nothing but the key.
   claim identical(self, App { ..old self, game: @game })
-  claim @game.ticks_left == old @game.ticks_left and @game.player == old @game.player
-  claim identical(@game.slime, old @game.slime)
+  claim is_at_a_standstill_but_for_key(old @game, @game)
 
   if @phase is :playing { @game.cast_hook() }
 }

@@ -153,6 +153,8 @@ pub fn Game.walk(edit self, direction: Direction) {
 
 // Whether casting the boathook would get the key.
 pub fn Game.can_hook(self) -> Bool {
+  // This has its own square of the reach and its own list of what stops the hook, since it's what
+  // hook.stet and `admits_key` are held to.
   claim result
     == (@outcome is :undecided
       and @key is :dropped(at)
@@ -221,11 +223,7 @@ pub fn Game.tick(edit self) {
 
   // The key never jumps, however many cells move and wherever it drifts.
   claim if old @outcome is :undecided { is_fair_trail(@trail, (old self).still(), @still()) }
-
-  // A dropped key stays where it fell, unless a blob that was big enough covered it there.
-  claim if old @key is :dropped(at) {
-    @key == :dropped(at) or any still in @trail { still.slime.blob_at(at).size >= @carry_size }
-  }
+  claim @leaves_where_it_fell(old @key)
 
   // No slime enters a dropped gate even for an instant, so none passes through a shut one.
   claim if old @outcome is :undecided {
@@ -254,13 +252,19 @@ spec fn Game.keeps_out(self, later: Slime) -> Bool {
   }
 }
 
+// A key that had dropped stays where it fell, unless a blob that was big enough covered it there
+// at some instant of the trail.
+spec fn Game.leaves_where_it_fell(self, earlier: DoorKey) -> Bool {
+  if earlier is :dropped(at) {
+    @key == :dropped(at) or any still in @trail { still.slime.blob_at(at).size >= @carry_size }
+  }
+}
+
 fn Game.move_slime(edit self) {
   claim identical(@gates, old @gates)
   claim every still in @trail { (old self).keeps_out(still.slime) }
   claim is_fair_trail(@trail, (old self).still(), @still())
-  claim if old @key is :dropped(at) {
-    @key == :dropped(at) or any still in @trail { still.slime.blob_at(at).size >= @carry_size }
-  }
+  claim @leaves_where_it_fell(old @key)
 
   light = @light()
   dropped_key = if @key is :dropped(at) { some(at) } else { none }
@@ -282,9 +286,7 @@ fn Game.move_slime(edit self) {
 
     invariant every still in @trail { (old self).keeps_out(still.slime) }
     invariant is_fair_trail(@trail, (old self).still(), @still())
-    invariant if old @key is :dropped(at) {
-      @key == :dropped(at) or any still in @trail { still.slime.blob_at(at).size >= @carry_size }
-    }
+    invariant @leaves_where_it_fell(old @key)
 
     @ooze(flow)
     @trail = proof_only(@trail + [@still()])

@@ -60,6 +60,7 @@ pub fn Gates.bar(self, spot: Spot) -> Bool {
 
 // The position of the gate that a player at this spot can work.
 pub fn Gates.in_reach(self, player: Spot) -> Size? {
+  // The 49 is the rule's 7 squared. It isn't taken from `reach`, or a slip there would go unseen.
   claim (result is none)
     == @all.all(gate => gate.spots.all(spot => spot.squared_distance_to(player) > 49))
 
@@ -103,6 +104,7 @@ pub fn Gates.drop_nearest(edit self, player: Spot) {
 }
 
 pub fn Gates.wind_nearest(edit self, player: Spot) {
+  // The 20 is the rule's own, and is what `winding_ticks` is held to.
   claim every i, was in old @all {
     is_worked = (old self).in_reach(player) == i and was.state is :dropped
     @all[i].state == if is_worked { :winding(20) } else { was.state }

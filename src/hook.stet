@@ -6,11 +6,12 @@ const reach = 3
 
 // Whether the key is near enough, and can be dragged straight to the player over open spots.
 pub fn reaches(player: Spot, key: Spot, is_open: fn(Spot) -> Bool) -> Bool {
+  // The 9 is the rule's 3 squared. It isn't taken from `reach`, or a slip there would go unseen.
   claim result == (player.squared_distance_to(key) <= 9 and is_clear_line(player, key, is_open))
 
   if player.squared_distance_to(key) > reach * reach { return false }
   steps = (key.x - player.x).abs() + (key.y - player.y).abs()
-  prove (key.x - player.x).abs() <= 3 and (key.y - player.y).abs() <= 3
+  prove (key.x - player.x).abs() <= reach and (key.y - player.y).abs() <= reach
   for step in 1..steps {
     invariant every spot: Spot {
       if is_crossed(player, key, spot) and steps_between(player, spot) < step { is_open(spot) }
@@ -35,7 +36,8 @@ pub fn reaches(player: Spot, key: Spot, is_open: fn(Spot) -> Bool) -> Bool {
 // corners, as the light's does, could slip between two walls. These are the same spot, unless the
 // line runs right through a corner, and then they're the two sides of that.
 fn spots_at(from: Spot, to: Spot, step: Int) -> (Spot, Spot) {
-  proved require (to.x - from.x).abs() <= 3 and (to.y - from.y).abs() <= 3
+  // The claims are proved by trying each width of line in turn, so they need a bound on it.
+  proved require (to.x - from.x).abs() <= reach and (to.y - from.y).abs() <= reach
   proved require 1 <= step < steps_between(from, to)
 
   claim if result.0 == result.1 {
@@ -72,6 +74,9 @@ fn spots_at(from: Spot, to: Spot, step: Int) -> (Spot, Spot) {
     Spot { x: from.x + dx.sign() * more, y: from.y + dy.sign() * (step - more) },
   )
 }
+
+// These spec functions find the line by geometry, where `spots_at` steps along it. They're what
+// it's checked against, so the two mustn't be merged.
 
 // The line between the middles of two spots crosses only open ones, and passes no corner that has a
 // closed spot on both sides.

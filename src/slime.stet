@@ -23,6 +23,8 @@ pub fn Slime.neighbors(self, spot: Spot) -> List<Spot> {
 
 // This is the only way that the slime changes.
 pub fn Slime.flow(edit self, flow: Flow) {
+  // The first is checked as the code runs, which covers the tests' calls, since nothing proves
+  // those. The second makes each caller in the game prove that the check can't fail.
   require @has(flow.from) and not @has(flow.to)
   proved require @has(flow.from) and not @has(flow.to)
 
@@ -71,13 +73,7 @@ pub fn Slime.blob_at(self, start: Spot) -> List<Spot> {
   claim if @has(start) { result.first() == start } else { result.is_empty() }
   claim every cell in result { @has(cell) }
   claim is_joined(result) and has_no_repeats(result)
-
-  // No cell that touches the blob is left out of it.
-  claim every cell in result {
-    every other: Spot {
-      if @has(other) and touches(cell, other) { result.has(other) }
-    }
-  }
+  claim @is_closed(result)
 
   if not @has(start) { return [] }
   var blob: List<Spot> = [start], done = 0

@@ -1,5 +1,6 @@
 // Works out the slime and the key from a screen alone, as someone who watched it would. Nothing
-// here may look at the game, or use the code that finds blobs.
+// here may look at the game, or use the code that finds blobs. It has its own copies of the board's
+// glyphs and colors, since a slip in any that it shared would go unseen.
 import colors { ColorSupport }
 import graph
 import extra/tui { Color, Frame, Style }
