@@ -8,6 +8,7 @@ import ./grid { touches }
 import ./levels { levels }
 
 pub const width = 78
+
 pub const rows_above = 2
 
 const faint = Style { dim: true }
@@ -162,13 +163,18 @@ fn hint(app: App) -> Str {
     :dropped(_) if app.game.can_hook() => "The key is in reach! Hook it with G!"
     :dropped(_) => "The key has dropped! Snatch it!"
     :swallowed(_) if app.game.is_hooded => "Your lantern is hooded, and the slime is at ease."
-    :swallowed(_) => herding_hint(app.game.slime.blobs().size > 1, has_gates(app.game))
+    :swallowed(_) => herding_hint(app.game)
   }
 }
 
-table herding_hint(is_split: Bool, with_gates: Bool) -> Str {
-  false | false => "Press the slime against a grate, or into a corner."
-  false | true  => "Herd the slime through a gate, and drop it to cut off the end with the key."
-  true  | false => "It's split! Shave the piece with the key again before they merge."
-  true  | true  => "It's split! Keep the pieces apart with gates, and cut the key's piece again."
+fn herding_hint(game: Game) -> Str {
+  claim not result.has('G')
+
+  is_split = game.slime.blobs().size > 1
+  match (is_split, has_gates(game)) {
+    (false, false) => "Press the slime against a grate, or into a corner."
+    (false, true) => "Herd the slime through a gate, and drop it to cut off the end with the key."
+    (true, false) => "It's split! Shave the piece with the key again before they merge."
+    (true, true) => "It's split! Keep the pieces apart with gates, and cut the key's piece again."
+  }
 }
