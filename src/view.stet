@@ -78,20 +78,33 @@ fn lower_case(key: Key) -> Key {
 // Q and R lie beside WASD, and a key that's held repeats. So in a cellar they only ask, and it
 // takes another key to say yes.
 fn press(edit app: App, key: Key) {
+  // Quitting and restarting:
+
+  // Q quits from the title or an ending, Y quits when that's the question, and no other key does.
+  claim if (key == :char('q') and old app.phase is :title | :over)
+      or (key == :char('y') and old app.question == :quit) {
+    ui.quit called
+  } else {
+    ui.quit never called
+  }
+
+  // It takes a Y to quit from a cellar, or to restart one that's under way.
+  claim if key != :char('y') and old app.phase is :ready | :playing | :paused {
+    ui.quit never called and app.game.ticks_left == old app.game.ticks_left
+  }
+
+  // No one key throws away a game that's being played, or costs it any time.
+  claim if old app.phase is :playing {
+    app.phase is :playing | :paused | :over and app.game.ticks_left == old app.game.ticks_left
+  }
+
+  // Questions:
+
   // In a cellar Q asks to quit, and once it's under way R asks to restart. No other key asks.
   claim match key {
     :char('q') if old app.phase is :ready | :playing | :paused => app.question == :quit
     :char('r') if old app.phase is :playing | :paused => app.question == :restart
     else => app.question is none or app.question == old app.question
-  }
-
-  // In a pause, no key does anything but resume or ask.
-  claim if old app.phase is :paused and old app.question is none {
-    match key {
-      :enter | :escape | :char('p') => app.phase is :playing and identical(app.game, old app.game)
-      :char('q' | 'r') => identical(app.game, old app.game)
-      else => identical(app, old app)
-    }
   }
 
   // A question stays until it's answered. A no goes back to play, or to the wait for a first step.
@@ -110,22 +123,15 @@ fn press(edit app: App, key: Key) {
   // Without a question, Y and N do nothing.
   claim if key is :char('y' | 'n') and old app.question is none { identical(app, old app) }
 
-  // No one key throws away a game that's being played, or costs it any time.
-  claim if old app.phase is :playing {
-    app.phase is :playing | :paused | :over and app.game.ticks_left == old app.game.ticks_left
-  }
+  // Pauses and endings:
 
-  // It takes a Y to quit from a cellar, or to restart one that's under way.
-  claim if key != :char('y') and old app.phase is :ready | :playing | :paused {
-    ui.quit never called and app.game.ticks_left == old app.game.ticks_left
-  }
-
-  // Q quits from the title or an ending, Y quits when that's the question, and no other key does.
-  claim if (key == :char('q') and old app.phase is :title | :over)
-      or (key == :char('y') and old app.question == :quit) {
-    ui.quit called
-  } else {
-    ui.quit never called
+  // In a pause, no key does anything but resume or ask.
+  claim if old app.phase is :paused and old app.question is none {
+    match key {
+      :enter | :escape | :char('p') => app.phase is :playing and identical(app.game, old app.game)
+      :char('q' | 'r') => identical(app.game, old app.game)
+      else => identical(app, old app)
+    }
   }
 
   // An ending stays until the player goes on with Enter, or replays the same cellar with R.
@@ -136,6 +142,8 @@ fn press(edit app: App, key: Key) {
       else => identical(app, old app)
     }
   }
+
+  // The hood, the gates and the hook:
 
   // Within a game, only Space hoods or opens the lantern.
   claim if key is not :char(' ' | 'r' | 'y') and old app.phase is not :over {
