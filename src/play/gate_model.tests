@@ -5,8 +5,9 @@ import ../grid { Direction, Spot }
 import ../helpers/referee { Changes, expect_spec_is_kept, watch_tick }
 import ../helpers/samples { game_of, gated_jumble }
 
-// A gate as NOTES.md words it. It remembers which spots have shut, where the game works that out
-// anew each time. It has its own reach and winding time, so that a slip in gate.stet's would show.
+// A gate as README.md and NOTES.md word it. It remembers which spots have shut, where the game
+// works that out anew each time. It has its own reach and winding time, so that a slip in
+// gate.stet's would show.
 type PlainGate {
   spots: List<Spot>,
   is_dropped: Bool = false,
